@@ -1,0 +1,58 @@
+// How the picture moves from one frame to the next, and the motion that best fits some tracks.
+
+import vectors { Vec2, vec2 }
+
+// A position or a displacement in pixels. x grows to the right, and y grows downward.
+pub type Point = Vec2<F64>
+
+// Where one feature was in the frame before, and where it is in this one.
+pub data Track { before: Point, after: Point }
+
+// A similarity: a turn and a zoom about the origin, and then a shift. `spin` is the turn's cosine
+// and sine, times the zoom.
+pub data Motion { spin: Point, shift: Point }
+
+pub fn Motion.of(angle: F64, zoom: F64, shift: Point) -> Motion {
+  Motion { spin: vec2(angle.cos(), angle.sin()) * zoom, shift }
+}
+
+pub fn Motion.angle(self) -> F64 { @spin.y.atan2(@spin.x) }
+pub fn Motion.zoom(self) -> F64 { @spin.length() }
+pub fn Motion.apply(self, point: Point) -> Point { point.rotate(@spin) + @shift }
+
+// Returns the square of the distance between where a track ends and where this motion takes it.
+pub fn Motion.squared_miss(self, track: Track) -> F64 {
+  (@apply(track.before) - track.after).length_squared()
+}
+
+// Returns the sum of the squared distances of the tracks' starts from their center.
+pub fn spread(tracks: [Track]) -> F64 {
+  center = mean(tracks).before
+  tracks.sum(track => (track.before - center).length_squared())
+}
+
+// Returns the motion with the least sum of squared misses. Returns none if the tracks all start
+// within about a pixel of each other, since they then say nothing of a turn or a zoom.
+pub fn fit(tracks: [Track]) -> Motion? {
+  center = mean(tracks)
+  var moment: Point = Vec2.zero(), weight = 0.0
+  for track in tracks {
+    (before, after) = (track.before - center.before, track.after - center.after)
+    moment += vec2(before.dot(after), before.cross(after))
+    weight += before.length_squared()
+  }
+
+  if weight < 1.0 { return none }
+  spin = moment / weight
+  Motion { spin, shift: center.after - center.before.rotate(spin) }
+}
+
+fn mean(tracks: [Track]) -> Track {
+  var before: Point = Vec2.zero(), after: Point = Vec2.zero()
+  for track in tracks {
+    before += track.before
+    after += track.after
+  }
+
+  Track { before: before / F64(tracks.size), after: after / F64(tracks.size) }
+}
