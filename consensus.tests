@@ -1,0 +1,98 @@
+import vectors { vec2 }
+import ./motion { Point }
+
+const diagonal = 2203.0  // 1920 by 1080, with the origin at the center.
+
+// A part of the frame, by its top left corner and its size.
+data Area { corner: Point, size: Point }
+
+const whole = Area { corner: vec2(-960.0, -540.0), size: vec2(1920.0, 1080.0) }
+const upper = Area { corner: vec2(-960.0, -540.0), size: vec2(1920.0, 540.0) }
+const lower = Area { corner: vec2(-960.0, 0.0), size: vec2(1920.0, 540.0) }
+
+fn invent(truth: Motion, area: Area, count: Size, noise: F64, edit rng: random.Rng) -> List<Track> {
+  List.filled_by(count, _ => {
+    before = area.corner + area.size * vec2(rng.float(), rng.float())
+    Track { before, after: truth.apply(before) + vec2(rng.normal(), rng.normal()) * noise }
+  })
+}
+
+fn any_camera_move(edit rng: random.Rng) -> Motion {
+  Motion.of(rng.normal() * 0.01, 1.0 + rng.normal() * 0.005, vec2(rng.normal(), rng.normal()) * 9.0)
+}
+
+fn bus_in(camera: Motion, speed: F64) -> Motion {
+  Motion { ..camera, shift: camera.shift + vec2(speed, 0.0) }
+}
+
+// The furthest apart that two motions put a corner of the frame.
+fn worst_error(found: Motion, truth: Motion) -> F64 {
+  corners = [vec2(-960.0, -540.0), vec2(960.0, -540.0), vec2(-960.0, 540.0), vec2(960.0, 540.0)]
+  corners.map(c => (found.apply(c) - truth.apply(c)).length()).max() else panic("no corners")
+}
+
+test "noisy tracks give the camera's motion to within a fraction of a pixel" (seed: u32) {
+  var rng = random.new(seed)
+  truth = any_camera_move(edit rng)
+  found = camera_motion(invent(truth, whole, 200, 0.3, edit rng), diagonal, edit rng)
+  expect worst_error(found, truth) < 0.4
+}
+
+test "with exact tracks, a majority of one outvotes a bus at any speed" (seed: u32, size: u8) {
+  var rng = random.new(seed)
+  truth = any_camera_move(edit rng)
+  on_bus = 4 + Int(size) / 4
+  var tracks = invent(truth, whole, on_bus + 1, 0.0, edit rng)
+  tracks += invent(bus_in(truth, each(0.1, 2.0, 80.0)), lower, on_bus, 0.0, edit rng)
+  rng.shuffle(edit tracks)
+
+  expect worst_error(camera_motion(tracks, diagonal, edit rng), truth) < 1e-6
+}
+
+// A slight turn could please both halves of this frame, and the bus's tracks are the cleaner ones.
+test "a bus that fills the lower half doesn't pull a noisy estimate" (seed: u32) {
+  var rng = random.new(seed)
+  truth = any_camera_move(edit rng)
+  var tracks = invent(truth, upper, 110, 0.3, edit rng)
+  tracks += invent(bus_in(truth, each(4.0, 30.0)), lower, 90, 0.05, edit rng)
+
+  expect worst_error(camera_motion(tracks, diagonal, edit rng), truth) < 0.6
+}
+
+test "seven tracks are too few, and eight will do" {
+  var rng = random.new(1)
+  truth = any_camera_move(edit rng)
+  tracks = invent(truth, whole, 8, 0.0, edit rng)
+
+  expect camera_motion(tracks[..each(0, 1, 7)], diagonal, edit rng) fails :too_few_points
+  expect worst_error(camera_motion(tracks, diagonal, edit rng), truth) < 1e-6
+}
+
+test "tracks that wander at random, as across a cut, have no consensus" (seed: u32) {
+  var rng = random.new(seed)
+  tracks = invent(any_camera_move(edit rng), whole, 100, each(10.0, 500.0), edit rng)
+  expect camera_motion(tracks, diagonal, edit rng) fails :no_consensus
+}
+
+test "a tie between the background and a fast bus is no consensus" (seed: u32) {
+  var rng = random.new(seed)
+  truth = any_camera_move(edit rng)
+  var tracks = invent(truth, whole, 50, 0.0, edit rng)
+  tracks += invent(bus_in(truth, 40.0), whole, 50, 0.0, edit rng)
+
+  expect camera_motion(tracks, diagonal, edit rng) fails :no_consensus
+}
+
+test "a picture that collapses or explodes is no camera move" {
+  var rng = random.new(1)
+  truth = Motion.of(0.0, each(0.0, 0.49, 2.01), vec2(0.0, 0.0))
+  tracks = invent(truth, whole, 50, 0.0, edit rng)
+  expect camera_motion(tracks, diagonal, edit rng) fails :no_consensus
+}
+
+test "tracks in one small patch, or at one point, are too clustered" {
+  var rng = random.new(1)
+  patch = Area { corner: vec2(300.0, 200.0), size: vec2(1.0, 1.0) * each(0.0, 40.0) }
+  tracks = invent(any_camera_move(edit rng), patch, 60, 0.3, edit rng)
+  expect camera_motion(tracks, diagonal, edit rng) fails :too_clustered
+}
