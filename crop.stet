@@ -1,0 +1,196 @@
+// The part of a frame that's kept, and the transforms that keep it filled.
+//
+// A pixel is at its center, so a frame covers x from 0 to width - 1 and y from 0 to height - 1.
+// Anywhere in that, a warp has real pixels on all sides to interpolate between.
+
+import vectors { vec2 }
+import ./motion { Point }
+
+// A frame's width or height. Any positive C int will do.
+pub type Length = Int where 1 <= it <= 2_147_483_647
+
+pub data FrameSize { width: Length, height: Length }
+
+pub fn FrameSize.center(self) -> Point { vec2(F64(@width - 1) / 2.0, F64(@height - 1) / 2.0) }
+pub fn FrameSize.diagonal(self) -> F64 { vec2(F64(@width), F64(@height)).length() }
+
+// The steadied frame's pixel (x, y) shows the original frame at (xx * x + xy * y + x0,
+// yx * x + yy * y + y0). The fields are in the order of a 2 by 3 matrix's rows.
+pub data Transform { xx: F64, xy: F64, x0: F64, yx: F64, yy: F64, y0: F64 }
+
+const identity = Transform { xx: 1.0, xy: 0.0, x0: 0.0, yx: 0.0, yy: 1.0, y0: 0.0 }
+
+// How far the crop is turned about the frame's center, and then shifted, to follow the picture in
+// the original frame. `sin` is the sine of the turn.
+pub data Correction { shift: Point, sin: F64 }
+
+// A frame with `left` columns cut from each side, and `top` rows from the top and the bottom.
+pub data Crop { frame: FrameSize, left: Size, top: Size }
+  where 2 * left < frame.width and 2 * top < frame.height
+
+// Cuts a fraction of the frame from each edge, rounded down to whole pixels.
+pub fn Crop.of(frame: FrameSize, fraction: F64) -> Crop {
+  require 0.0 <= fraction < 0.5
+
+  claim result.frame == frame
+  claim F64(result.left) <= fraction * F64(frame.width)
+  claim F64(result.top) <= fraction * F64(frame.height)
+
+  Crop { frame, left: margin(frame.width, fraction), top: margin(frame.height, fraction) }
+}
+
+fn margin(length: Length, fraction: F64) -> Size {
+  (fraction * F64(length)).floor().to_int(0, length) else panic("the fraction is under a half")
+}
+
+// The crop stays this far, in pixels, from the frame's edge, which is more than rounding can use
+// up.
+const clearance = 0.01
+
+// The crop in one direction: the frame's last pixel, and how much is cut from each end.
+data Span { last: F64, margin: F64 } where 1.0 <= margin <= 2e9 and 2.0 * margin <= last <= 4e9
+
+fn Span.center(self) -> F64 { @last / 2.0 }
+
+// The limit on a correction in one direction: |shift| + lever * |sin| <= room.
+pub data Limit { room: F64, lever: F64 }
+
+// Returns the limits across and down, or none if the crop leaves no room to move in.
+pub fn Crop.limits(self) -> (Limit, Limit)? {
+  (across, down) = try @spans()
+  (across.limit(down), down.limit(across))
+}
+
+fn Crop.spans(self) -> (Span, Span)? {
+  if @left == 0 or @top == 0 { return none }
+  across = Span { last: F64(@frame.width - 1), margin: F64(@left) }
+  down = Span { last: F64(@frame.height - 1), margin: F64(@top) }
+  (across, down)
+}
+
+// A turn moves a corner sideways by its sine times the crop's half size in the other direction. A
+// lever of at least twice the margin keeps even a tiny crop's turn under 30 degrees.
+fn Span.limit(self, other: Span) -> Limit {
+  Limit { room: @margin - clearance, lever: max(other.center() - other.margin, 2.0 * @margin) }
+}
+
+// Returns the transform that makes a correction, or as much of it as keeps the crop filled.
+pub fn Crop.transform(self, wanted: Correction) -> Transform {
+  require wanted.shift.is_finite(), wanted.sin.is_finite()
+
+  claim @is_filled_by(result)
+  claim is_rigid(result)
+
+  (across, down) = @spans() else {
+    proof identity_fills(self)
+    return identity
+  }
+
+  most = min(across.greatest_sin(down), down.greatest_sin(across))
+  sin = wanted.sin.clamp(-most, most)
+  cos = cos_of(sin)
+  x0 = across.offset(down, cos, -sin, wanted.shift.x)
+  y0 = down.offset(across, cos, sin, wanted.shift.y)
+
+  prove every x in @left..@frame.width - @left { across.has(F64(x)) }
+  prove every y in @top..@frame.height - @top { down.has(F64(y)) }
+  Transform { xx: cos, xy: -sin, x0, yx: sin, yy: cos, y0 }
+}
+
+fn cos_of(sin: F64) -> F64 {
+  require -0.5 <= sin <= 0.5
+
+  claim 0.0 <= result <= 1.0
+  claim (result * result + sin * sin - 1.0).abs() <= 1e-12
+
+  (1.0 - sin * sin).sqrt()
+}
+
+fn Span.greatest_sin(self, other: Span) -> F64 {
+  claim 0.0 <= result <= 0.5
+  claim result * @limit(other).lever <= @limit(other).room + 0.0001
+
+  limit = @limit(other)
+  limit.room / limit.lever
+}
+
+// Returns the constant term of this direction's row of a transform.
+fn Span.offset(self, other: Span, cos: F64, sin: F64, wanted: F64) -> F64 {
+  require 0.0 <= cos <= 1.0, -0.5 <= sin <= 0.5, wanted.is_finite()
+  require sin.abs() * @limit(other).lever <= @limit(other).room + 0.001
+
+  claim every along: F64 {
+    every aside: F64 {
+      if @has(along) and other.has(aside) { 0.0 <= cos * along + sin * aside + result <= @last }
+    }
+  }
+
+  limit = @limit(other)
+  most = max(limit.room - limit.lever * sin.abs(), 0.0)
+  shift = wanted.clamp(-most, most)
+  offset = @center() + shift - (cos * @center() + sin * other.center())
+
+  prove shift.abs() <= 2e9
+  prove shift.abs() + sin.abs() * (other.center() - other.margin) <= @margin - 0.008
+  prove every along: F64 {
+    every aside: F64 {
+      if @has(along) and other.has(aside) { 0.0 <= cos * along + sin * aside + offset <= @last }
+    }
+  } by {
+    stays_inside(self, other, cos, sin, shift, along, aside)
+  }
+
+  offset
+}
+
+// Measured from the center, a turn can't lengthen `along`, and adds at most the sine times `aside`.
+proof fn stays_inside(
+  span: Span,
+  other: Span,
+  cos: F64,
+  sin: F64,
+  shift: F64,
+  along: F64,
+  aside: F64,
+) {
+  require 0.0 <= cos <= 1.0, -0.5 <= sin <= 0.5, shift.abs() <= 2e9
+  require shift.abs() + sin.abs() * (other.center() - other.margin) <= span.margin - 0.008
+  require span.has(along), other.has(aside)
+
+  spec offset = span.center() + shift - (cos * span.center() + sin * other.center())
+  claim 0.0 <= cos * along + sin * aside + offset <= span.last
+
+  prove 0.0 <= along <= 4e9 and 0.0 <= aside <= 4e9
+  prove (along - span.center()).abs() <= span.center() - span.margin + 0.00001
+  prove (aside - other.center()).abs() <= other.center() - other.margin + 0.00001
+  prove (cos * along - cos * span.center()).abs() <= span.center() - span.margin + 0.0001
+  prove (sin * aside - sin * other.center()).abs()
+    <= sin.abs() * (other.center() - other.margin) + 0.0001
+}
+
+spec fn Span.has(self, at: F64) -> Bool { @margin <= at <= @last - @margin }
+
+// Whether every pixel of the crop shows a place inside the original frame.
+pub spec fn Crop.is_filled_by(self, t: Transform) -> Bool {
+  every x in @left..@frame.width - @left {
+    every y in @top..@frame.height - @top {
+      0.0 <= t.xx * F64(x) + t.xy * F64(y) + t.x0 <= F64(@frame.width - 1)
+        and 0.0 <= t.yx * F64(x) + t.yy * F64(y) + t.y0 <= F64(@frame.height - 1)
+    }
+  }
+}
+
+// Whether a transform only turns and shifts, with no zoom, stretch or mirror.
+pub spec fn is_rigid(t: Transform) -> Bool {
+  t.xx == t.yy and t.xy == -t.yx and (t.xx * t.xx + t.yx * t.yx - 1.0).abs() <= 1e-12
+}
+
+proof fn identity_fills(crop: Crop) {
+  claim crop.is_filled_by(identity)
+
+  prove every x in 0..crop.frame.width {
+    every y in 0..crop.frame.height {
+      1.0 * F64(x) + 0.0 * F64(y) + 0.0 == F64(x) and 0.0 * F64(x) + 1.0 * F64(y) + 0.0 == F64(y)
+    }
+  }
+}

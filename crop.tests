@@ -1,0 +1,40 @@
+const hd = FrameSize { width: 1920, height: 1080 }
+
+fn Transform.source(self, x: F64, y: F64) -> Point {
+  vec2(@xx * x + @xy * y + @x0, @yx * x + @yy * y + @y0)
+}
+
+test "a crop is rounded down to whole pixels" {
+  expect Crop.of(hd, 0.1) == Crop { frame: hd, left: 192, top: 108 }
+  expect Crop.of(hd, 0.0009) == Crop { frame: hd, left: 1, top: 0 }
+}
+
+test "the largest crop still leaves a pixel" (frame: FrameSize) {
+  crop = Crop.of(frame, 0.5.nextafter(0.0))
+  expect 1 <= frame.width - 2 * crop.left <= 2 and 1 <= frame.height - 2 * crop.top <= 2
+}
+
+test "a correction that fits is made in full, about the frame's center" {
+  t = Crop.of(hd, 0.1).transform(Correction { shift: vec2(30.0, -20.0), sin: 0.02 })
+  expect (t.source(959.5, 539.5) - vec2(989.5, 519.5)).length() < 1e-9
+  expect t.yx == 0.02 and t.xy == -0.02
+}
+
+test "a shift that's too large stops at the frame's edge" {
+  t = Crop.of(hd, 0.1).transform(Correction { shift: vec2(-5000.0, 5000.0), sin: 0.0 })
+  expect (t.source(192.0, 971.0) - vec2(0.01, 1078.99)).length() < 1e-9
+}
+
+test "a correction right at the limits is made in full" {
+  crop = Crop.of(hd, each(0.01, 0.1, 0.45))
+  (across, down) = crop.limits() else panic("no room")
+  shift = vec2(across.room - across.lever * 0.005, down.room - down.lever * 0.005)
+  t = crop.transform(Correction { shift, sin: -0.005 })
+  expect (t.source(959.5, 539.5) - hd.center() - shift).length() < 1e-9 and t.yx == -0.005
+}
+
+test "with nothing cropped, nothing moves" {
+  crop = Crop.of(hd, each(0.0, 0.0009))
+  expect crop.limits() is none
+  expect crop.transform(Correction { shift: vec2(3.0, 3.0), sin: 0.1 }) == identity
+}
