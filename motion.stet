@@ -47,6 +47,22 @@ pub fn fit(tracks: [Track]) -> Motion? {
   Motion { spin, shift: center.after - center.before.rotate(spin) }
 }
 
+// Returns the steady turn and shift that lie under some shaky moves, which can't be empty. It's the
+// slope of the straight line that best fits their path, so shake at the path's ends counts little.
+pub fn trend(moves: [Motion]) -> Motion {
+  require not moves.is_empty()
+
+  var angle = 0.0, shift: Point = Vec2.zero(), total = 0.0
+  for i, move in moves {
+    weight = F64(i + 1) * F64(moves.size - i)
+    angle += weight * move.angle()
+    shift += weight * move.shift
+    total += weight
+  }
+
+  Motion.of(angle / total, 1.0, shift / total)
+}
+
 fn mean(tracks: [Track]) -> Track {
   var before: Point = Vec2.zero(), after: Point = Vec2.zero()
   for track in tracks {

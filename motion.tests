@@ -43,3 +43,13 @@ test "spread is measured from the tracks' own center" {
   still = Motion.of(0.0, 1.0, Vec2.zero())
   expect spread(tracks_of(still, [vec2(100.0, 100.0), vec2(106.0, 108.0)])) == 50.0
 }
+
+test "the trend of a pan is its speed, however it jitters" {
+  moves = List.filled_by(each(2, 30), i => {
+    jitter = if i % 2 == 0 { 1.0 } else { -1.0 }
+    Motion.of(0.01 + 0.02 * jitter, 1.0, vec2(6.0 + 9.0 * jitter, -2.0))
+  })
+
+  expect (trend(moves).shift - vec2(6.0, -2.0)).length() < 1e-9
+  expect trend(moves).angle().is_near(0.01, 1e-9)
+}

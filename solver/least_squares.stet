@@ -21,13 +21,20 @@ pub fn Squares.new(blocks: Size) -> Squares {
   Squares { curvature, pull: List.filled(3 * blocks, 0.0) }
 }
 
-// Adds weight * (factors . unknowns - target)^2, for the unknowns from that block's first on.
-pub fn Squares.add(edit self, block: Size, factors: [F64], target: F64, weight: F64) {
-  @curvature.add_outer(3 * block, factors, weight)
-  for i, factor in factors { @pull[3 * block + i] += weight * target * factor }
+// Adds weight * (factors . unknowns - target)^2, for the unknowns from number `first` on.
+pub fn Squares.add(edit self, first: Size, factors: [F64], target: F64, weight: F64) {
+  @curvature.add_outer(first, factors, weight)
+  for i, factor in factors { @pull[first + i] += weight * target * factor }
 }
 
-// Searches take 15 to 50 steps. This only bounds the time of one that rounding has stalled.
+// Subtracts 2 * (force . block) from the sum, which pulls that block in the force's direction.
+pub fn Squares.pull_on(edit self, block: Size, force: Block) {
+  @pull[3 * block] += force.x
+  @pull[3 * block + 1] += force.y
+  @pull[3 * block + 2] += force.z
+}
+
+// Searches take 10 to 70 steps. This only bounds the time of one that rounding has stalled.
 const max_steps = 200
 
 // The search ends when the walls' pressure has fallen to this fraction of what it began with.
@@ -44,7 +51,7 @@ pub fn Squares.minimize(self, walls: [Wall]) -> List<Block> {
     if not search.pressure() > enough { break }
 
     // Close to the answer, the walls can be so stiff that rounding leaves nothing more to gain.
-    factors = search.stiffened(@curvature, walls).factor() else break
+    factors = search.stiffened(copy @curvature, walls).factor() else break
 
     // A short stride means that the search is crowding a wall, so it then aims to gain less.
     aim = search.pressure() * max(0.02, 0.5 * (1.0 - stride) * (1.0 - stride))

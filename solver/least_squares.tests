@@ -18,6 +18,13 @@ test "an unknown settles between zero and its target, unless a wall is in the wa
   expect (squares.minimize(cube(10.0))[0] - vec3(3.0, -10.0, 0.0)).length() < 1e-6
 }
 
+test "a force moves its own block by as much" {
+  var squares = Squares.new(2)
+  squares.pull_on(1, vec3(1.0, -2.0, 3.0))
+  blocks = squares.minimize(cube(10.0))
+  expect blocks[0].length() < 1e-6 and (blocks[1] - vec3(1.0, -2.0, 3.0)).length() < 1e-6
+}
+
 test "a block slides along a slanted wall" {
   var squares = Squares.new(1)
   squares.add(0, [1.0, 0.0, 0.0], 8.0, 1.0)
@@ -25,7 +32,7 @@ test "a block slides along a slanted wall" {
   expect (squares.minimize([vec3(0.25, 0.0, 0.25)])[0] - vec3(3.0, 0.0, 1.0)).length() < 1e-6
 }
 
-data Term { block: Size, factors: List<F64>, target: F64, weight: F64 }
+data Term { first: Size, factors: List<F64>, target: F64, weight: F64 }
 
 // The plain way: move one unknown at a time to its best place in the cube, until they all settle.
 fn one_at_a_time(terms: [Term], size: Size, half: F64) -> List<F64> {
@@ -35,9 +42,9 @@ fn one_at_a_time(terms: [Term], size: Size, half: F64) -> List<F64> {
     for i in 0..size {
       var slope = x[i], curve = 1.0
       for term in terms {
-        factor = term.factors.get(i - 3 * term.block) else continue
+        factor = term.factors.get(i - term.first) else continue
         var miss = -term.target
-        for k, other in term.factors { miss += other * x[3 * term.block + k] }
+        for k, other in term.factors { miss += other * x[term.first + k] }
         slope += term.weight * factor * miss
         curve += term.weight * factor * factor
       }
@@ -54,14 +61,14 @@ fn one_at_a_time(terms: [Term], size: Size, half: F64) -> List<F64> {
 test "it finds what moving one unknown at a time does" (seed: u32) {
   var rng = random.new(seed), squares = Squares.new(6)
   terms = List.filled_by(10, _ => Term {
-    block: rng.below(4),
+    first: rng.below(11),
     factors: List.filled_by(8, _ => rng.normal()),
     target: rng.normal() * 10.0,
     weight: rng.float(),
   })
 
   for term in terms {
-    squares.add(term.block, term.factors, term.target, term.weight)
+    squares.add(term.first, term.factors, term.target, term.weight)
   }
 
   half = each(0.1, 2.0, 100.0)

@@ -1,0 +1,138 @@
+// Chooses each frame's correction, so that the picture moves as evenly as the crop allows.
+//
+// Over the whole clip at once, this minimizes the sum of three squares for each frame: its
+// correction, the steadied picture's velocity, and that picture's acceleration. The crop's limits
+// are part of the problem, so the path eases up to them and doesn't hit them.
+//
+// Each term compares neighboring frames only. Nothing adds up the camera's whole path, whose zoom
+// would grow without bound on a long walk.
+
+import math { tau }
+import vectors { vec2, vec3 }
+import ./crop { Correction, Crop, Limit }
+import ./motion { Motion }
+import ./solver/least_squares { Block, Squares, Wall }
+
+// A sway that takes this many frames is halved. Faster ones are removed, and slower ones are kept.
+pub type Period = Int where 2 <= it <= 1000
+
+// Returns a correction for each frame. `moves[i]` is the motion from frame i to the next, about the
+// frame's center, or none where the path is broken.
+pub fn corrections(moves: [Motion?], crop: Crop, period: Period) -> List<Correction> {
+  claim result.size == moves.size + 1
+
+  (across, down) = crop.limits()
+    else return List.filled(moves.size + 1, Correction { shift: vec2(0.0, 0.0), sin: 0.0 })
+
+  radius = crop.frame.diagonal() / 12.0.sqrt()
+  var cost = Cost.new(moves.size + 1, radius, walls(across, down, radius), period)
+  var run = List<Motion>()
+  for frame, move in moves {
+    if move is some(known) {
+      run.push(known)
+    } else {
+      cost.add_run(frame - run.size, run)
+      cost.add_hold(frame)
+      run.clear()
+    }
+  }
+
+  cost.add_run(moves.size - run.size, run)
+
+  blocks = cost.squares.minimize(cost.walls)
+  blocks.map(block => Correction { shift: block.xy(), sin: (block.z / radius).sin() })
+}
+
+// A frame's three unknowns are its shift in x and y, and its angle times `radius`, which is how far
+// a typical pixel is from the center. So all three are in pixels.
+type Cost { squares: Squares, radius: F64, walls: List<Wall>, period: Period, lag: F64 }
+
+fn Cost.new(frames: Size, radius: F64, take walls: List<Wall>, period: Period) -> Cost {
+  lag = (2.0.sqrt() - 1.0).sqrt() * F64(period) / tau
+  Cost { squares: Squares.new(frames), radius, walls, period, lag }
+}
+
+// The weights of velocity and of acceleration. Away from the limits, they keep
+// 1 / (1 + (lag * w)^2)^2 of a sway of w radians a frame. That's critically damped. With less
+// tension, the picture would swing backward before a pan and overshoot after it.
+fn Cost.tension(self) -> F64 { 2.0 * @lag.powi(2) }
+fn Cost.stiffness(self) -> F64 { @lag.powi(4) }
+
+// Adds an unbroken run of moves, which begins at frame `start`.
+fn Cost.add_run(edit self, start: Size, run: [Motion]) {
+  if run.is_empty() { return }
+
+  for i, move in run { @add_velocity(start + i, move) }
+  for i in 1..run.size {
+    weight = @stiffness() / @strain(run[..i], run[i..]).powi(2)
+    @add_acceleration(start + i - 1, run[i - 1], run[i], weight)
+  }
+
+  // Tension would shorten a pan by drawing its ends in. These forces hold them out, as if the
+  // camera had gone on as it was going.
+  @squares.pull_on(start, @pace(run.first_items(@period / 2)) * @tension())
+  @squares.pull_on(start + run.size, -@pace(run.last_items(@period / 2)) * @tension())
+}
+
+// Returns how many times the crop's room it would take to round off the change of pace between two
+// parts of a run, or 1 if there's enough. A path that stayed stiff at the start of a whip pan would
+// swing backward to take a run at it.
+fn Cost.strain(self, before: [Motion], after: [Motion]) -> F64 {
+  frames = @period.ceil_div(8)
+  needed = (@pace(after.first_items(frames)) - @pace(before.last_items(frames))) * (0.75 * @lag)
+
+  var strain = 1.0
+  for wall in @walls { strain = max(strain, wall.dot(needed)) }
+  strain
+}
+
+fn Cost.pace(self, moves: [Motion]) -> Block {
+  trend = motion.trend(moves)
+  vec3(trend.shift.x, trend.shift.y, trend.angle() * @radius)
+}
+
+// With points as complex numbers, the steadied picture's velocity is `c1 - spin * c0 - shift`,
+// where c0 and c1 are the corrections of this frame and the next. This term leaves the zoom out of
+// the spin, or a pan during a zoom would be pushed aside.
+fn Cost.add_velocity(edit self, frame: Size, move: Motion) {
+  turn = move.spin / move.zoom()
+  @squares.add(3 * frame, [-turn.x, turn.y, 0.0, 1.0, 0.0], move.shift.x, @tension())
+  @squares.add(3 * frame, [-turn.y, -turn.x, 0.0, 0.0, 1.0], move.shift.y, @tension())
+  @squares.add(3 * frame + 2, [-1.0, 0.0, 0.0, 1.0], move.angle() * @radius, @tension())
+}
+
+// The acceleration over this frame and the next two is `c2 + b * c1 + a * c0 - jolt`. The earlier
+// velocity is turned along with the second move, so that a shaky roll doesn't make a straight pan
+// look crooked.
+fn Cost.add_acceleration(edit self, frame: Size, first: Motion, second: Motion, weight: F64) {
+  turn = second.spin / second.zoom()
+  a = first.spin.rotate(turn)
+  b = -(second.spin + turn)
+  jolt = second.shift - first.shift.rotate(turn)
+  twist = (second.angle() - first.angle()) * @radius
+
+  @squares.add(3 * frame, [a.x, -a.y, 0.0, b.x, -b.y, 0.0, 1.0, 0.0], jolt.x, weight)
+  @squares.add(3 * frame, [a.y, a.x, 0.0, b.y, b.x, 0.0, 0.0, 1.0], jolt.y, weight)
+  @squares.add(3 * frame + 2, [1.0, 0.0, 0.0, -2.0, 0.0, 0.0, 1.0], twist, weight)
+}
+
+// Keeps the correction nearly the same across a break. If the break is only lost tracking and not a
+// cut, a jump there would show.
+fn Cost.add_hold(edit self, frame: Size) {
+  for unknown in 3 * frame..3 * frame + 3 {
+    @squares.add(unknown, [-1.0, 0.0, 0.0, 1.0], 0.0, @tension())
+  }
+}
+
+// Each limit, with its two absolute values, makes four walls.
+fn walls(across: Limit, down: Limit, radius: F64) -> List<Wall> {
+  var all = List<Wall>()
+  for side in [-1.0, 1.0] {
+    for turn in [-1.0, 1.0] {
+      all.push(vec3(side, 0.0, turn * across.lever / radius) / across.room)
+      all.push(vec3(0.0, side, turn * down.lever / radius) / down.room)
+    }
+  }
+
+  all
+}

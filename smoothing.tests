@@ -1,0 +1,120 @@
+import random
+import ./crop { FrameSize }
+import ./motion { Point }
+
+const hd = FrameSize { width: 1920, height: 1080 }
+const roomy = Crop.of(hd, 0.1)
+
+// Where the scene's origin is in a frame, and how far the scene is turned there.
+data Pose { at: Point, angle: F64 = 0.0 }
+
+fn turned(point: Point, angle: F64) -> Point { point.rotate(vec2(angle.cos(), angle.sin())) }
+
+fn moves_of(poses: [Pose]) -> List<Motion?> {
+  List.filled_by(poses.size - 1, i => {
+    angle = poses[i + 1].angle - poses[i].angle
+    some(Motion.of(angle, 1.0, poses[i + 1].at - turned(poses[i].at, angle)))
+  })
+}
+
+// Returns the scene's pose in each steadied frame.
+fn steadied(poses: [Pose], crop: Crop) -> List<Pose> {
+  fixes = corrections(moves_of(poses), crop, 90)
+  List.filled_by(poses.size, i => {
+    angle = fixes[i].sin.asin()
+    Pose { at: turned(poses[i].at - fixes[i].shift, -angle), angle: poses[i].angle - angle }
+  })
+}
+
+// The largest change in velocity from one frame to the next, in pixels.
+fn worst_jolt(poses: [Pose]) -> F64 {
+  var worst = 0.0
+  for i in 2..poses.size {
+    worst = max(worst, (poses[i].at - poses[i - 1].at * 2.0 + poses[i - 2].at).length())
+    worst =
+      max(worst, (poses[i].angle - 2.0 * poses[i - 1].angle + poses[i - 2].angle).abs() * 600.0)
+  }
+
+  worst
+}
+
+fn shaken(at: Point, edit rng: random.Rng) -> Pose {
+  angle = rng.normal() * 0.005
+  Pose { at: turned(at, angle) + vec2(rng.normal(), rng.normal()) * 5.0, angle }
+}
+
+fn wave(frame: Int, period: F64) -> F64 { (tau * F64(frame) / period).sin() }
+
+test "an even pan, roll or zoom is left alone, from the first frame to the last" {
+  pan = Motion.of(0.0, each(1.0, 1.01), vec2(25.0, -4.0))
+  move = each(pan, Motion.of(0.01, 1.0, vec2(0.0, 0.0)))
+  for fix in corrections(List.filled(each(0, 1, 2, 100), some(move)), roomy, 90) {
+    expect fix.shift.length() < 1e-6 and fix.sin.abs() < 1e-9
+  }
+}
+
+test "the shake comes off a pan, and the pan stays" (seed: u32) {
+  var rng = random.new(seed)
+  speed = each(0.0, 12.0)
+  poses = List.filled_by(90, i => shaken(vec2(speed * F64(i - 45), 0.0), edit rng))
+  after = steadied(poses, roomy)
+
+  expect worst_jolt(poses) > 15.0 and worst_jolt(after) < 0.1
+  expect (after[89].at.x - after[0].at.x).is_near(speed * 89.0, 15.0)
+}
+
+// Returns how far the steadied picture strays outside a pan that begins and ends at rest.
+fn overshoot(speed: F64, frames: Int) -> F64 {
+  poses = List.filled_by(200 + frames, i => {
+    Pose { at: vec2(speed * F64((i - 100).clamp(0, frames)), 0.0) }
+  })
+
+  strays = steadied(poses, roomy).map(pose => max(-pose.at.x, pose.at.x - speed * F64(frames)))
+  strays.max() else panic("no frames")
+}
+
+test "even a whip pan doesn't swing backward before it starts, or overshoot its end" {
+  expect overshoot(each(2.0, 25.0, 100.0), each(5, 60)) < 0.1
+  expect overshoot(200.0, 5) < 3.0
+}
+
+test "a sway of the period is halved, a faster one nearly goes, and a slower one stays" {
+  (period, share) = each((15.0, 0.004), (90.0, 0.5), (360.0, 0.95))
+  poses = List.filled_by(720, i => Pose { at: vec2(0.0, 20.0 * wave(i, period)) })
+  after = steadied(poses, roomy)
+  for i in 240..480 { expect after[i].at.y.is_near(share * poses[i].at.y, 0.02) }
+}
+
+test "when the crop is too small, the correction uses all of it and adds no jolt" {
+  tight = Crop.of(hd, 0.01)
+  poses = List.filled_by(200, i => Pose { at: vec2(40.0 * wave(i, 30.0), 0.0) })
+  widest = corrections(moves_of(poses), tight, 90).map(fix => fix.shift.x.abs()).max()
+
+  expect widest is some(shift) and 18.98 < shift <= 18.99
+  expect worst_jolt(steadied(poses, tight)) < worst_jolt(poses)
+}
+
+test "any shake's corrections are within the crop's limits" (seed: u32) {
+  var rng = random.new(seed)
+  tight = Crop.of(hd, each(0.001, 0.01))
+  (across, down) = tight.limits() else panic("no room")
+  poses = List.filled_by(40, _ => shaken(vec2(rng.normal(), rng.normal()) * 100.0, edit rng))
+  for fix in corrections(moves_of(poses), tight, each(2, 1000)) {
+    expect fix.shift.x.abs() + across.lever * fix.sin.abs() <= across.room + 1e-6
+    expect fix.shift.y.abs() + down.lever * fix.sin.abs() <= down.room + 1e-6
+  }
+}
+
+test "the correction doesn't jump where the path is broken, even around a lone move" {
+  var moves = moves_of(List.filled_by(120, i => Pose { at: vec2(20.0 * wave(i, 30.0), 0.0) }))
+  at = each(45..75)
+  moves[at] = none
+  moves[at + 2] = none
+  fixes = corrections(moves, roomy, 90)
+  for i in at..at + 3 { expect (fixes[i + 1].shift - fixes[i].shift).length() < 1.5 }
+}
+
+test "with no room, there's no correction" {
+  poses = List.filled_by(9, i => Pose { at: vec2(wave(i, 4.0), 0.0) })
+  expect steadied(poses, Crop.of(hd, 0.0)) == poses
+}
