@@ -24,6 +24,9 @@ const identity = Transform { xx: 1.0, xy: 0.0, x0: 0.0, yx: 0.0, yy: 1.0, y0: 0.
 // the original frame. `sin` is the sine of the turn.
 pub data Correction { shift: Point, sin: F64 }
 
+// The pixels from (left, top) to (left + width - 1, top + height - 1).
+pub data Rect { left: Int, top: Int, width: Int, height: Int }
+
 // A frame with `left` columns cut from each side, and `top` rows from the top and the bottom.
 pub data Crop { frame: FrameSize, left: Size, top: Size }
   where 2 * left < frame.width and 2 * top < frame.height
@@ -41,6 +44,10 @@ pub fn Crop.of(frame: FrameSize, fraction: F64) -> Crop {
 
 fn margin(length: Length, fraction: F64) -> Size {
   (fraction * F64(length)).floor().to_int(0, length) else panic("the fraction is under a half")
+}
+
+pub fn Crop.rect(self) -> Rect {
+  Rect { left: @left, top: @top, width: @frame.width - 2 * @left, height: @frame.height - 2 * @top }
 }
 
 // The crop stays this far, in pixels, from the frame's edge, which is more than rounding can use
@@ -78,7 +85,7 @@ fn Span.limit(self, other: Span) -> Limit {
 pub fn Crop.transform(self, wanted: Correction) -> Transform {
   require wanted.shift.is_finite(), wanted.sin.is_finite()
 
-  claim @is_filled_by(result)
+  claim @rect().is_filled_by(result, @frame)
   claim is_rigid(result)
 
   (across, down) = @spans() else {
@@ -171,11 +178,11 @@ proof fn stays_inside(
 spec fn Span.has(self, at: F64) -> Bool { @margin <= at <= @last - @margin }
 
 // Whether every pixel of the crop shows a place inside the original frame.
-pub spec fn Crop.is_filled_by(self, t: Transform) -> Bool {
-  every x in @left..@frame.width - @left {
-    every y in @top..@frame.height - @top {
-      0.0 <= t.xx * F64(x) + t.xy * F64(y) + t.x0 <= F64(@frame.width - 1)
-        and 0.0 <= t.yx * F64(x) + t.yy * F64(y) + t.y0 <= F64(@frame.height - 1)
+pub spec fn Rect.is_filled_by(self, t: Transform, frame: FrameSize) -> Bool {
+  every x in @left..@left + @width {
+    every y in @top..@top + @height {
+      0.0 <= t.xx * F64(x) + t.xy * F64(y) + t.x0 <= F64(frame.width - 1)
+        and 0.0 <= t.yx * F64(x) + t.yy * F64(y) + t.y0 <= F64(frame.height - 1)
     }
   }
 }
@@ -186,7 +193,7 @@ pub spec fn is_rigid(t: Transform) -> Bool {
 }
 
 proof fn identity_fills(crop: Crop) {
-  claim crop.is_filled_by(identity)
+  claim crop.rect().is_filled_by(identity, crop.frame)
 
   prove every x in 0..crop.frame.width {
     every y in 0..crop.frame.height {
