@@ -1,0 +1,98 @@
+// Invents point tracks from known camera moves, and measures what a viewer would see of them.
+// It stands in for the video tool's decoder and tracker.
+#pragma once
+
+#include <cmath>
+#include <complex>
+#include <random>
+#include <vector>
+
+#include "steady.hpp"
+
+namespace footage {
+
+// A point is x + iy, so that multiplying turns and zooms it.
+using Point = std::complex<double>;
+
+constexpr int width = 1920, height = 1080;
+constexpr Point center{(width - 1) / 2.0, (height - 1) / 2.0};
+constexpr double tau = 6.283185307179586;
+
+struct Camera {
+  Point aim;  // The point of the scene that's at the frame's center.
+  double roll = 0, zoom = 1;
+
+  Point to_frame(Point scene) const { return center + (scene - aim) * std::polar(zoom, roll); }
+  Point to_scene(Point pixel) const { return aim + (pixel - center) / std::polar(zoom, roll); }
+};
+
+using Path = std::vector<Camera>;
+
+// A walker at 30 frames a second, who bobs at each step, sways at each stride and trembles, while
+// panning by `pan` pixels a frame.
+inline Path walk(int frames, Point pan = 0, double roughness = 1) {
+  std::mt19937 rng(1);
+  std::normal_distribution<double> tremor;
+  Path path;
+  for (int i = 0; i < frames; i++) {
+    double stride = tau * i / 31;
+    Point shake{14 * std::sin(stride) + tremor(rng), 11 * std::sin(2 * stride) + tremor(rng)};
+    double roll = 0.008 * std::cos(stride) + 0.001 * tremor(rng);
+    path.push_back({pan * double(i) + roughness * shake, roughness * roll});
+  }
+
+  return path;
+}
+
+struct Tracker {
+  int points = 200;
+  double noise = 0.3;  // In pixels.
+  int on_bus = 0;      // This many of the points are on a bus, in the frame's lower half.
+  double bus_speed = 25;
+  std::mt19937 rng{2};
+
+  std::vector<steady::Track> track(const Camera &from, const Camera &to) {
+    std::uniform_real_distribution<double> unit;
+    std::normal_distribution<double> normal;
+    std::vector<steady::Track> tracks;
+    for (int i = 0; i < points; i++) {
+      bool is_on_bus = i < on_bus;
+      double down = is_on_bus ? 0.5 + 0.5 * unit(rng) : unit(rng);
+      Point before{(width - 1) * unit(rng), (height - 1) * down};
+      Point after = to.to_frame(from.to_scene(before) + (is_on_bus ? bus_speed : 0));
+      after += noise * Point{normal(rng), normal(rng)};
+      tracks.push_back({{before.real(), before.imag()}, {after.real(), after.imag()}});
+    }
+
+    return tracks;
+  }
+};
+
+// Returns the camera that would have filmed the steadied clip.
+inline Path as_seen(const Path &path, const steady::Plan &plan) {
+  Path seen;
+  for (std::size_t i = 0; i < path.size(); i++) {
+    auto scene_at = [&](Point pixel) {
+      steady::Point source = plan.frames.at(i).source({pixel.real(), pixel.imag()});
+      return path[i].to_scene({source.x, source.y});
+    };
+
+    Point spin = 100.0 / (scene_at(center + 100.0) - scene_at(center));
+    seen.push_back({scene_at(center), std::arg(spin), std::abs(spin)});
+  }
+
+  return seen;
+}
+
+// Returns the typical acceleration of the picture at its top left, in pixels per frame per frame.
+inline double shake(const Path &path, int first, int last) {
+  double sum = 0;
+  for (int i = first + 1; i < last; i++) {
+    Point scene = path[i].to_scene(center / 2.0);
+    sum += std::norm(path[i - 1].to_frame(scene) + path[i + 1].to_frame(scene) - center);
+  }
+
+  return std::sqrt(sum / (last - first - 1));
+}
+
+}  // namespace footage

@@ -1,0 +1,121 @@
+// The library for C++17: a class that frees itself, vectors, and exceptions.
+// The generated steady.h documents the types, and what each call does.
+#pragma once
+
+#include <cstdint>
+#include <memory>
+#include <new>
+#include <optional>
+#include <stdexcept>
+#include <string>
+#include <utility>
+#include <vector>
+
+// Otherwise the C types have hidden visibility, and GCC warns of each class that holds one.
+#ifndef STET_HIDES_NOTHING
+#define STET_HIDES_NOTHING
+#endif
+#include "steady.h"
+
+namespace steady {
+
+using Point = steady_Vec2F64;        // {x, y}, in pixels
+using Track = steady_Track;          // {before, after}
+using Transform = steady_Transform;  // {xx, xy, x0, yx, yy, y0}
+using Rect = steady_Rect;            // {left, top, width, height}
+
+enum class Status : steady_Status {
+  first = steady_Status_first,
+  tracked = steady_Status_tracked,
+  too_few_points = steady_Status_too_few_points,
+  no_consensus = steady_Status_no_consensus,
+  too_clustered = steady_Status_too_clustered,
+};
+
+struct Frame {
+  Transform transform;
+  Status status;
+
+  // Whether there was too little to go on for the camera's move into this frame.
+  bool is_flagged() const { return steady_Status_is_flagged(static_cast<steady_Status>(status)); }
+
+  // Returns the place in the original frame that a pixel of the steadied frame shows.
+  Point source(Point pixel) const {
+    const Transform &t = transform;
+    return {t.xx * pixel.x + t.xy * pixel.y + t.x0, t.yx * pixel.x + t.yy * pixel.y + t.y0};
+  }
+};
+
+struct Plan {
+  Rect crop;
+  std::vector<Frame> frames;
+};
+
+// Bad settings throw std::invalid_argument, and a lack of memory throws std::bad_alloc.
+// Several threads may call `steady` at once, but none may use a clip while one adds a frame to it.
+class Clip {
+ public:
+  // Begins a clip, which already has its first frame.
+  Clip(int width, int height, std::uint64_t seed) {
+    steady_ClipOrProblem made = steady_Clip_new(width, height, seed);
+    if (made.kind != steady_ClipOrProblem_ok) refuse(made.failed);
+    clip_ = made.ok;
+  }
+
+  Clip(Clip &&other) noexcept : clip_(std::exchange(other.clip_, std::nullopt)) {}
+
+  Clip &operator=(Clip other) noexcept {
+    std::swap(clip_, other.clip_);
+    return *this;
+  }
+
+  ~Clip() {
+    if (clip_) steady_drop_Clip(&*clip_);
+  }
+
+  // Adds the next frame, given the points that were tracked into it from the frame before.
+  // If this throws, the clip is lost, and later calls throw std::bad_optional_access.
+  void add_frame(const std::vector<Track> &tracks) {
+    steady_Clip clip = std::exchange(clip_, std::nullopt).value();
+    attempt([&] { steady_Clip_add_frame(&clip, {tracks.data(), tracks.size()}); });
+    clip_ = clip;
+  }
+
+  // Plans the clip, cropping the fraction `edge` from each of the frame's four sides.
+  Plan steady(double edge, int smoothing = steady_default_smoothing) const {
+    const steady_Clip &clip = clip_.value();
+    steady_PlanOrProblem made;
+    attempt([&] { made = steady_Clip_steady(&clip, edge, smoothing); });
+    if (made.kind != steady_PlanOrProblem_ok) refuse(made.failed);
+
+    auto drop = [](steady_Plan *plan) { steady_drop_Plan(plan); };
+    std::unique_ptr<steady_Plan, decltype(drop)> owned(&made.ok, drop);
+    Plan plan{owned->crop, {}};
+    plan.frames.reserve(owned->frames.size);
+    for (std::size_t i = 0; i < owned->frames.size; i++) {
+      const steady_Frame &frame = owned->frames.data[i];
+      plan.frames.push_back({frame.transform, static_cast<Status>(frame.status)});
+    }
+
+    return plan;
+  }
+
+ private:
+  [[noreturn]] static void refuse(steady_Problem problem) {
+    steady_Str message = steady_Problem_message(problem);
+    throw std::invalid_argument(std::string(message.data, message.size));
+  }
+
+  // Without this, a call that can't go on would abort the whole program. It's left by longjmp, so
+  // it mustn't have anything to destroy.
+  template <class Call>
+  static void attempt(Call call) {
+    steady_TryStatus status = steady_TRY(nullptr, call());
+    if (status == steady_OUT_OF_MEMORY) throw std::bad_alloc();
+    if (status != steady_RETURNED) throw std::runtime_error(steady_stopped());
+  }
+
+  std::optional<steady_Clip> clip_;
+};
+
+}  // namespace steady
