@@ -1,0 +1,218 @@
+// Tests the built library from C++, on tracks that are invented from known camera moves.
+#include <algorithm>
+#include <atomic>
+#include <cstdio>
+#include <cstdlib>
+#include <cstring>
+#include <future>
+
+#include "footage.hpp"
+#include "steady.hpp"
+
+using namespace footage;
+
+static int failures = 0;
+
+#define EXPECT(condition) \
+  ((condition) ? 0 : (std::printf("line %d: expected %s\n", __LINE__, #condition), ++failures))
+
+template <class Error, class Call>
+static bool throws(Call call) {
+  try {
+    call();
+  } catch (const Error &) {
+    return true;
+  }
+
+  return false;
+}
+
+// Tracks a path. `adjust` may change the tracker before each frame.
+template <class Adjust>
+static steady::Clip film(const Path &path, Adjust adjust, std::uint64_t seed = 1) {
+  steady::Clip clip(width, height, seed);
+  Tracker tracker;
+  for (int i = 1; i < int(path.size()); i++) {
+    adjust(i, tracker);
+    clip.add_frame(tracker.track(path[i - 1], path[i]));
+  }
+
+  return clip;
+}
+
+static void as_it_is(int, Tracker &) {}
+
+static std::vector<int> flagged(const steady::Plan &plan) {
+  std::vector<int> frames;
+  for (int i = 0; i < int(plan.frames.size()); i++) {
+    if (plan.frames[i].is_flagged()) frames.push_back(i);
+  }
+
+  return frames;
+}
+
+// Returns how close any corner of the crop comes to the frame's edge, which is negative if it's past.
+static double clearance(const steady::Plan &plan) {
+  double least = INFINITY;
+  for (const steady::Frame &frame : plan.frames) {
+    for (auto x : {plan.crop.left, plan.crop.left + plan.crop.width - 1}) {
+      for (auto y : {plan.crop.top, plan.crop.top + plan.crop.height - 1}) {
+        steady::Point at = frame.source({double(x), double(y)});
+        if (std::isnan(at.x + at.y)) return -INFINITY;
+        least = std::min({least, at.x, at.y, width - 1 - at.x, height - 1 - at.y});
+      }
+    }
+  }
+
+  return least;
+}
+
+static bool is_identical(const steady::Plan &a, const steady::Plan &b) {
+  auto is_same = [](const steady::Frame &x, const steady::Frame &y) {
+    return x.status == y.status && !std::memcmp(&x.transform, &y.transform, sizeof x.transform);
+  };
+
+  return std::equal(a.frames.begin(), a.frames.end(), b.frames.begin(), b.frames.end(), is_same);
+}
+
+static void a_walk_is_steadied_and_its_pan_survives() {
+  for (Point pan : {Point{0, 0}, Point{2, 0}, Point{-15, 4}, Point{60, 0}}) {
+    Path path = walk(300, pan);
+    steady::Plan plan = film(path, as_it_is).steady(0.08);
+    Path seen = as_seen(path, plan);
+
+    EXPECT(plan.frames.size() == 300 && flagged(plan).empty());
+    EXPECT(shake(seen, 0, 299) < shake(path, 0, 299) / 20);
+    EXPECT(std::abs(seen[299].aim - seen[0].aim - pan * 299.0) < 25);
+    for (int i = 30; i < 270; i++) EXPECT(std::abs(seen[i + 1].aim - seen[i].aim - pan) < 0.6);
+  }
+}
+
+static void a_zoom_survives() {
+  Path path = walk(300);
+  for (int i = 0; i < 300; i++) path[i].zoom = std::pow(1.002, i);
+  Path seen = as_seen(path, film(path, as_it_is).steady(0.08));
+
+  EXPECT(shake(seen, 0, 299) < shake(path, 0, 299) / 20);
+  for (int i = 0; i < 300; i++) EXPECT(std::abs(seen[i].zoom - path[i].zoom) < 1e-9);
+}
+
+static void a_bus_does_not_drag_the_picture() {
+  Path path = walk(240, 3.0);
+  Path without = as_seen(path, film(path, as_it_is).steady(0.08));
+  for (double speed : {4.0, -25.0, 120.0}) {
+    // The bus enters, comes to have 98 of the 200 points, and leaves.
+    auto cross = [&](int frame, Tracker &tracker) {
+      tracker.on_bus = std::clamp(180 - 3 * std::abs(frame - 120), 0, 98);
+      tracker.bus_speed = speed;
+    };
+
+    steady::Plan plan = film(path, cross).steady(0.08);
+    Path with = as_seen(path, plan);
+    EXPECT(flagged(plan).empty());
+    for (int i = 0; i < 240; i++) EXPECT(std::abs(with[i].aim - without[i].aim) < 1);
+  }
+}
+
+static void no_corner_is_blank_though_shake_has_to_stay() {
+  Path path = walk(200, 5.0, /*roughness=*/12);
+  steady::Clip clip = film(path, as_it_is);
+  double shake_left = shake(path, 0, 199);
+  for (double edge : {0.002, 0.02, 0.1}) {
+    steady::Plan plan = clip.steady(edge);
+    EXPECT(0 <= clearance(plan) && clearance(plan) < 1);
+
+    // Each larger crop takes out more.
+    double with_this_crop = shake(as_seen(path, plan), 0, 199);
+    EXPECT(with_this_crop < shake_left);
+    shake_left = with_this_crop;
+  }
+
+  EXPECT(clearance(clip.steady(0)) == 0 && clearance(clip.steady(0.499)) >= 0);
+}
+
+static void the_next_shot_does_not_inherit_a_pan() {
+  Path path = walk(120, 20.0);
+  for (const Camera &camera : walk(120)) path.push_back(camera);
+
+  // Across the cut, a tracker either loses its points or matches them to anything.
+  for (bool loses_points : {true, false}) {
+    auto cut = [&](int frame, Tracker &tracker) {
+      tracker.points = frame == 120 && loses_points ? 2 : 200;
+      tracker.noise = frame == 120 ? 200 : 0.3;
+    };
+
+    steady::Plan plan = film(path, cut).steady(0.08);
+    Path seen = as_seen(path, plan);
+    EXPECT(flagged(plan) == std::vector<int>{120});
+    EXPECT(shake(seen, 120, 239) < shake(path, 120, 239) / 20);
+    for (int i = 90; i < 119; i++) EXPECT(std::abs(seen[i + 1].aim - seen[i].aim - 20.0) < 1.5);
+    for (int i = 120; i < 150; i++) EXPECT(std::abs(seen[i + 1].aim - seen[i].aim) < 1.5);
+  }
+}
+
+static void the_export_matches_the_preview() {
+  Path path = walk(120, 4.0);
+  auto with_bus = [](int, Tracker &tracker) { tracker.on_bus = 70; };
+  steady::Clip clip = film(path, with_bus, 7);
+  steady::Plan preview = clip.steady(0.05);
+
+  // Neither other settings in between, nor other threads at the same time, change anything.
+  clip.steady(0.2, 30);
+  std::vector<std::future<steady::Plan>> exports;
+  for (int i = 0; i < 3; i++) {
+    exports.push_back(std::async(std::launch::async, [&] { return clip.steady(0.05); }));
+    exports.push_back(
+        std::async(std::launch::async, [&] { return film(path, with_bus, 7).steady(0.05); }));
+  }
+
+  for (auto &each : exports) EXPECT(is_identical(each.get(), preview));
+  EXPECT(!is_identical(film(path, with_bus, 8).steady(0.05), preview));
+}
+
+static void bad_settings_throw() {
+  EXPECT(throws<std::invalid_argument>([] { steady::Clip(0, height, 1); }));
+  steady::Clip clip(width, height, 1);
+  EXPECT(throws<std::invalid_argument>([&] { clip.steady(NAN); }));
+  EXPECT(throws<std::invalid_argument>([&] { clip.steady(0.1, 1); }));
+
+  clip.add_frame({});
+  steady::Clip moved = std::move(clip);
+  EXPECT(moved.steady(0.1).frames.at(1).status == steady::Status::too_few_points);
+}
+
+static std::atomic<bool> is_out_of_memory;
+
+static const steady_Allocator allocator = {
+    [](size_t size) { return is_out_of_memory ? nullptr : std::malloc(size); },
+    [](size_t size) { return is_out_of_memory ? nullptr : std::calloc(size, 1); },
+    [](void *block, size_t size) { return is_out_of_memory ? nullptr : std::realloc(block, size); },
+    std::free,
+};
+
+static void a_lack_of_memory_throws() {
+  steady::Clip clip = film(walk(10), as_it_is);
+  is_out_of_memory = true;
+  EXPECT(throws<std::bad_alloc>([&] { clip.steady(0.1); }));
+  is_out_of_memory = false;
+  EXPECT(clip.steady(0.1).frames.size() == 10);
+
+  is_out_of_memory = true;
+  EXPECT(throws<std::bad_alloc>([&] { clip.add_frame(Tracker().track({}, {})); }));
+  is_out_of_memory = false;
+  EXPECT(throws<std::bad_optional_access>([&] { clip.steady(0.1); }));
+}
+
+int main() {
+  steady_use_allocator(&allocator);
+  a_walk_is_steadied_and_its_pan_survives();
+  a_zoom_survives();
+  a_bus_does_not_drag_the_picture();
+  no_corner_is_blank_though_shake_has_to_stay();
+  the_next_shot_does_not_inherit_a_pan();
+  the_export_matches_the_preview();
+  bad_settings_throw();
+  a_lack_of_memory_throws();
+  std::printf("%d failed\n", failures);
+  return failures != 0;
+}
