@@ -14,6 +14,9 @@ pub data FrameSize { width: Length, height: Length }
 pub fn FrameSize.center(self) -> Point { vec2(F64(@width - 1) / 2.0, F64(@height - 1) / 2.0) }
 pub fn FrameSize.diagonal(self) -> F64 { vec2(F64(@width), F64(@height)).length() }
 
+// How far a typical pixel is from the center, as a root mean square.
+pub fn FrameSize.radius(self) -> F64 { @diagonal() / 12.0.sqrt() }
+
 // The steadied frame's pixel (x, y) shows the original frame at (xx * x + xy * y + x0,
 // yx * x + yy * y + y0). The fields are in the order of a 2 by 3 matrix's rows.
 pub data Transform { xx: F64, xy: F64, x0: F64, yx: F64, yy: F64, y0: F64 }

@@ -1,6 +1,6 @@
 // How the picture moves from one frame to the next, and the motion that best fits some tracks.
 
-import vectors { Vec2, vec2 }
+import vectors { Vec2, Vec3, vec2, vec3 }
 
 // A position or a displacement in pixels. x grows to the right, and y grows downward.
 pub type Point = Vec2<F64>
@@ -19,6 +19,11 @@ pub fn Motion.of(angle: F64, zoom: F64, shift: Point) -> Motion {
 pub fn Motion.angle(self) -> F64 { @spin.y.atan2(@spin.x) }
 pub fn Motion.zoom(self) -> F64 { @spin.length() }
 pub fn Motion.apply(self, point: Point) -> Point { point.rotate(@spin) + @shift }
+
+// Returns the shift, and then how far the turn moves a point that's `radius` from the origin.
+pub fn Motion.in_pixels(self, radius: F64) -> Vec3<F64> {
+  vec3(@shift.x, @shift.y, @angle() * radius)
+}
 
 // Returns the square of the distance between where a track ends and where this motion takes it.
 pub fn Motion.squared_miss(self, track: Track) -> F64 {

@@ -24,7 +24,7 @@ pub fn corrections(moves: [Motion?], crop: Crop, period: Period) -> List<Correct
   (across, down) = crop.limits()
     else return List.filled(moves.size + 1, Correction { shift: vec2(0.0, 0.0), sin: 0.0 })
 
-  radius = crop.frame.diagonal() / 12.0.sqrt()
+  radius = crop.frame.radius()
   var cost = Cost.new(moves.size + 1, radius, walls(across, down, radius), period)
   var run = List<Motion>()
   for frame, move in moves {
@@ -86,10 +86,7 @@ fn Cost.strain(self, before: [Motion], after: [Motion]) -> F64 {
   strain
 }
 
-fn Cost.pace(self, moves: [Motion]) -> Block {
-  trend = motion.trend(moves)
-  vec3(trend.shift.x, trend.shift.y, trend.angle() * @radius)
-}
+fn Cost.pace(self, moves: [Motion]) -> Block { motion.trend(moves).in_pixels(@radius) }
 
 // With points as complex numbers, the steadied picture's velocity is `c1 - spin * c0 - shift`,
 // where c0 and c1 are the corrections of this frame and the next. This term leaves the zoom out of

@@ -4,6 +4,7 @@
 import random
 import ./consensus { Doubt }
 import ./crop { Crop, FrameSize, Length, Rect, Transform, is_rigid }
+import ./gaps
 import ./motion { Motion, Point, Track }
 import ./smoothing { Period, corrections }
 
@@ -129,7 +130,7 @@ export fn Clip.steady(self, edge: F64, smoothing: Int) -> Plan fails Problem use
   kept = Crop.of(@size, edge)
 
   moves = @estimates.map(estimate => if estimate is :found(move) { some(move) } else { none })
-  fixes = corrections(moves, kept, period)
+  fixes = corrections(gaps.bridge(moves, period / 2, @size.radius()), kept, period)
   frames = List.filled_by(fixes.size, i => Frame {
     transform: kept.transform(fixes[i]),
     status: if i == 0 { :first } else { @estimates[i - 1].status() },

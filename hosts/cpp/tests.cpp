@@ -151,6 +151,20 @@ static void the_next_shot_does_not_inherit_a_pan() {
   }
 }
 
+static void blur_at_each_footfall_does_not_bring_the_sway_back() {
+  Path path = walk(300, 5.0);
+  auto blur = [](int frame, Tracker &tracker) { tracker.points = frame % 15 == 0 ? 0 : 200; };
+  steady::Plan plan = film(path, blur).steady(0.08);
+  Path seen = as_seen(path, plan);
+
+  EXPECT(flagged(plan).size() == 19);
+  for (int i = 45; i < 255; i++) {
+    // A flagged frame keeps its own shake, and gains next to none.
+    double own = plan.frames[i].is_flagged() ? std::abs(path[i].aim - path[i - 1].aim - 5.0) : 0;
+    EXPECT(std::abs(seen[i].aim - seen[i - 1].aim - 5.0) < own + 1);
+  }
+}
+
 static void the_export_matches_the_preview() {
   Path path = walk(120, 4.0);
   auto with_bus = [](int, Tracker &tracker) { tracker.on_bus = 70; };
@@ -210,6 +224,7 @@ int main() {
   a_bus_does_not_drag_the_picture();
   no_corner_is_blank_though_shake_has_to_stay();
   the_next_shot_does_not_inherit_a_pan();
+  blur_at_each_footfall_does_not_bring_the_sway_back();
   the_export_matches_the_preview();
   bad_settings_throw();
   a_lack_of_memory_throws();
