@@ -2,6 +2,7 @@
 // It stands in for the video tool's decoder and tracker.
 #pragma once
 
+#include <algorithm>
 #include <cmath>
 #include <complex>
 #include <random>
@@ -44,11 +45,19 @@ inline Path walk(int frames, Point pan = 0, double roughness = 1) {
   return path;
 }
 
+// Returns the distance in meters to a point that's a fraction of the way down the frame. Houses and
+// trees are at any depth, and the road comes closer toward the bottom.
+inline double depth(double down, double chance) {
+  double house = 5 * std::pow(20.0, chance);
+  return down > 0.5 ? std::min(house, 2 / (down - 0.5)) : house;
+}
+
 struct Tracker {
   int points = 200;
   double noise = 0.3;  // In pixels.
   int on_bus = 0;      // This many of the points are on a bus, in the frame's lower half.
   double bus_speed = 25;
+  double step = 0;     // How far the camera walks forward each frame, in meters.
   std::mt19937 rng{2};
 
   std::vector<steady::Track> track(const Camera &from, const Camera &to) {
@@ -60,6 +69,7 @@ struct Tracker {
       double down = is_on_bus ? 0.5 + 0.5 * unit(rng) : unit(rng);
       Point before{(width - 1) * unit(rng), (height - 1) * down};
       Point after = to.to_frame(from.to_scene(before) + (is_on_bus ? bus_speed : 0));
+      if (step != 0) after += (after - center) * step / depth(down, unit(rng));
       after += noise * Point{normal(rng), normal(rng)};
       tracks.push_back({{before.real(), before.imag()}, {after.real(), after.imag()}});
     }

@@ -51,7 +51,7 @@ static std::vector<int> flagged(const steady::Plan &plan) {
   return frames;
 }
 
-// Returns how close any corner of the crop comes to the frame's edge, which is negative if it's past.
+// Returns how close any corner of the crop comes to the frame's edge. It's negative if one is past.
 static double clearance(const steady::Plan &plan) {
   double least = INFINITY;
   for (const steady::Frame &frame : plan.frames) {
@@ -95,6 +95,15 @@ static void a_zoom_survives() {
 
   EXPECT(shake(seen, 0, 299) < shake(path, 0, 299) / 20);
   for (int i = 0; i < 300; i++) EXPECT(std::abs(seen[i].zoom - path[i].zoom) < 1e-9);
+}
+
+static void a_street_with_depth_is_steadied() {
+  Path path = walk(300);
+  auto forward = [](int, Tracker &tracker) { tracker.step = 0.05, tracker.on_bus = 60; };
+  steady::Plan plan = film(path, forward).steady(0.08);
+
+  EXPECT(flagged(plan).empty());
+  EXPECT(shake(as_seen(path, plan), 0, 299) < shake(path, 0, 299) / 10);
 }
 
 static void a_bus_does_not_drag_the_picture() {
@@ -184,6 +193,24 @@ static void the_export_matches_the_preview() {
   EXPECT(!is_identical(film(path, with_bus, 8).steady(0.05), preview));
 }
 
+// Walking forward is a zoom in every frame, which over an hour comes to far more than 1e100.
+static void an_hour_ends_as_steady_as_it_began() {
+  const int frames = 30 * 3600;
+  Path path = walk(frames, 1.0);
+  auto forward = [](int, Tracker &tracker) { tracker.step = 0.05; };
+  steady::Plan plan = film(path, forward).steady(0.03);
+  Path seen = as_seen(path, plan);
+
+  EXPECT(flagged(plan).empty() && clearance(plan) >= 0);
+  EXPECT(shake(seen, frames - 300, frames - 1) < shake(path, frames - 300, frames - 1) / 10);
+}
+
+static void a_track_for_every_pixel_will_do() {
+  Path path = walk(2);
+  auto dense = [](int, Tracker &tracker) { tracker.points = width * height; };
+  EXPECT(flagged(film(path, dense).steady(0.08)).empty());
+}
+
 static void bad_settings_throw() {
   EXPECT(throws<std::invalid_argument>([] { steady::Clip(0, height, 1); }));
   steady::Clip clip(width, height, 1);
@@ -221,11 +248,14 @@ int main() {
   steady_use_allocator(&allocator);
   a_walk_is_steadied_and_its_pan_survives();
   a_zoom_survives();
+  a_street_with_depth_is_steadied();
   a_bus_does_not_drag_the_picture();
   no_corner_is_blank_though_shake_has_to_stay();
   the_next_shot_does_not_inherit_a_pan();
   blur_at_each_footfall_does_not_bring_the_sway_back();
   the_export_matches_the_preview();
+  an_hour_ends_as_steady_as_it_began();
+  a_track_for_every_pixel_will_do();
   bad_settings_throw();
   a_lack_of_memory_throws();
   std::printf("%d failed\n", failures);
