@@ -33,12 +33,13 @@ pub fn camera_motion(tracks: [Track], diagonal: F64, edit rng: random.Rng) -> Mo
   sample = best_sample(tracks, edit rng) else fail :too_clustered
   best = refit(sample, tracks)
 
-  if best.squared_radius.sqrt() > tolerance(diagonal) or not is_plausible(best.motion) {
-    fail :no_consensus
-  }
+  if best.squared_radius.sqrt() > tolerance(diagonal) { fail :no_consensus }
 
-  if is_clustered(supporters(best, tracks), diagonal) { fail :too_clustered }
-  best.motion
+  background = inliers(best, tracks)
+  found = motion.fit(background) else fail :too_clustered
+  if not is_plausible(found) { fail :no_consensus }
+  if is_clustered(background, diagonal) { fail :too_clustered }
+  found
 }
 
 // Returns none if each sample's two tracks started in the same place.
@@ -71,18 +72,26 @@ fn refit(sample: Candidate, tracks: [Track]) -> Candidate {
 }
 
 fn candidate(guess: Motion, tracks: [Track]) -> Candidate {
-  var misses = tracks.map(track => guess.squared_miss(track))
-  last = majority(tracks.size) - 1
-  sorted.select_nth(edit misses, last, (a, b) => a < b)
-  Candidate { motion: guess, squared_radius: misses[last] }
+  Candidate { motion: guess, squared_radius: nth_miss(guess, tracks, majority(tracks.size) - 1) }
 }
 
-fn Candidate.is_supported_by(self, track: Track) -> Bool {
-  @motion.squared_miss(track) <= @squared_radius
+// A bare majority leaves out good tracks, and makes a noisy fit. This adds all that miss by no more
+// than the tracker's noise explains. That's judged from the closest quarter, which is well within
+// the background even when a bus has nearly half.
+fn inliers(best: Candidate, tracks: [Track]) -> List<Track> {
+  noise = 9.0 * nth_miss(best.motion, tracks, tracks.size / 4)
+  supporters(Candidate { ..best, squared_radius: max(best.squared_radius, noise) }, tracks)
 }
 
 fn supporters(best: Candidate, tracks: [Track]) -> List<Track> {
-  tracks.filter(track => best.is_supported_by(track))
+  tracks.filter(track => best.motion.squared_miss(track) <= best.squared_radius)
+}
+
+// Returns the squared miss that n others are less than.
+fn nth_miss(guess: Motion, tracks: [Track], n: Size) -> F64 {
+  var misses = tracks.map(track => guess.squared_miss(track))
+  sorted.select_nth(edit misses, n, (a, b) => a < b)
+  misses[n]
 }
 
 fn majority(count: Size) -> Size { count / 2 + 1 }

@@ -31,11 +31,19 @@ fn worst_error(found: Motion, truth: Motion) -> F64 {
   corners.map(c => (found.apply(c) - truth.apply(c)).length()).max() else panic("no corners")
 }
 
-test "noisy tracks give the camera's motion to within a fraction of a pixel" (seed: u32) {
+fn error_with_noise(seed: u32) -> F64 {
   var rng = random.new(seed)
   truth = any_camera_move(edit rng)
   found = camera_motion(invent(truth, whole, 200, 0.3, edit rng), diagonal, edit rng)
-  expect worst_error(found, truth) < 0.4
+  worst_error(found, truth)
+}
+
+test "noisy tracks give the camera's motion to within a fraction of a pixel" (seed: u32) {
+  expect error_with_noise(seed) < 0.4
+}
+
+test "a case that a fit of only the closest half got wrong" {
+  expect error_with_noise(1691405773) < 0.4
 }
 
 test "with exact tracks, a majority of one outvotes a bus at any speed" (seed: u32, size: u8) {
