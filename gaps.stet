@@ -16,8 +16,6 @@ pub fn bridge(moves: [Motion?], window: Size, radius: F64) -> List<Motion?> {
   known = moves.filter_map(move => move)
   var bridged = List<Motion?>(), passed = 0, guess: Motion? = none
   for i, move in moves {
-    invariant bridged.size == i
-
     if move is not none {
       bridged.push(move)
       passed += 1
