@@ -59,7 +59,7 @@ An hour at 30 frames a second with 200 tracks a frame takes about 9 seconds to a
 For any tracks and settings, in every plan that's returned:
 - **No blank corner shows.** Every pixel of the crop, in every frame, comes from inside the original frame. That's for the transform worked out in doubles, rounding included.
 - **No more is lost than you chose.** The crop cuts at most `edge` from each side, and no transform zooms, stretches or mirrors.
-- **Every frame is there,** with the status that it got when it was added. One with fewer than 8 tracks is flagged.
+- **Every frame is there,** with the status that it got when it was added. One with fewer than 8 tracks gets `too_few_points`.
 
 Settings are refused exactly when they're out of range. The compiler also checks that the library uses no clock, file or outside randomness, so a plan depends only on the tracks, the seed and the settings.
 
