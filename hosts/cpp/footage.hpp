@@ -78,6 +78,30 @@ struct Tracker {
   }
 };
 
+// A camera that moves by `pace(i)` into each frame i, from 1 to `last`.
+template <class Pace>
+Path slide(int last, Pace pace) {
+  Path path(1);
+  for (int i = 1; i <= last; i++) path.push_back({path.back().aim + Point(pace(i))});
+  return path;
+}
+
+// Returns exact tracks from a grid of points to `follow(point)`, but none that leave the frame.
+template <class Follow>
+std::vector<steady::Track> grid(Follow follow) {
+  std::vector<steady::Track> tracks;
+  for (double y = 60; y < height; y += 120) {
+    for (double x = 60; x < width; x += 120) {
+      Point end = follow(Point{x, y});
+      if (end.real() < 0 || end.real() > width - 1) continue;
+      if (end.imag() < 0 || end.imag() > height - 1) continue;
+      tracks.push_back({{x, y}, {end.real(), end.imag()}});
+    }
+  }
+
+  return tracks;
+}
+
 // Returns the camera that would have filmed the steadied clip.
 inline Path as_seen(const Path &path, const steady::Plan &plan) {
   Path seen;
@@ -103,6 +127,19 @@ inline double shake(const Path &path, int first, int last) {
   }
 
   return std::sqrt(sum / (last - first - 1));
+}
+
+// Returns how far the view at the picture's center moves into a frame.
+inline double pace(const Path &path, int i) { return std::abs(path[i].aim - path[i - 1].aim); }
+
+// Returns the largest change of pace between two neighbors among some frames.
+inline double worst_jolt(const Path &path, int first, int last) {
+  double worst = 0;
+  for (int i = first; i < last; i++) {
+    worst = std::max(worst, std::abs(pace(path, i + 1) - pace(path, i)));
+  }
+
+  return worst;
 }
 
 }  // namespace footage

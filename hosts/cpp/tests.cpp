@@ -174,6 +174,57 @@ static void blur_at_each_footfall_does_not_bring_the_sway_back() {
   }
 }
 
+static std::vector<steady::Track> grid_into(const Path &path, int i) {
+  return grid([&](Point start) { return path[i].to_frame(path[i - 1].to_scene(start)); });
+}
+
+// Steadies a path whose tracks are exact, apart from some frames that have none.
+static Path seen_without(const Path &path, const std::vector<int> &lost) {
+  steady::Clip clip(width, height, 1);
+  for (int i = 1; i < int(path.size()); i++) {
+    bool is_lost = std::count(lost.begin(), lost.end(), i) > 0;
+    clip.add_frame(is_lost ? std::vector<steady::Track>{} : grid_into(path, i));
+  }
+
+  steady::Plan plan = clip.steady(0.08);
+  EXPECT(flagged(plan) == lost && clearance(plan) >= 0);
+  return as_seen(path, plan);
+}
+
+static void lost_frames_add_no_lurch_to_a_pan() {
+  std::vector<std::vector<int>> choices = {
+      {75}, {70, 72}, {66, 68, 70, 72}, {70, 71, 72, 73, 74, 75, 76, 77, 78, 79, 80}};
+  for (Point heading : {Point{1, 0}, Point{0, 1}}) {
+    auto peak = [&](int i) { return heading * (4.0 * std::max(0, 15 - std::abs(i - 75))); };
+    Path path = slide(150, peak);
+    for (const auto &lost : choices) EXPECT(worst_jolt(seen_without(path, lost), 1, 150) <= 10);
+  }
+}
+
+static void a_mostly_lost_pan_does_not_stall_where_it_is_tracked() {
+  Path path = slide(160, [](int i) { return 61 <= i && i <= 100 ? 70.0 : 0.0; });
+  std::vector<int> lost;
+  for (int i = 61; i <= 100; i++) {
+    if (i != 70 && i != 80 && i != 90) lost.push_back(i);
+  }
+
+  EXPECT(worst_jolt(seen_without(path, lost), 61, 100) <= 10);
+}
+
+static void both_shots_keep_their_pace_at_a_cut() {
+  Path path = slide(239, [](int i) { return i < 120 ? 20.0 : 0.0; });
+  std::mt19937 rng(1);
+  std::uniform_real_distribution<double> unit;
+  auto anywhere = [&](Point) { return Point{(width - 1) * unit(rng), (height - 1) * unit(rng)}; };
+  steady::Clip clip(width, height, 1);
+  for (int i = 1; i <= 239; i++) clip.add_frame(i == 120 ? grid(anywhere) : grid_into(path, i));
+
+  steady::Plan plan = clip.steady(0.08);
+  Path seen = as_seen(path, plan);
+  EXPECT(flagged(plan) == std::vector<int>{120});
+  for (int i = 1; i <= 239; i++) EXPECT(i == 120 || std::abs(pace(seen, i) - pace(path, i)) <= 1.5);
+}
+
 static void the_export_matches_the_preview() {
   Path path = walk(120, 4.0);
   auto with_bus = [](int, Tracker &tracker) { tracker.on_bus = 70; };
@@ -253,6 +304,9 @@ int main() {
   no_corner_is_blank_though_shake_has_to_stay();
   the_next_shot_does_not_inherit_a_pan();
   blur_at_each_footfall_does_not_bring_the_sway_back();
+  lost_frames_add_no_lurch_to_a_pan();
+  a_mostly_lost_pan_does_not_stall_where_it_is_tracked();
+  both_shots_keep_their_pace_at_a_cut();
   the_export_matches_the_preview();
   an_hour_ends_as_steady_as_it_began();
   a_track_for_every_pixel_will_do();
