@@ -1,4 +1,5 @@
-import vectors { vec2 }
+import math { tau }
+import vectors { Vec3, vec2, vec3 }
 
 // A grid of points over a 640 by 360 frame, which all move by `shift`.
 fn grid(shift: Point) -> List<Track> {
@@ -80,4 +81,103 @@ test "the wildest moves give a plan" (size: FrameSize, seed: u64, percent: u8, p
   }
 
   expect clip.steady(F64(percent % 50) / 100.0, period).frames.size == 13
+}
+
+// The tests below give a clip its exact moves, since they're about what's made of the lost ones.
+
+const hd = FrameSize { width: 1920, height: 1080 }
+
+// A camera's shift across, its shift down, and its roll times the frame's radius. So all three are
+// in pixels.
+type Pose = Vec3<F64>
+
+fn turned(point: Point, roll: F64) -> Point {
+  point.rotate(vec2((roll / hd.radius()).cos(), (roll / hd.radius()).sin()))
+}
+
+// Returns the pace into each frame but the first, once a clip with the given ones is steadied.
+fn steadied(paces: [Pose], is_lost: [Bool], edge: F64, smoothing: Int) -> List<Pose> {
+  var clip = Clip.new(hd.width, hd.height, 1), poses: List<Pose> = [Vec3.zero()]
+  for i, pace in paces {
+    poses.push(poses[i] + pace)
+    move = Motion.of(pace.z / hd.radius(), 1.0, turned(-pace.xy(), poses[i + 1].z))
+    clip.estimates.push(if is_lost[i] { :doubted(:too_few_points) } else { :found(move) })
+  }
+
+  center = hd.center()
+  for i, frame in clip.steady(edge, smoothing).frames {
+    t = frame.transform
+    shift = center.rotate(vec2(t.xx, t.yx)) + vec2(t.x0, t.y0) - center
+    poses[i] = poses[i] + Vec3.of(turned(shift, -poses[i].z), -t.yx.asin() * hd.radius())
+  }
+
+  List.filled_by(paces.size, i => poses[i + 1] - poses[i])
+}
+
+fn jolts(paces: [Pose]) -> List<F64> {
+  List.filled_by(paces.size - 1, i => (paces[i + 1] - paces[i]).length())
+}
+
+fn worst_jolt(paces: [Pose]) -> F64 { jolts(paces).max() else panic("no frames") }
+
+// A pan, a tilt, a roll or a slanting pan, which speeds up evenly, may hold its pace, and slows
+// down evenly. It may be under way when the clip starts or ends.
+fn any_pan(edit rng: random.Rng) -> List<Pose> {
+  headings = [vec3(1.0, 0.0, 0.0), vec3(0.0, 1.0, 0.0), vec3(0.0, 0.0, 1.0), vec3(-0.8, 0.6, 0.0)]
+  top = headings[rng.below(4)] * (5.0 + 75.0 * rng.float())
+  (start, rise, fall) = (rng.between(-20, 80), rng.between(5, 40), rng.between(5, 40))
+  end = start + rise + rng.below(2) * rng.below(40) + fall
+  List.filled_by(120, i => {
+    top * min(F64(i - start) / F64(rise), F64(end - i) / F64(fall)).clamp(0.0, 1.0)
+  })
+}
+
+// From a frame or two to nearly all of them, scattered or in stretches.
+fn any_losses(edit rng: random.Rng) -> List<Bool> {
+  (losing, finding) = (0.01.pow(rng.float()), 0.03.pow(rng.float()))
+  var is_lost: List<Bool> = [rng.chance(0.2)]
+  for i in 1..120 {
+    is_lost.push(rng.chance(if is_lost[i - 1] { 1.0 - finding } else { losing }))
+  }
+
+  is_lost
+}
+
+// Adds a sway of `period` frames, which changes the pace by up to `size` pixels.
+fn swayed(paces: [Pose], size: F64, period: Int, edit rng: random.Rng) -> List<Pose> {
+  (phase, slant) = (tau * rng.float(), tau * rng.float())
+  List.filled_by(paces.size, i => {
+    paces[i]
+      + vec3(slant.cos(), slant.sin(), 0.0) * (size * (phase + tau * F64(i) / F64(period)).sin())
+  })
+}
+
+test "whichever frames are lost, no pan, tilt or roll gains a lurch" (seed: u32) {
+  var rng = random.new(seed)
+  (filmed, is_lost) = (any_pan(edit rng), any_losses(edit rng))
+  (edge, smoothing) = each((0.08, 90), (0.01, 90), (0.08, 10), (0.2, 400))
+  expect worst_jolt(steadied(filmed, is_lost, edge, smoothing)) <= 2.5 * worst_jolt(filmed)
+}
+
+test "in a shaky pan, lost frames add no more than their shake to that" (seed: u32) {
+  var rng = random.new(seed)
+  filmed = swayed(any_pan(edit rng), 4.0, rng.between(6, 30), edit rng)
+  seen = steadied(filmed, any_losses(edit rng), 0.08, 90)
+  expect worst_jolt(seen) <= 2.5 * worst_jolt(filmed) + 4.0
+}
+
+test "wherever in a pan a cut comes, the shot on its other side keeps its own pace" (seed: u32) {
+  var rng = random.new(seed)
+  (pan, own) = (any_pan(edit rng)[..rng.between(50, 120)], vec3(each(0.0, -12.0), 0.0, 0.0))
+  var filmed = pan + List.filled(60, own)
+  var is_lost = List.filled_by(filmed.size, i => i == pan.size)
+  ends_with_pan = each(false, true)
+  if ends_with_pan {
+    filmed.reverse()
+    is_lost.reverse()
+  }
+
+  seen = steadied(filmed, is_lost, 0.08, 90)
+  other = if ends_with_pan { seen[..60] } else { seen[pan.size..] }
+  for pace in other { expect (pace - own).length() <= 1.5 }
 }
