@@ -1,9 +1,7 @@
 # Notes
 
 ## Open questions
-- **Can a scene cut be told from lost tracking?** Not from points alone, so both are flagged alike, and the recovery has to be harmless for both. A tool that knows its cuts gets fully independent shots by making a Clip for each.
-- **What if the bus has most of the points?** The spec promises nothing then. The library takes the majority for the background, and follows it.
-- **How slow can a bus be?** One that moves by little more than the tracker's noise can't be told from the background in two frames, and pulls the picture by part of its own speed. In trials, it had to move about 5 times the noise each frame when it had 30% of the points, and 10 times when it had 49%. Doing better would take tracks that last for several frames.
+None.
 
 ## Rules that must always hold
 1. No blank corner ever shows inside the crop, even if some shake has to stay.
@@ -12,6 +10,8 @@
 4. My deliberate pan is still a pan, and the shake on top of it is gone.
 5. The same clip and seed give the same result, so the export matches the preview.
 6. Every frame gets a transform, and one with too little to go on is flagged.
+7. Steadying never adds a lurch to my pan, whichever frames are flagged.
+8. A scene cut doesn't carry one shot's pan into the next.
 
 ## Other rules
 - The crop is rounded down to whole pixels. If that leaves none in either direction, nothing is steadied.
@@ -19,8 +19,8 @@
 - A frame that's steadied stays at least 0.01 pixels inside the original, and is turned by at most 30 degrees.
 - A track is left out as lost if an end isn't finite, or is more than a whole frame outside the frame.
 - `no_consensus` means that no majority of the tracks is within 3 pixels of one motion, or 1/400 of the diagonal if that's more, or that the motion more than halves or doubles the picture.
-- A pan is eased in and out, so it starts a little early and ends a little late.
+- A pan is eased in and out, so it starts a little early and ends a little late. Beside a flagged frame that isn't bridged, it's eased less or not at all.
 - The correction doesn't jump at a flagged frame. So after a cut, a shot may start slightly off center, and drift back over about a second.
-- A cut between two shots whose paces differ by under half their shake is smoothed over as if they were one.
+- A cut is smoothed over as if the two shots were one when their even paces differ by under half their shake, or when both are mid-pan at about the same pace.
 - The whole clip is planned at once, so a preview of only its first part differs from the export near that part's end. The same tracks in another order count as another clip.
 - If `add_frame` runs out of memory, the clip is lost. If `steady` does, it's kept.

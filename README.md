@@ -41,18 +41,25 @@ hosts/cpp/demo.cpp builds the same way, and steadies an invented walk with a pan
 
 - **A transform goes from the steadied frame to the original.** Warp by it, as OpenCV's `warpAffine` does with `WARP_INVERSE_MAP`, and then keep `plan.crop`. Its six fields are that matrix's rows. The top left pixel's center is (0, 0).
 - **`steady(edge, smoothing)`** takes an edge from 0 up to but not including 0.5. `smoothing` is the length of a sway that's halved, from 2 to 1000 frames. The default of 90 suits 30 frames a second, so double it for 60. You can call it again with other settings, without tracking again.
-- **A flagged frame** still has a safe transform, but keeps the shake of the move into it. Its `status` says why: `too_few_points`, `no_consensus` or `too_clustered`.
+- **A flagged frame** still has a safe transform, but may keep the shake of the move into it. Its `status` says why: `too_few_points`, `no_consensus` or `too_clustered`.
 - **Errors.** Bad settings throw `std::invalid_argument`, and a lack of memory throws `std::bad_alloc`.
 
 An hour at 30 frames a second with 200 tracks a frame takes about 9 seconds to add, and 1 to 4 seconds and under 100 MB to plan, on one core.
+
+## Limits
+- **Where too little is known to tell a pan from shake, the move stays about as it was filmed,** shake included. That's so beside flagged frames where a pan starts, stops or changes its pace unseen, and where too few frames are tracked to show the pace. The steadying fades back in over about a third of `smoothing`, in frames.
+- **A change of pace that's no larger than the shake around it is taken for shake.** A flagged frame there keeps it, as it keeps its own shake.
+- **A cut and lost tracking are flagged alike,** since points alone can't tell them apart. If you know your cuts, make a Clip for each shot, and they'll be fully independent.
+- **A bus with most of the points is taken for the background,** and the picture follows it.
+- **A bus too slow to tell from the tracker's noise may pull the picture a little,** by part of its own speed. In trials, it had to move about 5 times the noise each frame when it had 30% of the points, and 10 times when it had 49%.
 
 ## How it works
 | File | Its job |
 |-|-|
 | steady.stet | The calls that C++ sees, which hosts/cpp/steady.hpp wraps |
 | consensus.stet, motion.stet | Find each frame's turn, zoom and shift by random sample consensus. The winner is the motion that a majority of the tracks agree with most closely |
-| gaps.stet | Bridges flagged frames if the camera's pace is the same on both sides. Otherwise the path starts afresh, as after a cut |
-| smoothing.stet, solver/ | Find the smoothest path that stays within the crop, over the whole clip at once |
+| gaps.stet, pace.stet | Bridge flagged frames if the camera keeps to one pace on both sides, or if a pan goes on across them. Otherwise the path starts afresh, as after a cut |
+| smoothing.stet, solver/ | Find the smoothest path that stays within the crop, over the whole clip at once. Where it starts afresh near a pan, the correction fades out |
 | crop.stet | Makes the transforms |
 
 ## What's proved
@@ -64,6 +71,6 @@ For any tracks and settings, in every plan that's returned:
 Settings are refused exactly when they're out of range. The compiler also checks that the library uses no clock, file or outside randomness, so a plan depends only on the tracks, the seed and the settings.
 
 ## What's only tested
-That the shake goes, that a pan or a zoom survives, that a bus doesn't drag the picture, the recovery after a cut, the other reasons for a flag, and the C++ wrapper, including that it gets the same bits on several threads. All the tests use invented tracks, and none uses real footage.
+That the shake goes, that a pan or a zoom survives, that flagged frames add no lurch, that a bus doesn't drag the picture, the recovery after a cut, the other reasons for a flag, and the C++ wrapper, including that it gets the same bits on several threads. All the tests use invented tracks, and none uses real footage.
 
 That the solver's answer is finite is checked on every call. If it weren't, `steady` would throw `std::runtime_error`.

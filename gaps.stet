@@ -3,48 +3,61 @@
 // Points alone can't tell a cut from a blurred frame. But it only matters if the camera's pace
 // differs on the two sides. If it does, the path is left broken, so that one shot's pan doesn't
 // leak into the next. If it doesn't, the gap is bridged, since short pieces can't be smoothed well.
+// Whatever a bridge misses the filmed move by shows in the picture, so a doubtful one isn't built.
 
 import ./motion { Motion, trend }
+import ./pace { Side }
 
-// Returns the moves, with each gap filled by the camera's pace if that's the same on both sides.
-// Each side is judged by up to `window` of its nearest known moves. `radius` is the frame's.
+// Returns the moves, with each gap filled if the camera's pace carries on across it. Each side is
+// judged by up to `window` of its nearest known moves. `radius` is the frame's.
 pub fn bridge(moves: [Motion?], window: Size, radius: F64) -> List<Motion?> {
   require window >= 1
 
   claim result.size == moves.size
 
-  known = moves.filter_map(move => move)
-  var bridged = List<Motion?>(), passed = 0, guess: Motion? = none
+  var known = List<Size>()
   for i, move in moves {
-    if move is not none {
-      bridged.push(move)
-      passed += 1
-      continue
-    }
+    if move is not none { known.push(i) }
+  }
 
-    is_new_gap = i > 0 and moves[i - 1] is not none
-    if is_new_gap {
-      (before, after) = (known[..passed].last_items(window), known[passed..].first_items(window))
-      guess = shared_pace(before, after, radius)
-    }
+  var bridged = copy moves
+  for k in 1..known.size {
+    (start, end) = (known[k - 1] + 1, known[k])
+    if start == end { continue }
 
-    bridged.push(guess)
+    (first, last) = (known[max(k - window, 0)], known[min(k + window, known.size) - 1])
+    before = Side(moves[first..start].reversed(), radius)
+    after = Side(copy moves[end..=last], radius)
+    fill(edit bridged[start..end], before, after)
   }
 
   bridged
 }
 
-// Returns the pace of two stretches, unless theirs differ by over half the calmer one's shake.
-fn shared_pace(before: [Motion], after: [Motion], radius: F64) -> Motion? {
-  if before.is_empty() or after.is_empty() { return none }
+// Fills a gap with the pace that both sides keep to, or else with an even change from the move
+// before it to the move after it, or else leaves it a break.
+fn fill(edit gap: [Motion?], before: Side, after: Side) {
+  match (before.is_even(), after.is_even()) {
+    (true, true) => {
+      if not before.has_pace_of(after) { return }
 
-  change = trend(after).in_pixels(radius) - trend(before).in_pixels(radius)
-  if change.length() > min(shake(before, radius), shake(after, radius)) / 2.0 { return none }
-  trend(before + after)
+      pace = trend(before.known.reversed() + after.known)
+      if before.ends_near(pace) and after.ends_near(pace) {
+        for edit move in gap { move = pace }
+      } else {
+        join(edit gap, before, after)
+      }
+    }
+    // A pan that doesn't go on across the gap may belong to another shot, and a bridge would ease
+    // it into this one.
+    (false, false) => if not before.ends_at_rest() { join(edit gap, before, after) }
+    (true, false) | (false, true) => {}
+  }
 }
 
-// Returns how far a typical move is from the trend, in pixels.
-fn shake(moves: [Motion], radius: F64) -> F64 {
-  pace = trend(moves).in_pixels(radius)
-  (moves.sum(move => (move.in_pixels(radius) - pace).length_squared()) / F64(moves.size)).sqrt()
+fn join(edit gap: [Motion?], before: Side, after: Side) {
+  if not (before.leads_to(after.edge()) and after.leads_to(before.edge())) { return }
+
+  steps = F64(gap.size + 1)
+  for i in 0..gap.size { gap[i] = before.edge().mix(after.edge(), F64(i + 1) / steps) }
 }

@@ -38,3 +38,29 @@ test "a known move is never changed" (speeds: List<i8?>) {
   bridged = bridge(moves, 3, 600.0)
   for i, move in moves { expect move is none or bridged[i] == move }
 }
+
+fn shift_by(speed: F64) -> Motion? { Motion.of(0.0, 1.0, vec2(speed, 0.0)) }
+
+// A pan that gains 4 pixels a frame up to move 30, and then loses them.
+fn peak() -> List<Motion?> {
+  List.filled_by(61, i => shift_by(4.0 * F64(max(0, 15 - (i - 30).abs()))))
+}
+
+test "a gap in a pan that's speeding up is filled with what was filmed" {
+  var moves = peak()
+  moves[23] = none
+  expect bridge(moves, 45, 600.0) == peak()
+}
+
+test "a gap at a pan's fastest is filled from its neighbors, and not with the pan's average" {
+  var moves = peak()
+  moves[30] = none
+  expect bridge(moves, 45, 600.0)[30] == shift_by(56.0)
+}
+
+test "a gap stays a break unless a pan goes on across it" {
+  (under_way, just_ended) = (peak()[..30], peak()[..47])
+  (slower, about_to_start, still) = (peak()[22..], peak()[13..], List.filled(20, shift_by(0.0)))
+  moves = each(under_way, just_ended) + gap(1) + each(slower, about_to_start, still[..])
+  expect bridge(moves, 45, 600.0) == moves
+}

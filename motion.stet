@@ -20,6 +20,12 @@ pub fn Motion.angle(self) -> F64 { @spin.y.atan2(@spin.x) }
 pub fn Motion.zoom(self) -> F64 { @spin.length() }
 pub fn Motion.apply(self, point: Point) -> Point { point.rotate(@spin) + @shift }
 
+// Returns the turn, zoom and shift that are a share of the way from this motion's to another's.
+pub fn Motion.mix(self, other: Motion, share: F64) -> Motion {
+  angle = @angle() + (other.angle() - @angle()) * share
+  Motion.of(angle, @zoom() + (other.zoom() - @zoom()) * share, @shift.mix(other.shift, share))
+}
+
 // Returns the shift, and then how far the turn moves a point that's `radius` from the origin.
 pub fn Motion.in_pixels(self, radius: F64) -> Vec3<F64> {
   vec3(@shift.x, @shift.y, @angle() * radius)

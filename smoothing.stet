@@ -11,6 +11,7 @@ import math { tau }
 import vectors { vec2, vec3 }
 import ./crop { Correction, Crop, Limit }
 import ./motion { Motion }
+import ./pace { Side }
 import ./solver/least_squares { Block, Squares, Wall }
 
 // A sway that takes this many frames is halved. Faster ones are removed, and slower ones are kept.
@@ -45,11 +46,18 @@ pub fn corrections(moves: [Motion?], crop: Crop, period: Period) -> List<Correct
 
 // A frame's three unknowns are its shift in x and y, and its angle times `radius`, which is how far
 // a typical pixel is from the center. So all three are in pixels.
-type Cost { squares: Squares, radius: F64, walls: List<Wall>, period: Period, lag: F64 }
+type Cost {
+  squares: Squares,
+  frames: Size,
+  radius: F64,
+  walls: List<Wall>,
+  period: Period,
+  lag: F64,
+}
 
 fn Cost.new(frames: Size, radius: F64, take walls: List<Wall>, period: Period) -> Cost {
   lag = (2.0.sqrt() - 1.0).sqrt() * F64(period) / tau
-  Cost { squares: Squares.new(frames), radius, walls, period, lag }
+  Cost { squares: Squares.new(frames), frames, radius, walls, period, lag }
 }
 
 // The weights of velocity and of acceleration. Away from the limits, they keep
@@ -72,6 +80,34 @@ fn Cost.add_run(edit self, start: Size, run: [Motion]) {
   // camera had gone on as it was going.
   @squares.pull_on(start, @pace(run.first_items(@period / 2)) * @tension())
   @squares.pull_on(start + run.size, -@pace(run.last_items(@period / 2)) * @tension())
+
+  end = start + run.size
+  if start > 0 and @needs_anchor(run.first_items(@period / 2)) {
+    for frame in start..=end { @add_anchor(frame, frame - start) }
+  }
+
+  if end < @frames - 1 and @needs_anchor(run.last_items(@period / 2).reversed()) {
+    for frame in start..=end { @add_anchor(frame, end - frame) }
+  }
+}
+
+// The move at a break is shown as it was filmed. So easing a pan beside it would make a lurch
+// there, or after a cut would carry the pan into the next shot. Only a little shake may come off
+// the moves beside it, which are given nearest first.
+fn Cost.needs_anchor(self, moves: [Motion]) -> Bool {
+  side = Side(moves.map(move => some(move)), @radius)
+  not (side.is_even() and side.ends_near(side.pace()))
+}
+
+// Fades the correction out toward a break that's `distance` frames away, by weighing it as if the
+// lag were only a third of that.
+fn Cost.add_anchor(edit self, frame: Size, distance: Size) {
+  lag = (F64(distance) + 0.5) / 3.0
+  if lag >= @lag { return }
+
+  for unknown in 3 * frame..3 * frame + 3 {
+    @squares.add(unknown, [1.0], 0.0, (@lag / lag).powi(4) - 1.0)
+  }
 }
 
 // Returns how many times the crop's room it would take to round off the change of pace between two

@@ -181,3 +181,10 @@ test "wherever in a pan a cut comes, the shot on its other side keeps its own pa
   other = if ends_with_pan { seen[..60] } else { seen[pan.size..] }
   for pace in other { expect (pace - own).length() <= 1.5 }
 }
+
+test "a frame lost at the height of a pan doesn't bring back the shake around it" (seed: u32) {
+  var rng = random.new(seed)
+  pan = List.filled_by(150, i => vec3(F64(max(0, 30 - (i - 75).abs())), 0.0, 0.0))
+  seen = steadied(swayed(pan, 4.0, 10, edit rng), List.filled_by(150, i => i == 75), 0.08, 90)
+  expect worst_jolt(seen[..75]) < 1.0 and worst_jolt(seen[76..]) < 1.0
+}

@@ -1,0 +1,98 @@
+// Tells a pan from shake, in the moves on one side of a frame that had too little to go on.
+
+import vectors { Vec3 }
+import ./motion { Motion, trend }
+
+// A pace that strays by less than this many pixels a frame is as good as even.
+const negligible = 0.1
+
+// How many frames beside a gap show how fast the pace is changing there.
+const nearby = 6
+
+// The moves on one side of a gap, nearest first, and those of them that are known. `radius` is the
+// frame's.
+pub type Side { moves: List<Motion?>, pub readonly known: List<Motion>, radius: F64 }
+  where not known.is_empty()
+
+pub fn Side.new(take moves: List<Motion?>, radius: F64) -> Side {
+  known = moves.filter_map(move => move)
+  Side { moves, known, radius }
+}
+
+pub fn Side.edge(self) -> Motion { @known[0] }
+pub fn Side.pace(self) -> Motion { trend(@known) }
+
+// Whether the camera keeps to one pace, apart from shake.
+pub fn Side.is_even(self) -> Bool {
+  strays = @strays()
+  [0, 1, 2].all(axis => is_shake(strays.map(stray => stray.component(axis))))
+}
+
+// Whether the nearest move is so close to a pace that a step between them isn't a lurch.
+pub fn Side.ends_near(self, pace: Motion) -> Bool {
+  @distance(@edge(), pace) <= 2.0 * @jolt(@moves) + @leeway()
+}
+
+// Whether the pace is changing fast enough, beside the gap, to lead on to a move beyond it. Even
+// one lost frame spans two jolts.
+pub fn Side.leads_to(self, move: Motion) -> Bool {
+  @distance(@edge(), move) <= 3.0 * @jolt(@moves.first_items(nearby)) + @leeway()
+}
+
+pub fn Side.ends_at_rest(self) -> Bool { @edge().in_pixels(@radius).length() <= @leeway() }
+
+// A slow sway strays this far with hardly a jolt. It's 3 pixels in a frame of 1920 by 1080.
+fn Side.leeway(self) -> F64 { @radius / 200.0 }
+
+// Whether two sides' paces differ by no more than half the calmer one's shake.
+pub fn Side.has_pace_of(self, other: Side) -> Bool {
+  @distance(@pace(), other.pace()) <= min(@shake(), other.shake()) / 2.0
+}
+
+// Returns how far a typical move is from the pace, in pixels.
+fn Side.shake(self) -> F64 {
+  (@strays().sum(stray => stray.length_squared()) / F64(@known.size)).sqrt()
+}
+
+fn Side.strays(self) -> List<Vec3<F64>> {
+  pace = @pace().in_pixels(@radius)
+  @known.map(move => move.in_pixels(@radius) - pace)
+}
+
+// Returns the mean change of pace between neighboring frames, or 0 if no two neighbors are known.
+fn Side.jolt(self, moves: [Motion?]) -> F64 {
+  var total = 0.0, count = 0
+  for i in 1..moves.size {
+    if moves[i - 1] is some(first) and moves[i] is some(second) {
+      total += @distance(first, second)
+      count += 1
+    }
+  }
+
+  if count == 0 { 0.0 } else { total / F64(count) }
+}
+
+fn Side.distance(self, a: Motion, b: Motion) -> F64 {
+  (a.in_pixels(@radius) - b.in_pixels(@radius)).length()
+}
+
+// Shake keeps swinging to and fro by its own size. A pan speeds up and slows down, so however large
+// it is, and whichever of its frames are missing, it swings only twice.
+fn is_shake(strays: [F64]) -> Bool {
+  size = (strays.sum(stray => stray * stray) / F64(strays.size)).sqrt()
+  var low = strays[0], high = low, heading = 0, swings = 0
+  for stray in strays {
+    low = min(low, stray)
+    high = max(high, stray)
+    rises = heading != 1 and stray - low > size
+    falls = heading != -1 and high - stray > size
+    if rises or falls {
+      heading = if rises { 1 } else { -1 }
+      low = stray
+      high = stray
+      swings += 1
+    }
+  }
+
+  size <= negligible or swings > 2
+}
