@@ -129,6 +129,42 @@ inline double shake(const Path &path, int first, int last) {
   return std::sqrt(sum / (last - first - 1));
 }
 
+// A pinhole camera that sees 70 degrees across, and turns to the right on the spot. Its path's aims
+// are its angles times its focal length.
+namespace pinhole {
+
+constexpr double focal_length = 1371;
+
+// `degrees(i)` is its angle in each frame i, from 0 to `last`.
+template <class Degrees>
+Path turn(int last, Degrees degrees) {
+  Path path;
+  for (int i = 0; i <= last; i++) path.push_back({degrees(i) * tau / 360 * focal_length});
+  return path;
+}
+
+inline Point follow(const Camera &from, const Camera &to, Point pixel) {
+  double angle = (to.aim - from.aim).real() / focal_length;
+  Point ray = (pixel - center) / focal_length;
+  double ahead = std::cos(angle) + ray.real() * std::sin(angle);
+  Point aside{ray.real() * std::cos(angle) - std::sin(angle), ray.imag()};
+  return center + aside / ahead * focal_length;
+}
+
+// Returns where the center of each steadied frame looks.
+inline Path as_seen(const Path &path, const steady::Plan &plan) {
+  Path seen;
+  for (std::size_t i = 0; i < path.size(); i++) {
+    steady::Point source = plan.frames.at(i).source({center.real(), center.imag()});
+    double aside = focal_length * std::atan((source.x - center.real()) / focal_length);
+    seen.push_back({path[i].aim + Point{aside, source.y - center.imag()}});
+  }
+
+  return seen;
+}
+
+}  // namespace pinhole
+
 // Returns how far the view at the picture's center moves into a frame.
 inline double pace(const Path &path, int i) { return std::abs(path[i].aim - path[i - 1].aim); }
 
@@ -140,6 +176,13 @@ inline double worst_jolt(const Path &path, int first, int last) {
   }
 
   return worst;
+}
+
+// Returns the root mean square of the changes of pace.
+inline double typical_jolt(const Path &path) {
+  double sum = 0;
+  for (int i = 2; i < int(path.size()); i++) sum += std::pow(pace(path, i) - pace(path, i - 1), 2);
+  return std::sqrt(sum / (path.size() - 2));
 }
 
 }  // namespace footage

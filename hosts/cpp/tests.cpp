@@ -225,6 +225,45 @@ static void both_shots_keep_their_pace_at_a_cut() {
   for (int i = 1; i <= 239; i++) EXPECT(i == 120 || std::abs(pace(seen, i) - pace(path, i)) <= 1.5);
 }
 
+// Steadies a pinhole's turn, in which no frame may be flagged. A bus fills the frame below y = 700.
+static Path seen_turning(const Path &path, double bus_speed = 0) {
+  steady::Clip clip(width, height, 1);
+  for (int i = 1; i < int(path.size()); i++) {
+    clip.add_frame(grid([&](Point start) {
+      return pinhole::follow(path[i - 1], path[i], start) + (start.imag() > 700 ? bus_speed : 0);
+    }));
+  }
+
+  steady::Plan plan = clip.steady(0.08);
+  EXPECT(flagged(plan).empty() && clearance(plan) >= 0);
+  return pinhole::as_seen(path, plan);
+}
+
+static Path shaky_turn(double degrees_a_frame) {
+  auto degrees = [&](int i) { return degrees_a_frame * i + 0.25 * std::sin(tau * i / 10); };
+  return pinhole::turn(120, degrees);
+}
+
+static void a_brisk_quarter_turn_is_tracked() {
+  auto degrees = [](int i) { return 45 * (1 - std::cos(tau * std::clamp(i - 60, 0, 45) / 90)); };
+  EXPECT(worst_jolt(seen_turning(pinhole::turn(165, degrees)), 1, 165) <= 10);
+}
+
+static void the_shake_comes_off_a_brisk_turn() {
+  Path path = shaky_turn(3), seen = seen_turning(path);
+  double mean_pace = 0;
+  for (int i = 1; i <= 120; i++) mean_pace += pace(seen, i) / 120;
+
+  EXPECT(typical_jolt(path) > 1.6 && typical_jolt(seen) <= 0.8);
+  EXPECT(std::abs(mean_pace - 71.8) <= 1);
+}
+
+static void a_bus_does_not_drag_a_turn() {
+  Path path = shaky_turn(1), with = seen_turning(path, 25), without = seen_turning(path);
+  EXPECT(typical_jolt(with) <= 0.8);
+  for (int i = 0; i <= 120; i++) EXPECT(std::abs(with[i].aim - without[i].aim) <= 10);
+}
+
 static void the_export_matches_the_preview() {
   Path path = walk(120, 4.0);
   auto with_bus = [](int, Tracker &tracker) { tracker.on_bus = 70; };
@@ -307,6 +346,9 @@ int main() {
   lost_frames_add_no_lurch_to_a_pan();
   a_mostly_lost_pan_does_not_stall_where_it_is_tracked();
   both_shots_keep_their_pace_at_a_cut();
+  a_brisk_quarter_turn_is_tracked();
+  the_shake_comes_off_a_brisk_turn();
+  a_bus_does_not_drag_a_turn();
   the_export_matches_the_preview();
   an_hour_ends_as_steady_as_it_began();
   a_track_for_every_pixel_will_do();
