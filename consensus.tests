@@ -104,3 +104,67 @@ test "tracks in one small patch, or at one point, are too clustered" {
   tracks = invent(any_camera_move(edit rng), patch, 60, 0.3, edit rng)
   expect camera_motion(tracks, diagonal, edit rng) fails :too_clustered
 }
+
+// A pinhole camera that rolls, and then swings on the spot toward `heading`. Angles are in radians.
+data Swing { focal_length: F64, roll: F64, heading: Point, angle: F64 }
+
+// Turns a point's ray in space, and projects it again.
+fn Swing.follow(self, point: Point) -> Point {
+  rolled = point.rotate(vec2(@roll.cos(), @roll.sin()))
+  (along, aside) = (rolled.dot(@heading), @heading.cross(rolled))
+  ray = vec2(@focal_length, along).rotate(vec2(@angle.cos(), -@angle.sin()))
+  (vec2(ray.y, aside) * (@focal_length / ray.x)).rotate(@heading)
+}
+
+// Up to 5 degrees a frame, through a lens that sees 20 to 110 degrees from corner to corner.
+fn any_swing(edit rng: random.Rng) -> Swing {
+  (view, heading) = (20.0 + 90.0 * rng.float(), 360.0 * rng.float())
+  Swing {
+    focal_length: diagonal / 2.0 / (view / 2.0).to_radians().tan(),
+    roll: rng.normal() * 0.01,
+    heading: vec2(heading.to_radians().cos(), heading.to_radians().sin()),
+    angle: (5.0 * rng.float()).to_radians(),
+  }
+}
+
+fn film(swing: Swing, area: Area, count: Size, noise: F64, edit rng: random.Rng) -> List<Track> {
+  List.filled_by(count, _ => {
+    before = area.corner + area.size * vec2(rng.float(), rng.float())
+    Track { before, after: swing.follow(before) + vec2(rng.normal(), rng.normal()) * noise }
+  })
+}
+
+// How far a motion is from a swing, in what's steadied: the shift of the center, and the roll.
+fn swing_error(found: Motion, truth: Swing) -> F64 {
+  shift = found.shift - truth.follow(vec2(0.0, 0.0))
+  max(shift.length(), (found.angle() - truth.roll).abs() * diagonal / 2.0)
+}
+
+test "a swing in any direction, through any lens, is found in a wide or upright frame" (seed: u32) {
+  var rng = random.new(seed)
+  truth = any_swing(edit rng)
+  upright = Area { corner: vec2(-540.0, -960.0), size: vec2(1080.0, 1920.0) }
+  (noise, allowed) = each((0.0, 0.2), (0.3, 0.8))
+  tracks = film(truth, each(whole, upright), 150, noise, edit rng)
+  expect swing_error(camera_motion(tracks, diagonal, edit rng), truth) < allowed
+}
+
+test "a bus with nearly half of the tracks doesn't pull any swing" (seed: u32) {
+  var rng = random.new(seed)
+  truth = any_swing(edit rng)
+  speed = vec2(each(-8.0, 25.0, 80.0), 0.0)
+  bus = film(truth, lower, 90, 0.3, edit rng).map(t => Track { ..t, after: t.after + speed })
+  tracks = film(truth, each(whole, upper), 110, 0.3, edit rng) + bus
+  expect swing_error(camera_motion(tracks, diagonal, edit rng), truth) < 1.5
+}
+
+test "even a few tracks that match at random have no consensus" (seed: u32) {
+  var rng = random.new(seed)
+  points = List.filled_by(2 * each(8, 9, 20), _ => {
+    whole.corner + whole.size * vec2(rng.float(), rng.float())
+  })
+
+  tracks =
+    List.filled_by(points.size / 2, i => Track { before: points[2 * i], after: points[2 * i + 1] })
+  expect camera_motion(tracks, diagonal, edit rng) fails :no_consensus
+}
