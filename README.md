@@ -44,9 +44,10 @@ hosts/cpp/demo.cpp builds the same way, and steadies an invented walk with a pan
 - **A flagged frame** still has a safe transform, but may keep the shake of the move into it. Its `status` says why: `too_few_points`, `no_consensus` or `too_clustered`.
 - **Errors.** Bad settings throw `std::invalid_argument`, and a lack of memory throws `std::bad_alloc`.
 
-An hour at 30 frames a second with 200 tracks a frame takes about 9 seconds to add, and 1 to 4 seconds and under 100 MB to plan, on one core.
+An hour at 30 frames a second with 200 tracks a frame takes 9 to 12 seconds to add, and 1 to 5 seconds and under 100 MB to plan, on one core.
 
 ## Limits
+- **The lens may see up to 110 degrees from corner to corner, and turn up to 5 degrees a frame** in any direction. That's 100 degrees across a 16:9 frame, or 70 across an upright one. You don't give the focal length, but the lens's axis has to be at the frame's center, and a fisheye's distortion isn't allowed for. Beyond that, frames may be flagged.
 - **Where too little is known to tell a pan from shake, the move stays about as it was filmed,** shake included. That's so beside flagged frames where a pan starts, stops or changes its pace unseen, and where too few frames are tracked to show the pace. The steadying fades back in over about a third of `smoothing`, in frames.
 - **A change of pace that's no larger than the shake around it is taken for shake.** A flagged frame there keeps it, as it keeps its own shake.
 - **A cut and lost tracking are flagged alike,** since points alone can't tell them apart. If you know your cuts, make a Clip for each shot, and they'll be fully independent.
@@ -57,7 +58,7 @@ An hour at 30 frames a second with 200 tracks a frame takes about 9 seconds to a
 | File | Its job |
 |-|-|
 | steady.stet | The calls that C++ sees, which hosts/cpp/steady.hpp wraps |
-| consensus.stet, motion.stet | Find each frame's turn, zoom and shift by random sample consensus. The winner is the motion that a majority of the tracks agree with most closely |
+| consensus.stet, motion.stet, lens.stet | Find each frame's turn, zoom and shift, and how the lens bends that shift, by random sample consensus. The winner is the motion that a majority of the tracks agree with most closely |
 | gaps.stet, pace.stet | Bridge flagged frames if the camera keeps to one pace on both sides, or if a pan goes on across them. Otherwise the path starts afresh, as after a cut |
 | smoothing.stet, solver/ | Find the smoothest path that stays within the crop, over the whole clip at once. Where it starts afresh near a pan, the correction fades out |
 | crop.stet | Makes the transforms |
@@ -71,6 +72,6 @@ For any tracks and settings, in every plan that's returned:
 Settings are refused exactly when they're out of range. The compiler also checks that the library uses no clock, file or outside randomness, so a plan depends only on the tracks, the seed and the settings.
 
 ## What's only tested
-That the shake goes, that a pan or a zoom survives, that flagged frames add no lurch, that a bus doesn't drag the picture, the recovery after a cut, the other reasons for a flag, and the C++ wrapper, including that it gets the same bits on several threads. All the tests use invented tracks, and none uses real footage.
+That the shake goes, that a pan or a zoom survives, that flagged frames add no lurch, that a turn through a wide lens is tracked, that a bus doesn't drag the picture, the recovery after a cut, the other reasons for a flag, and the C++ wrapper, including that it gets the same bits on several threads. All the tests use invented tracks, and none uses real footage.
 
 That the solver's answer is finite is checked on every call. If it weren't, `steady` would throw `std::runtime_error`.

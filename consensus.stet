@@ -7,19 +7,26 @@
 
 import random
 import sorted
+import vectors { vec2 }
+import ./lens
 import ./motion { Motion, Track }
 
 // Why some tracks are too little to go on.
 pub type Doubt = too_few_points | no_consensus | too_clustered
 
-// Any two tracks fit some motion, so a majority has to be several more than two to mean anything.
+// Any two tracks fit some motion, and a third may nearly, so a majority has to be more than that.
 const min_tracks = 8
 
-// With a bare majority on the background, one sample in four is all background. The chance that
-// none is comes to 1e-16, and there are enough of them to include some that are far apart.
+// With a bare majority on the background, one sample in eight is all background. The chance that
+// none is comes to 1e-7, and there are enough of them to include some that are far apart.
 const sample_count = 128
 
 const refit_count = 4
+
+// A fit's precision in pixels. A rough one will tell the background from a bus, and only the answer
+// has to be fine.
+const rough = 1.0
+const fine = 0.001
 
 // A motion, and the squared distance within which a majority of the tracks agree with it.
 data Candidate { motion: Motion, squared_radius: F64 }
@@ -30,28 +37,27 @@ pub fn camera_motion(tracks: [Track], diagonal: F64, edit rng: random.Rng) -> Mo
 
   if tracks.size < min_tracks { fail :too_few_points }
 
-  sample = best_sample(tracks, edit rng) else fail :too_clustered
-  best = refit(sample, tracks)
+  sample = best_sample(tracks, diagonal, edit rng) else fail :too_clustered
+  best = refit(sample, tracks, diagonal)
 
   if best.squared_radius.sqrt() > tolerance(diagonal) { fail :no_consensus }
 
   background = inliers(best, tracks)
-  found = motion.fit(background) else fail :too_clustered
+  found = lens.fit(background, diagonal, fine) else fail :too_clustered
   if not is_plausible(found) { fail :no_consensus }
   if is_clustered(background, diagonal) { fail :too_clustered }
   found
 }
 
-// Returns none if each sample's two tracks started in the same place.
-fn best_sample(tracks: [Track], edit rng: random.Rng) -> Candidate? {
+// Returns none if each sample's tracks started in the same place.
+fn best_sample(tracks: [Track], diagonal: F64, edit rng: random.Rng) -> Candidate? {
+  columns = Columns(tracks)
   var best: Candidate? = none
   for _ in 0..sample_count {
-    first = rng.below(tracks.size)
-    second = (first + rng.between(1, tracks.size - 1)) % tracks.size
-    guess = motion.fit([tracks[first], tracks[second]]) else continue
+    guess = lens.fit(three_of(tracks, edit rng), diagonal, rough) else continue
 
     to_beat = best?.squared_radius else F64.infinity()
-    if tracks.count(track => guess.squared_miss(track) < to_beat) >= majority(tracks.size) {
+    if columns.count_within(guess, to_beat) >= majority(tracks.size) {
       best = candidate(guess, tracks)
     }
   }
@@ -59,12 +65,43 @@ fn best_sample(tracks: [Track], edit rng: random.Rng) -> Candidate? {
   best
 }
 
-// Two tracks are a noisy guide, so this fits all that agree with them. It repeats, since that may
+// Two tracks give a turn, a zoom and a shift, and it takes a third to show the lens.
+fn three_of(tracks: [Track], edit rng: random.Rng) -> [Track; 3] {
+  first = rng.below(tracks.size)
+  (step, other) = (rng.between(1, tracks.size - 1), rng.between(1, tracks.size - 2))
+  other_step = if other < step { other } else { other + 1 }
+  [tracks[first], tracks[(first + step) % tracks.size], tracks[(first + other_step) % tracks.size]]
+}
+
+// Trying each sample on every track takes the most time, and in this layout it's vectorized.
+type Columns { x0: List<F64>, y0: List<F64>, x1: List<F64>, y1: List<F64> }
+  where x0.size == y0.size == x1.size == y1.size
+
+fn Columns.new(tracks: [Track]) -> Columns {
+  Columns {
+    x0: tracks.map(track => track.before.x),
+    y0: tracks.map(track => track.before.y),
+    x1: tracks.map(track => track.after.x),
+    y1: tracks.map(track => track.after.y),
+  }
+}
+
+simd fn Columns.count_within(self, guess: Motion, squared_radius: F64) -> Int {
+  var count = 0
+  for i in 0..@x0.size {
+    track = Track { before: vec2(@x0[i], @y0[i]), after: vec2(@x1[i], @y1[i]) }
+    count += Int(guess.squared_miss(track) < squared_radius)
+  }
+
+  count
+}
+
+// Three tracks are a noisy guide, so this fits all that agree with them. It repeats, since that may
 // change which ones do.
-fn refit(sample: Candidate, tracks: [Track]) -> Candidate {
+fn refit(sample: Candidate, tracks: [Track], diagonal: F64) -> Candidate {
   var best = sample
   for _ in 0..refit_count {
-    better = motion.fit(supporters(best, tracks)) else break
+    better = lens.fit(supporters(best, tracks), diagonal, rough) else break
     best = candidate(better, tracks)
   }
 
@@ -97,7 +134,7 @@ fn nth_miss(guess: Motion, tracks: [Track], n: Size) -> F64 {
 fn majority(count: Size) -> Size { count / 2 + 1 }
 
 // How far, in pixels, a track may be from a motion that it agrees with. This allows for a tracker's
-// noise, and in a large frame for parallax and the lens.
+// noise, and in a large frame for parallax and a lens's distortion.
 fn tolerance(diagonal: F64) -> F64 { max(3.0, diagonal / 400.0) }
 
 // No lens halves or doubles the picture in one frame, but a tracker that has failed can seem to,

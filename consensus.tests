@@ -168,3 +168,10 @@ test "even a few tracks that match at random have no consensus" (seed: u32) {
     List.filled_by(points.size / 2, i => Track { before: points[2 * i], after: points[2 * i + 1] })
   expect camera_motion(tracks, diagonal, edit rng) fails :no_consensus
 }
+
+test "a swing through a wide lens that a rough fit got wrong" {
+  var rng = random.new(u32(845704424))
+  truth = any_swing(edit rng)
+  found = camera_motion(film(truth, whole, 150, 0.0, edit rng), diagonal, edit rng)
+  expect swing_error(found, truth) < 0.01
+}

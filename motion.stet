@@ -8,9 +8,13 @@ pub type Point = Vec2<F64>
 // Where one feature was in the frame before, and where it is in this one.
 pub data Track { before: Point, after: Point }
 
-// A similarity: a turn and a zoom about the origin, and then a shift. `spin` is the turn's cosine
-// and sine, times the zoom.
-pub data Motion { spin: Point, shift: Point }
+// A turn and a zoom about the origin, and then a shift. `spin` is the turn's cosine and sine, times
+// the zoom.
+//
+// If the shift comes from swinging the camera, the picture spreads on the side that's leaving and
+// gathers on the other. `bend` is then one over the square of the focal length, and the origin is
+// the frame's center. It's 0 for a picture that slides as a whole.
+pub data Motion { spin: Point, shift: Point, bend: F64 = 0.0 }
 
 pub fn Motion.of(angle: F64, zoom: F64, shift: Point) -> Motion {
   Motion { spin: vec2(angle.cos(), angle.sin()) * zoom, shift }
@@ -18,7 +22,11 @@ pub fn Motion.of(angle: F64, zoom: F64, shift: Point) -> Motion {
 
 pub fn Motion.angle(self) -> F64 { @spin.y.atan2(@spin.x) }
 pub fn Motion.zoom(self) -> F64 { @spin.length() }
-pub fn Motion.apply(self, point: Point) -> Point { point.rotate(@spin) + @shift }
+
+pub fn Motion.apply(self, point: Point) -> Point {
+  (spun, half) = (point.rotate(@spin), @shift * 0.5)
+  (spun + half) * (1.0 / (1.0 - @bend * @shift.dot(spun))) + half
+}
 
 // Returns the turn, zoom and shift that are a share of the way from this motion's to another's.
 pub fn Motion.mix(self, other: Motion, share: F64) -> Motion {
@@ -42,8 +50,8 @@ pub fn spread(tracks: [Track]) -> F64 {
   tracks.sum(track => (track.before - center).length_squared())
 }
 
-// Returns the motion with the least sum of squared misses. Returns none if the tracks all start
-// within about a pixel of each other, since they then say nothing of a turn or a zoom.
+// Returns the unbent motion with the least sum of squared misses. Returns none if the tracks all
+// start within about a pixel of each other, since they then say nothing of a turn or a zoom.
 pub fn fit(tracks: [Track]) -> Motion? {
   center = mean(tracks)
   var moment: Point = Vec2.zero(), weight = 0.0
