@@ -1,0 +1,85 @@
+// Expects the plans that pinned.tests does, bit for bit, whatever the caller's floating-point mode.
+// That file describes the clip. test/builds.sh runs this against each kind of build.
+#include <algorithm>
+#include <cfenv>
+#include <cstdio>
+#include <cstdlib>
+#include <cstring>
+
+#include "steady.hpp"
+
+static std::int64_t draw(std::int64_t &state, int reach) {
+  state = state * 48271 % 2147483647;
+  return state % (2 * reach + 1) - reach;
+}
+
+static std::vector<steady::Track> tracks_into(int frame, std::int64_t &state) {
+  int pan = frame < 120 ? 128 * std::max(0, 30 - std::abs(frame - 70)) : -400;
+  auto across = pan + 32 * (std::abs(frame % 24 - 12) - 6) + draw(state, 100);
+  auto down = draw(state, 200);
+  auto roll = draw(state, 200);
+
+  int count = frame % 29 == 0 || (200 <= frame && frame < 206) ? 5 : 40;
+  int reach = frame == 160 ? 1 : 60;
+  int noise = frame == 120 ? 9000 : 20;
+  std::vector<steady::Track> tracks;
+  for (int i = 0; i < count; i++) {
+    auto x = draw(state, 16 * reach);
+    auto y = draw(state, 9 * reach);
+    int bus = 30 <= frame && frame < 80 && i < 17 ? 900 : 0;
+    auto bend = across * x / 1400;
+    auto dx = across + bus + (40 * x - roll * y + bend * x) / 1400 + draw(state, noise);
+    auto dy = down + (40 * y + roll * x + bend * y) / 1400 + draw(state, noise);
+    steady::Point before{double(960 + x), double(540 + y)};
+    tracks.push_back({before, {before.x + dx / 64.0, before.y + dy / 64.0}});
+  }
+
+  return tracks;
+}
+
+static steady::Clip pinned_clip(std::uint64_t seed) {
+  steady::Clip clip(1920, 1080, seed);
+  std::int64_t state = 1;
+  for (int frame = 1; frame < 240; frame++) clip.add_frame(tracks_into(frame, state));
+  return clip;
+}
+
+// This is FNV-1a.
+static std::uint64_t digest(const steady::Plan &plan) {
+  std::uint64_t hash = 0xcbf29ce484222325;
+  auto add = [&](std::uint64_t word) {
+    for (int i = 0; i < 8; i++) hash = (hash ^ (word >> 8 * i & 0xff)) * 0x100000001b3;
+  };
+
+  for (auto n : {plan.crop.left, plan.crop.top, plan.crop.width, plan.crop.height}) add(n);
+  for (const steady::Frame &frame : plan.frames) {
+    std::uint64_t words[6];
+    std::memcpy(words, &frame.transform, sizeof words);
+    for (std::uint64_t word : words) add(word);
+    add(static_cast<std::uint64_t>(frame.status));
+  }
+
+  return hash;
+}
+
+static int failures = 0;
+
+static void expect_digest(const steady::Plan &plan, unsigned long long expected) {
+  unsigned long long found = digest(plan);
+  if (found == expected) return;
+
+  std::printf("in rounding mode %d, got %016llx for %016llx\n", std::fegetround(), found, expected);
+  failures++;
+}
+
+int main() {
+  for (int mode : {FE_TONEAREST, FE_UPWARD, FE_DOWNWARD, FE_TOWARDZERO}) {
+    std::fesetround(mode);
+    steady::Clip clip = pinned_clip(7);
+    expect_digest(clip.steady(0.08, 90), 0x7c3dc4ab687cade0);
+    expect_digest(clip.steady(0.005, 20), 0x4418198fb9189d12);
+    expect_digest(pinned_clip(0xfedcba9876543210).steady(0.2, 1000), 0x96a6f95072b93ef6);
+  }
+
+  return failures != 0;
+}

@@ -1,0 +1,84 @@
+// Pins every bit of one clip's plans, since a preview and its export may come from different
+// builds. hosts/cpp/pinned.cpp makes the same clip, and expects the same digests of each kind of
+// build.
+//
+// If a change is meant to give other plans, put the new digests in both files, and say in its
+// commit that a preview from before it won't match an export from after it.
+
+import fnv
+import vectors { vec2 }
+import ./motion { Track }
+import ./steady { Clip, Plan }
+
+// The clip is invented in whole 64ths of a pixel, so that no language or compiler rounds it.
+fn track(x: Int, y: Int, dx: Int, dy: Int) -> Track {
+  before = vec2(F64(960 + x), F64(540 + y))
+  Track { before, after: before + vec2(F64(dx), F64(dy)) / 64.0 }
+}
+
+// Returns a number from -reach to reach.
+fn draw(edit state: Int, reach: Int) -> Int {
+  state = state * 48271 % 2_147_483_647
+  state % (2 * reach + 1) - reach
+}
+
+// A shaky walk with a pan through a lens and a bus, and then a cut to an even pan. Some frames of
+// each are lost.
+fn tracks_into(frame: Int, edit state: Int) -> List<Track> {
+  pan = if frame < 120 { 128 * max(0, 30 - (frame - 70).abs()) } else { -400 }
+  across = pan + 32 * ((frame % 24 - 12).abs() - 6) + draw(edit state, 100)
+  down = draw(edit state, 200)
+  roll = draw(edit state, 200)
+
+  count = if frame % 29 == 0 or 200 <= frame < 206 { 5 } else { 40 }
+  reach = if frame == 160 { 1 } else { 60 }
+  noise = if frame == 120 { 9000 } else { 20 }
+  List.filled_by(count, i => {
+    x = draw(edit state, 16 * reach)
+    y = draw(edit state, 9 * reach)
+    bus = if 30 <= frame < 80 and i < 17 { 900 } else { 0 }
+    bend = across * x / 1400
+    dx = across + bus + (40 * x - roll * y + bend * x) / 1400 + draw(edit state, noise)
+    dy = down + (40 * y + roll * x + bend * y) / 1400 + draw(edit state, noise)
+    track(x, y, dx, dy)
+  })
+}
+
+fn pinned_clip(seed: u64) -> Clip {
+  var clip = Clip.new(1920, 1080, seed), state = 1
+  for frame in 1..240 { clip.add_frame(tracks_into(frame, edit state)) }
+  clip
+}
+
+fn digest(plan: Plan) -> Text {
+  var bytes = List<u8>()
+  for n in [plan.crop.left, plan.crop.top, plan.crop.width, plan.crop.height] {
+    bytes.put_le64(u64(n))
+  }
+
+  for frame in plan.frames {
+    t = frame.transform
+    for x in [t.xx, t.xy, t.x0, t.yx, t.yy, t.y0] { bytes.put_le64(x.bits()) }
+    bytes.put_le64(u64(Int(frame.status)))
+  }
+
+  fnv.hash_64(bytes).hex(16)
+}
+
+test "the pinned clip has a frame of every status" {
+  statuses = pinned_clip(7).steady(0.08, 90).frames.map(frame => frame.status)
+  expect statuses[120] == :no_consensus and statuses[160] == :too_clustered
+  expect statuses.count(status => status == :too_few_points) == 13
+  expect statuses.count(status => status == :tracked) == 224
+}
+
+test "a clip and a seed give the same bits as in every other build" {
+  clip = pinned_clip(7)
+  digests = [
+    digest(clip.steady(0.08, 90)),
+    digest(clip.steady(0.005, 20)),
+    digest(pinned_clip(0xfedc_ba98_7654_3210).steady(0.2, 1000)),
+  ]
+
+  expect digests == ["7c3dc4ab687cade0", "4418198fb9189d12", "96a6f95072b93ef6"]
+}
