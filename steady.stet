@@ -20,7 +20,11 @@ pub type Status =
   | no_consensus    // No majority of the tracks agreed on a plausible motion, as at a scene cut.
   | too_clustered   // The tracks that agreed were all in one small patch.
 
-export fn Status.is_flagged(self) -> Bool { self is not (:first | :tracked) }
+export fn Status.is_flagged(self) -> Bool {
+  claim result == (self is :too_few_points | :no_consensus | :too_clustered)
+
+  self is not (:first | :tracked)
+}
 
 pub data Frame { transform: Transform, status: Status }
 
@@ -59,6 +63,8 @@ export fn Clip.new(width: Int, height: Int, seed: u64) -> Clip fails Problem use
     result.size.width == width and result.size.height == height and result.estimates.is_empty()
   }
 
+  claim if succeeds { result.seed == seed }
+
   size = FrameSize {
     width: Length.of(width) else fail :bad_frame_size,
     height: Length.of(height) else fail :bad_frame_size,
@@ -70,9 +76,12 @@ export fn Clip.new(width: Int, height: Int, seed: u64) -> Clip fails Problem use
 // Adds the next frame, given the points that were tracked into it from the frame before. A track is
 // taken as lost, and left out, if an end isn't finite or is over a whole frame outside the frame.
 export fn Clip.add_frame(edit self, tracks: [Track]) uses nothing {
-  claim @size == old @size and @estimates.size == old @estimates.size + 1
+  claim @size == old @size and @seed == old @seed and @estimates.size == old @estimates.size + 1
   claim identical(@estimates[..@estimates.size - 1], old @estimates)
-  claim if tracks.size < 8 { @estimates[@estimates.size - 1].status() == :too_few_points }
+
+  // **A frame has too few points exactly when it has fewer than 8 usable tracks.**
+  claim (@estimates[old @estimates.size].status() == :too_few_points)
+    == (tracks.count(track => is_usable(track, @size)) < 8)
 
   // Each frame has its own random numbers, so its estimate doesn't depend on any other's tracks.
   var rng = random.stream(@seed, @estimates.size)
@@ -82,8 +91,8 @@ export fn Clip.add_frame(edit self, tracks: [Track]) uses nothing {
 fn estimate(tracks: [Track], size: FrameSize, edit rng: random.Rng) -> Estimate {
   center = size.center()
   usable = tracks
-    .map(track => Track { before: track.before - center, after: track.after - center })
     .filter(track => is_in_reach(track.before, size) and is_in_reach(track.after, size))
+    .map(track => Track { before: track.before - center, after: track.after - center })
 
   found = consensus.camera_motion(usable, size.diagonal(), edit rng) catch doubt {
     return :doubted(doubt)
@@ -93,8 +102,9 @@ fn estimate(tracks: [Track], size: FrameSize, edit rng: random.Rng) -> Estimate 
 }
 
 // This is false for a NaN too.
-fn is_in_reach(from_center: Point, size: FrameSize) -> Bool {
-  from_center.x.abs() <= 1.5 * F64(size.width) and from_center.y.abs() <= 1.5 * F64(size.height)
+fn is_in_reach(point: Point, size: FrameSize) -> Bool {
+  (width, height) = (F64(size.width), F64(size.height))
+  -width - 0.5 <= point.x <= 2.0 * width - 0.5 and -height - 0.5 <= point.y <= 2.0 * height - 0.5
 }
 
 // Plans the whole clip. `edge` is the fraction of the width to crop from the left and from the
@@ -142,4 +152,17 @@ export fn Clip.steady(self, edge: F64, smoothing: Int) -> Plan fails Problem use
 // Whether the same amount is cut from both ends of a length, and no more than that fraction of it.
 spec fn is_cut_within(cut: Int, kept: Int, whole: Length, fraction: F64) -> Bool {
   0 <= cut <= whole and kept == whole - 2 * cut and kept >= 1 and F64(cut) <= fraction * F64(whole)
+}
+
+// Whether neither end of a track is more than a whole frame outside the frame.
+spec fn is_usable(track: Track, size: FrameSize) -> Bool {
+  is_near_frame(track.before.x, size.width)
+    and is_near_frame(track.before.y, size.height)
+    and is_near_frame(track.after.x, size.width)
+    and is_near_frame(track.after.y, size.height)
+}
+
+// A frame's first pixel begins at -0.5, and its last ends at `length - 0.5`.
+spec fn is_near_frame(at: F64, length: Length) -> Bool {
+  -F64(length) - 0.5 <= at <= 2.0 * F64(length) - 0.5
 }

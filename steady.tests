@@ -54,6 +54,22 @@ test "lost tracks neither outvote the good ones nor make up their number" {
   expect statuses(clip) == [:first, :tracked, :too_few_points]
 }
 
+test "a track is usable up to a whole frame outside the frame, and no further" {
+  (inside, outside) = each(
+    (vec2(-640.5, 5.0), vec2(-640.6, 5.0)),
+    (vec2(1279.5, 5.0), vec2(1279.6, 5.0)),
+    (vec2(5.0, -360.5), vec2(5.0, -360.6)),
+    (vec2(5.0, 719.5), vec2(5.0, 719.6)),
+  )
+
+  var clip = Clip.new(640, 360, 1)
+  for eighth in [inside, outside] {
+    clip.add_frame(grid(vec2(0.0, 0.0))[..7] + [Track { before: eighth, after: eighth }])
+  }
+
+  expect statuses(clip) == [:first, :tracked, :too_few_points]
+}
+
 test "bad settings are refused" {
   expect Clip.new(each(0, -1, 1 << 31), 360, 1) fails :bad_frame_size
   expect Clip.new(640, 0, 1) fails :bad_frame_size
