@@ -34,6 +34,9 @@ data Candidate { motion: Motion, squared_radius: F64 }
 // Returns the motion of most of the tracks, in a frame whose diagonal is that many pixels.
 pub fn camera_motion(tracks: [Track], diagonal: F64, edit rng: random.Rng) -> Motion fails Doubt {
   claim (fails :too_few_points) == (tracks.size < 8)
+  claim if succeeds {
+    2 * tracks.count(track => agrees(track, result, diagonal)) > tracks.size
+  }
 
   if tracks.size < min_tracks { fail :too_few_points }
 
@@ -43,8 +46,11 @@ pub fn camera_motion(tracks: [Track], diagonal: F64, edit rng: random.Rng) -> Mo
   if best.squared_radius.sqrt() > tolerance(diagonal) { fail :no_consensus }
 
   background = inliers(best, tracks)
-  found = lens.fit(background, diagonal, fine) else fail :too_clustered
-  if not is_plausible(found) { fail :no_consensus }
+  refined = lens.fit(background, diagonal, fine) else fail :too_clustered
+
+  // With a poor tracker, the inliers may take in some of a bus, and their fit lose the majority.
+  found = if has_majority(refined, tracks, diagonal) { refined } else { best.motion }
+  if not (has_majority(found, tracks, diagonal) and is_plausible(found)) { fail :no_consensus }
   if is_clustered(background, diagonal) { fail :too_clustered }
   found
 }
@@ -133,6 +139,11 @@ fn nth_miss(guess: Motion, tracks: [Track], n: Size) -> F64 {
 
 fn majority(count: Size) -> Size { count / 2 + 1 }
 
+fn has_majority(guess: Motion, tracks: [Track], diagonal: F64) -> Bool {
+  squared_radius = tolerance(diagonal) * tolerance(diagonal)
+  tracks.count(track => guess.squared_miss(track) <= squared_radius) >= majority(tracks.size)
+}
+
 // How far, in pixels, a track may be from a motion that it agrees with. This allows for a tracker's
 // noise, and in a large frame for parallax and a lens's distortion.
 fn tolerance(diagonal: F64) -> F64 { max(3.0, diagonal / 400.0) }
@@ -146,4 +157,12 @@ fn is_plausible(found: Motion) -> Bool { 0.5 <= found.zoom() <= 2.0 }
 // this allows it to be four times a track's own.
 fn is_clustered(tracks: [Track], diagonal: F64) -> Bool {
   motion.spread(tracks).sqrt() < diagonal / 8.0
+}
+
+// Whether a track ends within 3 pixels of where a motion takes it, or within 1/400 of the diagonal
+// if that's more.
+pub spec fn agrees(track: Track, move: Motion, diagonal: F64) -> Bool {
+  miss = move.apply(track.before) - track.after
+  allowed = max(3.0, diagonal / 400.0)
+  miss.x * miss.x + miss.y * miss.y <= allowed * allowed
 }

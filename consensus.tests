@@ -175,3 +175,19 @@ test "a swing through a wide lens that a rough fit got wrong" {
   found = camera_motion(film(truth, whole, 150, 0.0, edit rng), diagonal, edit rng)
   expect swing_error(found, truth) < 0.01
 }
+
+// The tracker's noise is close to the 5.5 pixels that are allowed, so it's often touch and go.
+fn follows_a_minority(seed: u32, count: Size, noise: F64) -> Bool {
+  var rng = random.new(seed)
+  truth = any_camera_move(edit rng)
+  on_bus = count * 45 / 100
+  var tracks = invent(truth, whole, count - on_bus, noise, edit rng)
+  tracks += invent(bus_in(truth, 12.0), lower, on_bus, noise, edit rng)
+
+  found = camera_motion(tracks, diagonal, edit rng) catch _ { return false }
+  2 * tracks.count(track => (found.apply(track.before) - track.after).length() <= 5.51) <= count
+}
+
+test "with a poor tracker and a bus, a motion that's returned still has a majority" {
+  expect not follows_a_minority(u32(each(0..40)), each(9, 30), each(3.0, 5.0))
+}

@@ -83,6 +83,11 @@ export fn Clip.add_frame(edit self, tracks: [Track]) uses nothing {
   claim (@estimates[old @estimates.size].status() == :too_few_points)
     == (tracks.count(track => is_usable(track, @size)) < 8)
 
+  // **A tracked frame's motion is one that most of its usable tracks agree with.**
+  claim if @estimates[old @estimates.size] is :found(move) {
+    is_backed_by_most(move, tracks, @size)
+  }
+
   // Each frame has its own random numbers, so its estimate doesn't depend on any other's tracks.
   var rng = random.stream(@seed, @estimates.size)
   @estimates.push(estimate(tracks, @size, edit rng))
@@ -152,6 +157,37 @@ export fn Clip.steady(self, edge: F64, smoothing: Int) -> Plan fails Problem use
 // Whether the same amount is cut from both ends of a length, and no more than that fraction of it.
 spec fn is_cut_within(cut: Int, kept: Int, whole: Length, fraction: F64) -> Bool {
   0 <= cut <= whole and kept == whole - 2 * cut and kept >= 1 and F64(cut) <= fraction * F64(whole)
+}
+
+// **So a tracked frame never follows a bus alone.** If most of the tracks are on the background,
+// some of those agree with the motion that was found.
+pub proof fn never_follows_a_bus_alone(
+  found: Motion,
+  background: Motion,
+  tracks: [Track],
+  size: FrameSize,
+) {
+  require is_backed_by_most(found, tracks, size), is_backed_by_most(background, tracks, size)
+
+  claim any track in tracks { backs(track, background, size) and backs(track, found, size) }
+
+  usable = tracks.filter(track => is_usable(track, size))
+  counts_overlap(
+    usable,
+    track => backs(track, background, size),
+    track => backs(track, found, size),
+  )
+}
+
+spec fn is_backed_by_most(move: Motion, tracks: [Track], size: FrameSize) -> Bool {
+  2 * tracks.count(track => backs(track, move, size))
+    > tracks.count(track => is_usable(track, size))
+}
+
+// Whether a track is usable, and agrees with a motion about the frame's center.
+spec fn backs(track: Track, move: Motion, size: FrameSize) -> Bool {
+  centered = Track { before: track.before - size.center(), after: track.after - size.center() }
+  is_usable(track, size) and consensus.agrees(centered, move, size.diagonal())
 }
 
 // Whether neither end of a track is more than a whole frame outside the frame.
