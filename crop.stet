@@ -41,6 +41,8 @@ pub fn Crop.of(frame: FrameSize, fraction: F64) -> Crop {
   claim result.frame == frame
   claim F64(result.left) <= fraction * F64(frame.width)
   claim F64(result.top) <= fraction * F64(frame.height)
+  claim fraction * F64(frame.width) <= F64(result.left) + 1.0001
+  claim fraction * F64(frame.height) <= F64(result.top) + 1.0001
 
   Crop { frame, left: margin(frame.width, fraction), top: margin(frame.height, fraction) }
 }
@@ -190,9 +192,14 @@ pub spec fn Rect.is_filled_by(self, t: Transform, frame: FrameSize) -> Bool {
   }
 }
 
-// Whether a transform only turns and shifts, with no zoom, stretch or mirror.
+// Whether a transform only shifts, and turns by at most 30 degrees, with no zoom, stretch or
+// mirror.
 pub spec fn is_rigid(t: Transform) -> Bool {
-  t.xx == t.yy and t.xy == -t.yx and (t.xx * t.xx + t.yx * t.yx - 1.0).abs() <= 1e-12
+  t.xx == t.yy
+    and t.xy == -t.yx
+    and (t.xx * t.xx + t.yx * t.yx - 1.0).abs() <= 1e-12
+    and t.xx >= 0.0
+    and t.yx.abs() <= 0.5
 }
 
 proof fn identity_fills(crop: Crop) {

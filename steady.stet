@@ -154,9 +154,12 @@ export fn Clip.steady(self, edge: F64, smoothing: Int) -> Plan fails Problem use
   Plan { crop: kept.rect(), frames }
 }
 
-// Whether the same amount is cut from both ends of a length, and no more than that fraction of it.
+// Whether that fraction of a length, rounded down, is cut from both of its ends.
 spec fn is_cut_within(cut: Int, kept: Int, whole: Length, fraction: F64) -> Bool {
-  0 <= cut <= whole and kept == whole - 2 * cut and kept >= 1 and F64(cut) <= fraction * F64(whole)
+  0 <= cut <= whole
+    and kept == whole - 2 * cut
+    and kept >= 1
+    and F64(cut) <= fraction * F64(whole) <= F64(cut) + 1.0001
 }
 
 // **So a tracked frame never follows a bus alone.** If most of the tracks are on the background,
