@@ -8,7 +8,7 @@
 // would grow without bound on a long walk.
 
 import math { tau }
-import vectors { vec2, vec3 }
+import vectors { Vec3, vec2, vec3 }
 import ./crop { Correction, Crop, Limit }
 import ./motion { Motion }
 import ./pace { Side }
@@ -39,6 +39,7 @@ pub fn corrections(moves: [Motion?], crop: Crop, period: Period) -> List<Correct
   }
 
   cost.add_run(moves.size - run.size, run)
+  cost.add_anchors(moves)
 
   blocks = cost.squares.minimize(cost.walls)
   blocks.map(block => Correction { shift: block.xy(), sin: (block.z / radius).sin() })
@@ -53,6 +54,7 @@ type Cost {
   walls: List<Wall>,
   period: Period,
   lag: F64,
+  anchors: List<Size> = [],  // The frames that are to be left as they were filmed.
 }
 
 fn Cost.new(frames: Size, radius: F64, take walls: List<Wall>, period: Period) -> Cost {
@@ -70,7 +72,7 @@ fn Cost.stiffness(self) -> F64 { @lag.powi(4) }
 fn Cost.add_run(edit self, start: Size, run: [Motion]) {
   if run.is_empty() { return }
 
-  for i, move in run { @add_velocity(start + i, move) }
+  for i, move in run { @add_velocity(start + i, move, Vec3.zero(), @tension()) }
   for i in 1..run.size {
     weight = @stiffness() / @strain(run[..i], run[i..]).powi(2)
     @add_acceleration(start + i - 1, run[i - 1], run[i], weight)
@@ -82,27 +84,45 @@ fn Cost.add_run(edit self, start: Size, run: [Motion]) {
   @squares.pull_on(start + run.size, -@pace(run.last_items(@period / 2)) * @tension())
 
   end = start + run.size
-  if start > 0 and @needs_anchor(run.first_items(@period / 2)) {
-    for frame in start..=end { @add_anchor(frame, frame - start) }
-  }
-
-  if end < @frames - 1 and @needs_anchor(run.last_items(@period / 2).reversed()) {
-    for frame in start..=end { @add_anchor(frame, end - frame) }
+  if start > 0 { @add_break(start, start, run.first_items(@period / 2)) }
+  if end < @frames - 1 {
+    @add_break(end, end - 1, run.last_items(@period / 2).reversed())
   }
 }
 
-// The move at a break is shown as it was filmed. So easing a pan beside it would make a lurch
-// there, or after a cut would carry the pan into the next shot. Only a little shake may come off
-// the moves beside it, which are given nearest first.
-fn Cost.needs_anchor(self, moves: [Motion]) -> Bool {
+// Ends a run at a break, whose move is shown as it was filmed. `moves` are those beside it, nearest
+// first, and the nearest begins at frame `nearest`.
+//
+// Easing a pan there would make a lurch, or after a cut would carry the pan into the next shot. So
+// unless the pace is even, the frame is anchored. If it is, just the shake comes off.
+fn Cost.add_break(edit self, frame: Size, nearest: Size, moves: [Motion]) {
   side = Side(moves.map(move => some(move)), @radius)
-  not (side.is_even() and side.ends_near(side.pace()))
+  if side.is_even() and side.ends_near(side.pace()) {
+    @add_velocity(nearest, side.edge(), side.pace().in_pixels(@radius), @stiffness())
+  } else {
+    @anchors.push(frame)
+  }
 }
 
-// Fades the correction out toward a break that's `distance` frames away, by weighing it as if the
-// lag were only a third of that.
-fn Cost.add_anchor(edit self, frame: Size, distance: Size) {
-  lag = (F64(distance) + 0.5) / 3.0
+// Fades the correction out toward each anchor, from both sides. The fade goes on across breaks,
+// where the correction is held, since a path that was free beyond one would be jerked back.
+fn Cost.add_anchors(edit self, moves: [Motion?]) {
+  var distances = List.filled(@frames, F64.infinity())
+  for frame in @anchors { distances[frame] = 0.0 }
+
+  steps = moves.map(move => if move is none { 0.0 } else { 1.0 })
+  for i, step in steps {
+    distances[i + 1] = min(distances[i + 1], distances[i] + step)
+  }
+
+  for i, step in reverse steps { distances[i] = min(distances[i], distances[i + 1] + step) }
+  for frame, distance in distances { @add_fade(frame, distance) }
+}
+
+// Weighs a correction that's `distance` known moves from an anchor as if the lag were only a third
+// of that.
+fn Cost.add_fade(edit self, frame: Size, distance: F64) {
+  lag = (distance + 0.5) / 3.0
   if lag >= @lag { return }
 
   for unknown in 3 * frame..3 * frame + 3 {
@@ -125,13 +145,14 @@ fn Cost.strain(self, before: [Motion], after: [Motion]) -> F64 {
 fn Cost.pace(self, moves: [Motion]) -> Block { motion.trend(moves).in_pixels(@radius) }
 
 // With points as complex numbers, the steadied picture's velocity is `c1 - spin * c0 - shift`,
-// where c0 and c1 are the corrections of this frame and the next. This term leaves the zoom out of
-// the spin, or a pan during a zoom would be pushed aside.
-fn Cost.add_velocity(edit self, frame: Size, move: Motion) {
+// where c0 and c1 are the corrections of this frame and the next. This term draws it toward a
+// pace. It leaves the zoom out of the spin, or a pan during a zoom would be pushed aside.
+fn Cost.add_velocity(edit self, frame: Size, move: Motion, pace: Block, weight: F64) {
+  excess = move.in_pixels(@radius) - pace
   turn = move.spin / move.zoom()
-  @squares.add(3 * frame, [-turn.x, turn.y, 0.0, 1.0, 0.0], move.shift.x, @tension())
-  @squares.add(3 * frame, [-turn.y, -turn.x, 0.0, 0.0, 1.0], move.shift.y, @tension())
-  @squares.add(3 * frame + 2, [-1.0, 0.0, 0.0, 1.0], move.angle() * @radius, @tension())
+  @squares.add(3 * frame, [-turn.x, turn.y, 0.0, 1.0, 0.0], excess.x, weight)
+  @squares.add(3 * frame, [-turn.y, -turn.x, 0.0, 0.0, 1.0], excess.y, weight)
+  @squares.add(3 * frame + 2, [-1.0, 0.0, 0.0, 1.0], excess.z, weight)
 }
 
 // The acceleration over this frame and the next two is `c2 + b * c1 + a * c0 - jolt`. The earlier
@@ -150,10 +171,10 @@ fn Cost.add_acceleration(edit self, frame: Size, first: Motion, second: Motion, 
 }
 
 // Keeps the correction nearly the same across a break. If the break is only lost tracking and not a
-// cut, a jump there would show.
+// cut, a jump there would show. This has to outweigh the terms beside it, or it would give way.
 fn Cost.add_hold(edit self, frame: Size) {
   for unknown in 3 * frame..3 * frame + 3 {
-    @squares.add(unknown, [-1.0, 0.0, 0.0, 1.0], 0.0, @tension())
+    @squares.add(unknown, [-1.0, 0.0, 0.0, 1.0], 0.0, 10.0 * (@tension() + @stiffness()))
   }
 }
 

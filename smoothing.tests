@@ -114,6 +114,36 @@ test "the correction doesn't jump where the path is broken, even around a lone m
   for i in at..at + 3 { expect (fixes[i + 1].shift - fixes[i].shift).length() < 1.5 }
 }
 
+// A sway, with a pan that starts somewhere in it, so that a break may have an even pace on just one
+// side. Returns the most that the correction moves across any break.
+fn worst_jump(seed: u32, period: Period) -> F64 {
+  var rng = random.new(seed)
+  (size, sway, start) = (60.0 * rng.float(), 8.0 + 30.0 * rng.float(), rng.below(120))
+  poses = List.filled_by(120, i => {
+    Pose { at: vec2(size * wave(i, sway) + 20.0 * F64(max(0, i - start)), 0.0) }
+  })
+
+  losing = 0.01.pow(rng.float()) / 2.0
+  moves = moves_of(poses).map(move => if rng.chance(losing) { none } else { move })
+  fixes = corrections(moves, roomy, period)
+  var worst = 0.0
+  for i, move in moves {
+    if move is none {
+      worst = max(worst, (fixes[i + 1].shift - fixes[i].shift).length())
+    }
+  }
+
+  worst
+}
+
+test "the correction doesn't jump at any break in a sway or a pan" (seed: u32) {
+  expect worst_jump(seed, each(90, 400)) < 1.5
+}
+
+test "some breaks at which the correction jumped" {
+  expect worst_jump(each(53, 205, 1950500309), each(90, 400)) < 1.5
+}
+
 test "with no room, there's no correction" {
   poses = List.filled_by(9, i => Pose { at: vec2(wave(i, 4.0), 0.0) })
   expect steadied(poses, Crop.of(hd, 0.0)) == poses

@@ -76,9 +76,9 @@ int main() {
   for (int mode : {FE_TONEAREST, FE_UPWARD, FE_DOWNWARD, FE_TOWARDZERO}) {
     std::fesetround(mode);
     steady::Clip clip = pinned_clip(7);
-    expect_digest(clip.steady(0.08, 90), 0x7c3dc4ab687cade0);
-    expect_digest(clip.steady(0.005, 20), 0x4418198fb9189d12);
-    expect_digest(pinned_clip(0xfedcba9876543210).steady(0.2, 1000), 0x96a6f95072b93ef6);
+    expect_digest(clip.steady(0.08, 90), 0xe1100ef458241d8d);
+    expect_digest(clip.steady(0.005, 20), 0xdd51d1a100c24da4);
+    expect_digest(pinned_clip(0xfedcba9876543210).steady(0.2, 1000), 0x8db1612f52adaafb);
   }
 
   return failures != 0;
