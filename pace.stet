@@ -28,15 +28,16 @@ pub fn Side.is_even(self) -> Bool {
   [0, 1, 2].all(axis => is_shake(strays.map(stray => stray.component(axis))))
 }
 
-// Whether the nearest move is so close to a pace that a step between them isn't a lurch.
+// Whether the nearest move is so close to a pace that a step between them isn't a lurch. It may be
+// about as large as a jolt that was filmed beside the gap, however rough the rest of the side is.
 pub fn Side.ends_near(self, pace: Motion) -> Bool {
-  @distance(@edge(), pace) <= 2.0 * @jolt(@moves) + @leeway()
+  @distance(@edge(), pace) <= 1.25 * (@jolts().max() else 0.0) + @leeway() / 4.0
 }
 
 // Whether the pace is changing fast enough, beside the gap, to lead on to a move beyond it. Even
 // one lost frame spans two jolts.
 pub fn Side.leads_to(self, move: Motion) -> Bool {
-  @distance(@edge(), move) <= 3.0 * @jolt(@moves.first_items(nearby)) + @leeway()
+  @distance(@edge(), move) <= 3.0 * @mean_jolt() + @leeway()
 }
 
 pub fn Side.ends_at_rest(self) -> Bool { @edge().in_pixels(@radius).length() <= @leeway() }
@@ -59,17 +60,21 @@ fn Side.strays(self) -> List<Vec3<F64>> {
   @known.map(move => move.in_pixels(@radius) - pace)
 }
 
-// Returns the mean change of pace between neighboring frames, or 0 if no two neighbors are known.
-fn Side.jolt(self, moves: [Motion?]) -> F64 {
-  var total = 0.0, count = 0
-  for i in 1..moves.size {
-    if moves[i - 1] is some(first) and moves[i] is some(second) {
-      total += @distance(first, second)
-      count += 1
+// Returns the changes of pace beside the gap, between those neighboring frames that are known.
+fn Side.jolts(self) -> List<F64> {
+  var jolts = List<F64>()
+  for i in 1..min(nearby, @moves.size) {
+    if @moves[i - 1] is some(first) and @moves[i] is some(second) {
+      jolts.push(@distance(first, second))
     }
   }
 
-  if count == 0 { 0.0 } else { total / F64(count) }
+  jolts
+}
+
+fn Side.mean_jolt(self) -> F64 {
+  jolts = @jolts()
+  if jolts.is_empty() { 0.0 } else { jolts.sum() / F64(jolts.size) }
 }
 
 fn Side.distance(self, a: Motion, b: Motion) -> F64 {

@@ -19,8 +19,14 @@ test "a pace that rises and then falls is never shake" (rise: List<u8>, fall: Li
 }
 
 test "a large, smooth sway isn't near its pace at its height" {
-  (small, large) = (side_of(sway(3.0, 28, 7)), side_of(sway(30.0, 28, 7)))
+  (small, large) = (side_of(sway(0.8, 28, 7)), side_of(sway(each(3.0, 30.0), 28, 7)))
   expect small.ends_near(small.pace()) and not large.ends_near(large.pace())
+}
+
+test "a jitter is near its pace, unless it has died down beside the gap" {
+  jitter = List.filled_by(45, i => if i % 2 == 0 { 25.0 } else { 15.0 })
+  (rough, calmed) = (side_of(jitter), side_of(List.filled(6, 25.0) + jitter))
+  expect rough.ends_near(rough.pace()) and not calmed.ends_near(calmed.pace())
 }
 
 test "a change of pace over lost frames isn't taken for a jolt" {

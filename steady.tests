@@ -182,6 +182,92 @@ test "in a shaky pan, lost frames add no more than their shake to that" (seed: u
   expect worst_jolt(seen) <= 2.5 * worst_jolt(filmed) + 4.0
 }
 
+// Adds a random jitter of about `size` pixels, either to where the camera points or to its pace.
+fn jittered(paces: [Pose], size: F64, edit rng: random.Rng) -> List<Pose> {
+  offsets = List.filled_by(paces.size + 1, _ => vec3(rng.normal(), rng.normal(), 0.0) * size)
+  comes_back = rng.chance(0.5)
+  List.filled_by(paces.size, i => {
+    paces[i] + offsets[i + 1] - if comes_back { offsets[i] } else { Vec3.zero() }
+  })
+}
+
+type Shake = walking | swaying | rough_in_part
+
+fn shaken(paces: [Pose], shake: Shake, edit rng: random.Rng) -> List<Pose> {
+  match shake {
+    :walking => jittered(swayed(paces, 4.0, rng.between(6, 30), edit rng), 1.0, edit rng)
+    :swaying => {
+      sway = swayed(paces, 2.0 + 18.0 * rng.float(), rng.between(6, 40), edit rng)
+      jittered(sway, rng.float(), edit rng)
+    }
+    :rough_in_part => {
+      calm = jittered(swayed(paces, 3.0, rng.between(6, 40), edit rng), 0.2, edit rng)
+      rough = jittered(swayed(paces, 12.0, 15, edit rng), 3.0, edit rng)
+      (start, end) = (rng.below(paces.size), rng.below(paces.size))
+      List.filled_by(paces.size, i => if (i < start) == (i < end) { calm[i] } else { rough[i] })
+    }
+  }
+}
+
+// Returns the most by which any steadied jolt is over what the frames around it excuse. That's
+// twice the worst that was filmed within five frames, plus the easing that's there when no frame is
+// lost. So a rough part of the clip can't excuse a lurch in a calm one.
+fn worst_lurch(filmed: [Pose], is_lost: [Bool], edge: F64, smoothing: Int) -> F64 {
+  seen = jolts(steadied(filmed, is_lost, edge, smoothing))
+  eased = jolts(steadied(filmed, List.filled(filmed.size, false), edge, smoothing))
+  filmed_jolts = jolts(filmed)
+  lurches = List.filled_by(seen.size, i => {
+    seen[i] - 2.0 * worst_near(filmed_jolts, i) - worst_near(eased, i)
+  })
+
+  lurches.max() else panic("no frames")
+}
+
+fn worst_near(sizes: [F64], at: Size) -> F64 {
+  sizes[max(at - 5, 0)..min(at + 6, sizes.size)].max() else panic("no frames")
+}
+
+// The pan may be slow, and half of the clips lose just one frame.
+fn lurch_in(seed: u32, shake: Shake, edge: F64, smoothing: Int) -> F64 {
+  var rng = random.new(seed)
+  scale = if rng.chance(0.5) { 1.0 } else { 0.25 }
+  filmed = shaken(any_pan(edit rng).map(pace => pace * scale), shake, edit rng)
+  only = rng.below(120)
+  is_lost = if rng.chance(0.5) { any_losses(edit rng) } else { List.filled_by(120, i => i == only) }
+  worst_lurch(filmed, is_lost, edge, smoothing)
+}
+
+test "no jolt is much worse than those filmed around it, whatever the shake" (seed: u32) {
+  expect lurch_in(seed, each(Shake.all), 0.08, 90) <= 1.5
+}
+
+test "nor is it with a tight crop, or with little or much smoothing" (seed: u32, shake: Shake) {
+  (edge, smoothing) = each((0.01, 90), (0.08, 10), (0.2, 400))
+  expect lurch_in(seed, shake, edge, smoothing) <= 1.5
+}
+
+test "nor is it in the calm around a pan that has no shake" (seed: u32) {
+  var rng = random.new(seed)
+  expect worst_lurch(any_pan(edit rng), any_losses(edit rng), 0.08, 90) <= 1.5
+}
+
+test "some lost frames that made a lurch" {
+  (seed, shake) = each((77, Shake.swaying), (53, Shake.swaying), (102, Shake.rough_in_part))
+  expect lurch_in(u32(seed), shake, 0.08, 90) <= 1.0
+}
+
+// The pan slows from 20 pixels a frame to 10, and under the shake each side can look even.
+fn lurch_in_slow_pan(seed: u32, lost: Size) -> F64 {
+  var rng = random.new(seed)
+  pan = List.filled_by(120, i => vec3(F64((75 - i).clamp(10, 20)), 0.0, 0.0))
+  filmed = jittered(swayed(pan, 4.0, 20, edit rng), 1.0, edit rng)
+  worst_lurch(filmed, List.filled_by(120, i => i == lost), 0.08, 90)
+}
+
+test "one lost frame, anywhere near a change in a slow and jittery pan, makes no lurch" {
+  expect lurch_in_slow_pan(each(4, 6, 22), each(50..70)) <= 1.0
+}
+
 test "wherever in a pan a cut comes, the shot on its other side keeps its own pace" (seed: u32) {
   var rng = random.new(seed)
   (pan, own) = (any_pan(edit rng)[..rng.between(50, 120)], vec3(each(0.0, -12.0), 0.0, 0.0))
