@@ -50,7 +50,9 @@ fn fill(edit gap: [Motion?], before: Side, after: Side) {
     }
     // A pan that doesn't go on across the gap may belong to another shot, and a bridge would ease
     // it into this one.
-    (false, false) => if not before.ends_at_rest() { join(edit gap, before, after) }
+    (false, false) => if not (before.ends_at_rest() or after.ends_at_rest()) {
+      join(edit gap, before, after)
+    }
     (true, false) | (false, true) => {}
   }
 }

@@ -40,7 +40,10 @@ pub fn Side.leads_to(self, move: Motion) -> Bool {
   @distance(@edge(), move) <= 3.0 * @mean_jolt() + @leeway()
 }
 
-pub fn Side.ends_at_rest(self) -> Bool { @edge().in_pixels(@radius).length() <= @leeway() }
+// Whether the camera may be at rest beside the gap, for all that its shake shows.
+pub fn Side.ends_at_rest(self) -> Bool {
+  @edge().in_pixels(@radius).length() <= 2.0 * @mean_jolt() + @leeway()
+}
 
 // A slow sway strays this far with hardly a jolt. It's 3 pixels in a frame of 1920 by 1080.
 fn Side.leeway(self) -> F64 { @radius / 200.0 }

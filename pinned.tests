@@ -80,5 +80,5 @@ test "a clip and a seed give the same bits as in every other build" {
     digest(pinned_clip(0xfedc_ba98_7654_3210).steady(0.2, 1000)),
   ]
 
-  expect digests == ["e1100ef458241d8d", "dd51d1a100c24da4", "8db1612f52adaafb"]
+  expect digests == ["e1100ef458241d8d", "51d7c800b669308e", "8db1612f52adaafb"]
 }

@@ -284,6 +284,76 @@ test "wherever in a pan a cut comes, the shot on its other side keeps its own pa
   for pace in other { expect (pace - own).length() <= 1.5 }
 }
 
+// Returns the steadied paces of two shots. The move between them is lost, and levels the camera.
+fn across_cut(first: [Pose], second: [Pose]) -> (List<Pose>, List<Pose>) {
+  filmed = first + [vec3(0.0, 0.0, -first.sum(pace => pace.z))] + second
+  seen = steadied(filmed, List.filled_by(filmed.size, i => i == first.size), 0.08, 90)
+  (copy seen[..first.size], copy seen[first.size + 1..])
+}
+
+fn worst_difference(a: [Pose], b: [Pose]) -> F64 {
+  List.filled_by(a.size, i => (a[i] - b[i]).length()).max() else panic("no frames")
+}
+
+// Returns how much of either shot's steadied pace comes from the other one. That's half of what it
+// changes by when the other goes the opposite way.
+fn leak(first: [Pose], second: [Pose]) -> F64 {
+  (one, two) = across_cut(first, second)
+  max(
+    worst_difference(one, across_cut(first, second.map(pace => -pace)).0),
+    worst_difference(two, across_cut(first.map(pace => -pace), second).1),
+  ) / 2.0
+}
+
+// A shaky shot, in order from the cut. Its pace begins at `near`, and changes evenly to `far`.
+fn shot(near: Pose, far: Pose, edit rng: random.Rng) -> List<Pose> {
+  frames = F64(rng.between(15, 40))
+  pan = List.filled_by(60, i => near.mix(far, min(F64(i) / frames, 1.0)))
+  shaken(pan, :walking, edit rng)
+}
+
+fn any_heading(roll_chance: F64, edit rng: random.Rng) -> Pose {
+  angle = tau * rng.float()
+  if rng.chance(roll_chance) { vec3(0.0, 0.0, 1.0) } else { vec3(angle.cos(), angle.sin(), 0.0) }
+}
+
+// Each shot may keep its pace, speed up or slow down. At the cut, one is at least 30 pixels a frame
+// faster than the other, since shots at about the same pace can't be told from one.
+fn leak_between_pans(seed: u32, roll_chance: F64) -> F64 {
+  var rng = random.new(seed), shots = List<List<Pose>>()
+  slower = 5.0 + 25.0 * rng.float()
+  heading = any_heading(roll_chance, edit rng)
+  for speed in [slower, slower + 30.0 + 20.0 * rng.float()] {
+    near = (if rng.chance(0.5) { heading } else { any_heading(roll_chance, edit rng) }) * speed
+    shots.push(shot(near, near * if rng.chance(0.3) { 1.0 } else { 2.0 * rng.float() }, edit rng))
+  }
+
+  rng.shuffle(edit shots)
+  leak(shots[0].reversed(), shots[1])
+}
+
+// A shot may start off center by the other's shake, and then drifts back. In a fast roll, that
+// offset also turns with the picture.
+test "at a cut between two shaky pans, neither takes on the other's pace" (seed: u32) {
+  (roll_chance, allowed) = each((0.0, 2.5), (0.2, 4.0))
+  expect leak_between_pans(seed, roll_chance) <= allowed
+}
+
+// The paces do match at this cut, so it's only the rest that shows that no pan goes on across it.
+fn leak_at_rest(seed: u32) -> F64 {
+  var rng = random.new(seed)
+  heading = any_heading(0.2, edit rng)
+  ending = shot(Vec3.zero(), heading * (40.0 + 40.0 * rng.float()), edit rng)
+  starting = shot(Vec3.zero(), heading * (40.0 + 40.0 * rng.float()), edit rng)
+  leak(ending.reversed(), starting)
+}
+
+test "a shaky pan that ends at a cut doesn't run on into one that starts there" (seed: u32) {
+  expect leak_at_rest(seed) <= 0.5
+}
+
+test "some cuts at rest that the shake hid" { expect leak_at_rest(each(10, 55, 198)) <= 0.5 }
+
 test "a frame lost at the height of a pan doesn't bring back the shake around it" (seed: u32) {
   var rng = random.new(seed)
   pan = List.filled_by(150, i => vec3(F64(max(0, 30 - (i - 75).abs())), 0.0, 0.0))

@@ -77,7 +77,7 @@ int main() {
     std::fesetround(mode);
     steady::Clip clip = pinned_clip(7);
     expect_digest(clip.steady(0.08, 90), 0xe1100ef458241d8d);
-    expect_digest(clip.steady(0.005, 20), 0xdd51d1a100c24da4);
+    expect_digest(clip.steady(0.005, 20), 0x51d7c800b669308e);
     expect_digest(pinned_clip(0xfedcba9876543210).steady(0.2, 1000), 0x8db1612f52adaafb);
   }
 
