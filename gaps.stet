@@ -15,13 +15,23 @@ pub fn bridge(moves: [Motion?], window: Size, radius: F64) -> List<Motion?> {
 
   claim result.size == moves.size
 
+  // A move that was tracked is never replaced by a guess.
+  claim every i, move in moves { move is none or identical(result[i], move) }
+
   var known = List<Size>()
   for i, move in moves {
+    invariant every at in known { at < i }
+    invariant every j in (known.last() else -1) + 1..i { moves[j] is none }
+    invariant every k in 1..known.size { are_neighbors(moves, known[k - 1], known[k]) }
+
     if move is not none { known.push(i) }
   }
 
   var bridged = copy moves
   for k in 1..known.size {
+    invariant bridged.size == moves.size
+    invariant every i, move in moves { move is none or identical(bridged[i], move) }
+
     (start, end) = (known[k - 1] + 1, known[k])
     if start == end { continue }
 
@@ -62,4 +72,9 @@ fn join(edit gap: [Motion?], before: Side, after: Side) {
 
   steps = F64(gap.size + 1)
   for i in 0..gap.size { gap[i] = before.edge().mix(after.edge(), F64(i + 1) / steps) }
+}
+
+// Whether no move is known between two frames.
+spec fn are_neighbors(moves: [Motion?], first: Int, last: Int) -> Bool {
+  0 <= first < last < moves.size and every i in first + 1..last { moves[i] is none }
 }
