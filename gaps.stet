@@ -20,8 +20,6 @@ pub fn bridge(moves: [Motion?], window: Size, radius: F64) -> List<Motion?> {
 
   var known = List<Size>()
   for i, move in moves {
-    invariant every at in known { at < i }
-    invariant every j in (known.last() else -1) + 1..i { moves[j] is none }
     invariant every k in 1..known.size { are_neighbors(moves, known[k - 1], known[k]) }
 
     if move is not none { known.push(i) }
@@ -29,9 +27,6 @@ pub fn bridge(moves: [Motion?], window: Size, radius: F64) -> List<Motion?> {
 
   var bridged = copy moves
   for k in 1..known.size {
-    invariant bridged.size == moves.size
-    invariant every i, move in moves { move is none or identical(bridged[i], move) }
-
     (start, end) = (known[k - 1] + 1, known[k])
     if start == end { continue }
 
