@@ -256,6 +256,12 @@ test "some lost frames that made a lurch" {
   expect lurch_in(u32(seed), shake, 0.08, 90) <= 1.0
 }
 
+// With a long smoothing, these need a short run to end at its own pace.
+test "some clips with many short runs, in which one took up a far anchor's pull" {
+  (seed, shake) = each((763, Shake.swaying), (1423, Shake.rough_in_part))
+  expect lurch_in(u32(seed), shake, 0.2, 400) <= 1.5
+}
+
 // The pan slows from 20 pixels a frame to 10, and under the shake each side can look even.
 fn lurch_in_slow_pan(seed: u32, lost: Size) -> F64 {
   var rng = random.new(seed)
