@@ -49,8 +49,10 @@ pub fn camera_motion(tracks: [Track], diagonal: F64, edit rng: random.Rng) -> Mo
   refined = lens.fit(background, diagonal, fine) else fail :too_clustered
 
   // With a poor tracker, the inliers may take in some of a bus, and their fit lose the majority.
-  found = if has_majority(refined, tracks, diagonal) { refined } else { best.motion }
-  if not (has_majority(found, tracks, diagonal) and is_plausible(found)) { fail :no_consensus }
+  found = [refined, best.motion].first_where(fit => has_majority(fit, tracks, diagonal))
+    else fail :no_consensus
+
+  if not is_plausible(found) { fail :no_consensus }
   if is_clustered(background, diagonal) { fail :too_clustered }
   found
 }

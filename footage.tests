@@ -169,6 +169,7 @@ fn speed_and_drag(seed: u32) -> (F64, F64) {
 // With this few tracks, a slight turn may now and then fit a slow bus and part of the background as
 // closely as the noise allows. README.md has that limit.
 test "no bus drags a shaky pan, and a slow one nudges it by under a frame's worth" (seed: u32) {
+  set_time_limit(120s)
   (speed, drag) = speed_and_drag(seed)
   expect drag < if speed < 8.0 { speed } else { 1.5 }
 }

@@ -94,6 +94,9 @@ export fn Clip.add_frame(edit self, tracks: [Track]) uses nothing {
 }
 
 fn estimate(tracks: [Track], size: FrameSize, edit rng: random.Rng) -> Estimate {
+  claim (result.status() == :too_few_points) == (tracks.count(track => is_usable(track, size)) < 8)
+  claim if result is :found(move) { is_backed_by_most(move, tracks, size) }
+
   center = size.center()
   usable = tracks
     .filter(track => is_in_reach(track.before, size) and is_in_reach(track.after, size))
@@ -103,6 +106,9 @@ fn estimate(tracks: [Track], size: FrameSize, edit rng: random.Rng) -> Estimate 
     return :doubted(doubt)
   }
 
+  prove usable.size == tracks.count(track => is_usable(track, size))
+  prove usable.count(track => consensus.agrees(track, found, size.diagonal()))
+    == tracks.count(track => backs(track, found, size))
   :found(found)
 }
 
