@@ -209,15 +209,16 @@ fn shaken(paces: [Pose], shake: Shake, edit rng: random.Rng) -> List<Pose> {
   }
 }
 
-// Returns the most by which any steadied jolt is over what the frames around it excuse. That's
-// twice the worst that was filmed within five frames, plus the easing that's there when no frame is
-// lost. So a rough part of the clip can't excuse a lurch in a calm one.
+// Returns the most by which any steadied jolt is over what the frames around it excuse, so a rough
+// part of the clip can't excuse a lurch in a calm one. A lost frame keeps its own jolt, and the
+// shake that comes off its neighbor may be a quarter more than one. Both are taken as the worst
+// that was filmed within five frames. The easing that's there when no frame is lost is excused too.
 fn worst_lurch(filmed: [Pose], is_lost: [Bool], edge: F64, smoothing: Int) -> F64 {
   seen = jolts(steadied(filmed, is_lost, edge, smoothing))
   eased = jolts(steadied(filmed, List.filled(filmed.size, false), edge, smoothing))
   filmed_jolts = jolts(filmed)
   lurches = List.filled_by(seen.size, i => {
-    seen[i] - 2.0 * worst_near(filmed_jolts, i) - worst_near(eased, i)
+    seen[i] - 2.25 * worst_near(filmed_jolts, i) - worst_near(eased, i)
   })
 
   lurches.max() else panic("no frames")
@@ -254,6 +255,10 @@ test "nor is it in the calm around a pan that has no shake" (seed: u32) {
 test "some lost frames that made a lurch" {
   (seed, shake) = each((77, Shake.swaying), (53, Shake.swaying), (102, Shake.rough_in_part))
   expect lurch_in(u32(seed), shake, 0.08, 90) <= 1.0
+}
+
+test "a pan that starts within a very rough shake, at about the worst that's allowed" {
+  expect lurch_in(3811710995, :rough_in_part, 0.2, 400) <= 0.0
 }
 
 // With a long smoothing, these need a short run to end at its own pace.
