@@ -19,8 +19,9 @@ None.
 - A frame that's steadied stays at least 0.01 pixels inside the original, and is turned by at most 30 degrees.
 - A track is left out as lost if an end isn't finite, or is more than a whole frame outside the frame.
 - `no_consensus` means that no majority of the tracks is within 3 pixels of one motion, or 1/400 of the diagonal if that's more, or that the motion more than halves or doubles the picture. The motion may be a flat slide, or a swing through any lens up to the widest.
-- A pan is eased in and out, so it starts a little early and ends a little late. Beside a flagged frame that isn't bridged, it's eased less or not at all.
+- A pan is eased in and out, so it starts a little early and ends a little late. Beside a flagged frame that isn't bridged, it's eased less or not at all. One that starts or stops within half of `smoothing` of the clip's end may be lengthened by a frame or two's worth.
+- If one side of a flagged frame has to stay as it was filmed, both sides do. So after a cut from a pan, even a level shot keeps its shake for a moment.
 - The correction doesn't jump at a flagged frame. So after a cut, a shot may start slightly off center, and drift back over about a second.
-- A cut is smoothed over as if the two shots were one when their even paces differ by under half their shake, or when both are mid-pan at about the same pace.
+- A cut is smoothed over as if the two shots were one when their even paces differ by under half their shake, or when both are mid-pan at about the same pace. A pan that's within its shake of being at rest doesn't count as mid-pan.
 - The whole clip is planned at once, so a preview of only its first part differs from the export near that part's end. The same tracks in another order count as another clip.
 - If `add_frame` runs out of memory, the clip is lost. If `steady` does, it's kept.

@@ -49,10 +49,11 @@ An hour at 30 frames a second with 200 tracks a frame takes 9 to 12 seconds to a
 ## Limits
 - **The lens may see up to 110 degrees from corner to corner, and turn up to 5 degrees a frame** in any direction. That's 100 degrees across a 16:9 frame, or 70 across an upright one. You don't give the focal length, but the lens's axis has to be at the frame's center, and a fisheye's distortion isn't allowed for. Beyond that, frames may be flagged.
 - **Where too little is known to tell a pan from shake, the move stays about as it was filmed,** shake included. That's so beside flagged frames where a pan starts, stops or changes its pace unseen, and where too few frames are tracked to show the pace. The steadying fades back in over about a third of `smoothing`, in frames.
-- **A change of pace that's no larger than the shake around it is taken for shake.** A flagged frame there keeps it, as it keeps its own shake.
-- **A cut and lost tracking are flagged alike,** since points alone can't tell them apart. If you know your cuts, make a Clip for each shot, and they'll be fully independent.
+- **A change of pace that's no larger than the shake around it is taken for shake.** A flagged frame there keeps it, as it keeps its own shake. The step to its steadied neighbors is usually no worse than the jolts that were filmed within five frames, and at worst is a little over twice those, plus a pixel or so.
+- **A cut and lost tracking are flagged alike,** since points alone can't tell them apart. If you know your cuts, make a Clip for each shot, and they'll be fully independent. Otherwise two shots that are both mid-pan, at paces within about three frames' jolts of each other, are smoothed as one.
 - **A bus with most of the points is taken for the background,** and the picture follows it.
-- **A bus too slow to tell from the tracker's noise may pull the picture a little,** by part of its own speed. In trials, it had to move about 5 times the noise each frame when it had 30% of the points, and 10 times when it had 49%.
+- **A bus too slow to tell from the tracker's noise may pull the picture a little,** by part of its own speed. In trials, it had to move about 5 times the noise each frame when it had 30% of the points, and 10 times when it had 49%. With only 60 tracks, one at 14 times still won a rare frame.
+- **A preview and its export match bit for bit if they use the same version of this library.** A version that changes any plan should change the digests in pinned.tests, and its commit says so. `Frame::source` is compiled with your flags, so its last bit may vary.
 
 ## How it works
 | File | Its job |
@@ -66,12 +67,27 @@ An hour at 30 frames a second with 200 tracks a frame takes 9 to 12 seconds to a
 ## What's proved
 For any tracks and settings, in every plan that's returned:
 - **No blank corner shows.** Every pixel of the crop, in every frame, comes from inside the original frame. That's for the transform worked out in doubles, rounding included.
-- **No more is lost than you chose.** The crop cuts at most `edge` from each side, and no transform zooms, stretches or mirrors.
-- **Every frame is there,** with the status that it got when it was added. One with fewer than 8 tracks gets `too_few_points`.
+- **No more is lost than you chose.** The crop cuts `edge` from each side, less at most a pixel. No transform zooms, stretches, mirrors or turns by over 30 degrees.
+- **Every frame is there,** with the status that it got when it was added.
+- **A frame gets `too_few_points` exactly when it has fewer than 8 usable tracks.** A track is usable if neither end is more than a whole frame outside the frame.
 
-Settings are refused exactly when they're out of range. The compiler also checks that the library uses no clock, file or outside randomness, so a plan depends only on the tracks, the seed and the settings.
+Settings are refused exactly when they're out of range, and bridging a gap never replaces a tracked frame's motion. The compiler also checks that the library uses no clock, file or outside randomness, so a plan depends only on the tracks, the seed and the settings.
+
+The proofs stop at the Stet functions that the wrapper calls, and are about calls that return. They don't say that any shake comes off, or that a frame with good tracks is tracked.
+
+## What's checked on every call
+- **Most of a `tracked` frame's usable tracks agree with its motion,** to within 3 pixels, or 1/400 of the diagonal if that's more. The library counts them, and it's proved that no frame is `tracked` otherwise. It's also proved from this that, while most tracks are on the background, some of those agree with the motion, so it never follows a bus alone. A bus that's slower than that tolerance isn't ruled out by it. How a motion moves a point, and the frame's center and diagonal, are shared by the code and the claim, and are only tested.
+- **The solver's answer is finite.** If it weren't, `steady` would throw `std::runtime_error`.
 
 ## What's only tested
-That the shake goes, that a pan or a zoom survives, that flagged frames add no lurch, that a turn through a wide lens is tracked, that a bus doesn't drag the picture, the recovery after a cut, the other reasons for a flag, and the C++ wrapper, including that it gets the same bits on several threads. All the tests use invented tracks, and none uses real footage.
+All the tests use invented tracks, and none uses real footage.
 
-That the solver's answer is finite is checked on every call. If it weren't, `steady` would throw `std::runtime_error`.
+| That | How |
+|-|-|
+| The shake goes, and a pan survives | Drawn clips from tracks to plan, with various frames and lenses (footage.tests), and fixed ones from C++ |
+| A bus doesn't drag the picture | The same, with a drawn bus on up to 29 of 60 points, and drawn single frames (consensus.tests) |
+| Flagged frames add no lurch | Drawn pans, shakes and losses, given as exact moves. Each jolt is compared with those filmed within five frames (steady.tests) |
+| A cut doesn't carry a pan into the next shot | Drawn cuts, also as exact moves: between a pan and an even shot, between two shaky pans that differ by 30 pixels a frame or more, and between two that are at rest there (steady.tests) |
+| Different builds give the same bits | One clip's plans are pinned, in Stet (pinned.tests) and from C++ (test/builds.sh). That tries four kinds of build, each rounding mode and a caller with `-ffast-math`. It has only been run on x86-64, so run it on any other machine that you ship to |
+| A turn through a wide lens is tracked, and the other two flags | Drawn and fixed frames (consensus.tests) |
+| A zoom survives, and the C++ wrapper works, on several threads too | Fixed clips (hosts/cpp/tests.cpp) |
