@@ -45,6 +45,9 @@ export fn Problem.message(self) -> Str {
 type Estimate = found(Motion) | doubted(Doubt)
 
 fn Estimate.status(self) -> Status {
+  // A frame whose motion wasn't found is always flagged.
+  claim result != :first and (result == :tracked) == (self is :found(_))
+
   match self {
     :found(_) => :tracked
     :doubted(:too_few_points) => :too_few_points
