@@ -105,11 +105,11 @@ fn estimate(tracks: [Track], size: FrameSize, edit rng: random.Rng) -> Estimate 
     .filter(track => is_in_reach(track.before, size) and is_in_reach(track.after, size))
     .map(track => Track { before: track.before - center, after: track.after - center })
 
+  prove usable.size == tracks.count(track => is_usable(track, size))
   found = consensus.camera_motion(usable, size.diagonal(), edit rng) catch doubt {
     return :doubted(doubt)
   }
 
-  prove usable.size == tracks.count(track => is_usable(track, size))
   prove usable.count(track => consensus.agrees(track, found, size.diagonal()))
     == tracks.count(track => backs(track, found, size))
   :found(found)
