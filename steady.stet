@@ -110,6 +110,7 @@ fn estimate(tracks: [Track], size: FrameSize, edit rng: random.Rng) -> Estimate 
     return :doubted(doubt)
   }
 
+  // Centering the usable tracks changes none of their votes.
   prove usable.count(track => consensus.agrees(track, found, size.diagonal()))
     == tracks.count(track => backs(track, found, size))
   :found(found)
