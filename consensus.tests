@@ -191,3 +191,34 @@ fn follows_a_minority(seed: u32, count: Size, noise: F64) -> Bool {
 test "with a poor tracker and a bus, a motion that's returned still has a majority" {
   expect not follows_a_minority(u32(each(0..40)), each(9, 30), each(3.0, 5.0))
 }
+
+// Sends every nth track astray, as a tracker does that has matched the wrong feature.
+fn mismatched(tracks: [Track], every_nth: Int, edit rng: random.Rng) -> List<Track> {
+  List.filled_by(tracks.size, i => {
+    heading = (360.0 * rng.float()).to_radians()
+    astray = vec2(heading.cos(), heading.sin()) * (10.0 + 90.0 * rng.float())
+    if i % every_nth == 0 {
+      Track { ..tracks[i], after: tracks[i].after + astray }
+    } else {
+      tracks[i]
+    }
+  })
+}
+
+// How far some tracks move the frame's center from where it should be. A flagged frame moves none.
+fn drag(tracks: [Track], truth: Motion, edit rng: random.Rng) -> F64 {
+  found = camera_motion(tracks, diagonal, edit rng) catch _ { return 0.0 }
+  (found.shift - truth.shift).length()
+}
+
+// A zoom about the trees roughly fits both them and the bus.
+test "a bus doesn't drag the picture when a few of the background's points are mismatched" {
+  var rng = random.new(1)
+  truth = any_camera_move(edit rng)
+  trees = Area { corner: vec2(-800.0, -250.0), size: vec2(300.0, 300.0) }
+  road = Area { corner: vec2(400.0, 50.0), size: vec2(400.0, 250.0) }
+  var tracks = invent(truth, trees, 110, 0.3, edit rng)
+  tracks += invent(bus_in(truth, each(12.0, 20.0, 40.0)), road, 90, 0.3, edit rng)
+
+  expect drag(mismatched(tracks, 10, edit rng), truth, edit rng) < 1.0
+}
