@@ -222,3 +222,42 @@ test "a bus doesn't drag the picture when a few of the background's points are m
 
   expect drag(mismatched(tracks, 10, edit rng), truth, edit rng) < 1.0
 }
+
+fn any_area(edit rng: random.Rng) -> Area {
+  size = whole.size * vec2(0.2 + 0.6 * rng.float(), 0.2 + 0.6 * rng.float())
+  Area { corner: whole.corner + (whole.size - size) * vec2(rng.float(), rng.float()), size }
+}
+
+// The background is in two places, and has 110 to 130 of the 200 points. The bus is anywhere, and
+// goes in any direction at 12 to 120 pixels a frame. Returns the mean over ten frames.
+fn drag_with_mismatches(seed: u32) -> F64 {
+  var rng = random.new(seed)
+  (near, far, road) = (any_area(edit rng), any_area(edit rng), any_area(edit rng))
+  (half, every_nth) = (rng.between(55, 65), rng.between(4, 12))
+  heading = (360.0 * rng.float()).to_radians()
+  pace = vec2(heading.cos(), heading.sin()) * (12.0 * 10.0.pow(rng.float()))
+
+  var total = 0.0
+  for _ in 0..10 {
+    truth = any_camera_move(edit rng)
+    var tracks = invent(truth, near, half, 0.3, edit rng) + invent(truth, far, half, 0.3, edit rng)
+    bus = Motion { ..truth, shift: truth.shift + pace }
+    tracks += invent(bus, road, 200 - 2 * half, 0.3, edit rng)
+    total += drag(mismatched(tracks, every_nth, edit rng), truth, edit rng)
+  }
+
+  total / 10.0
+}
+
+test "wherever a bus and the background are, mismatched points don't let it drag" (seed: u32) {
+  expect drag_with_mismatches(seed) < 0.5
+}
+
+test "mismatched points don't get a frame flagged while the background has a majority" (seed: u32) {
+  var rng = random.new(seed)
+  truth = any_camera_move(edit rng)
+  var tracks = invent(truth, whole, 140, 0.3, edit rng)
+  tracks += invent(bus_in(truth, each(0.0, 12.0, 60.0)), any_area(edit rng), 60, 0.3, edit rng)
+  found = camera_motion(mismatched(tracks, each(4, 10), edit rng), diagonal, edit rng)
+  expect worst_error(found, truth) < 1.0
+}
