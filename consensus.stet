@@ -4,6 +4,9 @@
 // moves by less than twice that distance defeats it, since a motion halfway between the bus and the
 // background then has every track's vote. So here the distance shrinks: the winner is the motion
 // that a majority of the tracks agree with most closely.
+//
+// Mismatched tracks can leave the background short of a majority, and such a halfway motion would
+// then win after all. So there's a second vote without them.
 
 import random
 import sorted
@@ -23,6 +26,9 @@ const sample_count = 128
 
 const refit_count = 4
 
+// A majority of fewer than this is so few tracks that a second vote would mostly fit their noise.
+const min_voters = 16
+
 // A fit's precision in pixels. A rough one will tell the background from a bus, and only the answer
 // has to be fine.
 const rough = 1.0
@@ -40,9 +46,8 @@ pub fn camera_motion(tracks: [Track], diagonal: F64, edit rng: random.Rng) -> Mo
 
   if tracks.size < min_tracks { fail :too_few_points }
 
-  sample = best_sample(tracks, diagonal, edit rng) else fail :too_clustered
-  best = refit(sample, tracks, diagonal)
-
+  guesses = sample_motions(tracks, diagonal, edit rng)
+  best = elect(guesses, tracks, diagonal) else fail :too_clustered
   if best.squared_radius.sqrt() > tolerance(diagonal) { fail :no_consensus }
 
   background = inliers(best, tracks)
@@ -57,20 +62,52 @@ pub fn camera_motion(tracks: [Track], diagonal: F64, edit rng: random.Rng) -> Mo
   found
 }
 
-// Returns none if each sample's tracks started in the same place.
-fn best_sample(tracks: [Track], diagonal: F64, edit rng: random.Rng) -> Candidate? {
+// A sample whose tracks all start in the same place gives no motion.
+fn sample_motions(tracks: [Track], diagonal: F64, edit rng: random.Rng) -> List<Motion> {
+  var guesses = List<Motion>()
+  for _ in 0..sample_count {
+    guesses.push(lens.fit(three_of(tracks, edit rng), diagonal, rough) else continue)
+  }
+
+  guesses
+}
+
+// Returns the winner among the tracks that aren't mismatched, or none if there are no guesses.
+fn elect(guesses: [Motion], tracks: [Track], diagonal: F64) -> Candidate? {
+  leader = try vote(guesses, tracks, diagonal)
+  voters = well_matched(leader, guesses, tracks, diagonal)
+  if min_voters <= voters.size < tracks.size { vote(guesses, voters, diagonal) } else { leader }
+}
+
+fn vote(guesses: [Motion], tracks: [Track], diagonal: F64) -> Candidate? {
   columns = Columns(tracks)
   var best: Candidate? = none
-  for _ in 0..sample_count {
-    guess = lens.fit(three_of(tracks, edit rng), diagonal, rough) else continue
-
+  for guess in guesses {
     to_beat = best?.squared_radius else F64.infinity()
     if columns.count_within(guess, to_beat) >= majority(tracks.size) {
       best = candidate(guess, tracks)
     }
   }
 
-  best
+  refit(try best, tracks, diagonal)
+}
+
+// Returns the tracks that are near the leader, or agree with its strongest rival among the rest.
+// The leader may lie between the background and a bus, or take in only a part of the background,
+// and this has to keep all of both.
+fn well_matched(
+  leader: Candidate,
+  guesses: [Motion],
+  tracks: [Track],
+  diagonal: F64,
+) -> List<Track> {
+  allowed = tolerance(diagonal).powi(2)
+  near = max(allowed, 4.0 * leader.squared_radius)
+  rest = Columns(tracks.filter(track => leader.motion.squared_miss(track) > near))
+  rival = guesses.max_by(guess => rest.count_within(guess, allowed)) else leader.motion
+  tracks.filter(track => {
+    leader.motion.squared_miss(track) <= near or rival.squared_miss(track) < allowed
+  })
 }
 
 // Two tracks give a turn, a zoom and a shift, and it takes a third to show the lens.

@@ -23,7 +23,7 @@ fn draw(edit state: Int, reach: Int) -> Int {
 }
 
 // A shaky walk with a pan through a lens and a bus, and then a cut to an even pan. Some frames of
-// each are lost.
+// each are lost, and once the bus has gone, some tracks are mismatched.
 fn tracks_into(frame: Int, edit state: Int) -> List<Track> {
   pan = if frame < 120 { 128 * max(0, 30 - (frame - 70).abs()) } else { -400 }
   across = pan + 32 * ((frame % 24 - 12).abs() - 6) + draw(edit state, 100)
@@ -40,7 +40,7 @@ fn tracks_into(frame: Int, edit state: Int) -> List<Track> {
     bend = across * x / 1400
     dx = across + bus + (40 * x - roll * y + bend * x) / 1400 + draw(edit state, noise)
     dy = down + (40 * y + roll * x + bend * y) / 1400 + draw(edit state, noise)
-    track(x, y, dx, dy)
+    track(x, y, dx, dy + if frame >= 80 and i % 8 == 0 { 500 * (i - 20) } else { 0 })
   })
 }
 
@@ -80,5 +80,5 @@ test "a clip and a seed give the same bits as in every other build" {
     digest(pinned_clip(0xfedc_ba98_7654_3210).steady(0.2, 1000)),
   ]
 
-  expect digests == ["e1100ef458241d8d", "51d7c800b669308e", "8db1612f52adaafb"]
+  expect digests == ["1d3674110e0e1dac", "61e7221ec0dfe70b", "ec3080c9cbe15fff"]
 }

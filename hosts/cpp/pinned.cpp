@@ -30,6 +30,7 @@ static std::vector<steady::Track> tracks_into(int frame, std::int64_t &state) {
     auto bend = across * x / 1400;
     auto dx = across + bus + (40 * x - roll * y + bend * x) / 1400 + draw(state, noise);
     auto dy = down + (40 * y + roll * x + bend * y) / 1400 + draw(state, noise);
+    if (frame >= 80 && i % 8 == 0) dy += 500 * (i - 20);
     steady::Point before{double(960 + x), double(540 + y)};
     tracks.push_back({before, {before.x + dx / 64.0, before.y + dy / 64.0}});
   }
@@ -76,9 +77,9 @@ int main() {
   for (int mode : {FE_TONEAREST, FE_UPWARD, FE_DOWNWARD, FE_TOWARDZERO}) {
     std::fesetround(mode);
     steady::Clip clip = pinned_clip(7);
-    expect_digest(clip.steady(0.08, 90), 0xe1100ef458241d8d);
-    expect_digest(clip.steady(0.005, 20), 0x51d7c800b669308e);
-    expect_digest(pinned_clip(0xfedcba9876543210).steady(0.2, 1000), 0x8db1612f52adaafb);
+    expect_digest(clip.steady(0.08, 90), 0x1d3674110e0e1dac);
+    expect_digest(clip.steady(0.005, 20), 0x61e7221ec0dfe70b);
+    expect_digest(pinned_clip(0xfedcba9876543210).steady(0.2, 1000), 0xec3080c9cbe15fff);
   }
 
   return failures != 0;
