@@ -261,3 +261,10 @@ test "mismatched points don't get a frame flagged while the background has a maj
   found = camera_motion(mismatched(tracks, each(4, 10), edit rng), diagonal, edit rng)
   expect worst_error(found, truth) < 1.0
 }
+
+test "a crowd of tracks in one small patch is as clustered as a few" {
+  var rng = random.new(1)
+  patch = Area { corner: vec2(-860.0, -440.0), size: vec2(1.0, 1.0) * each(60.0, 150.0) }
+  tracks = invent(any_camera_move(edit rng), patch, each(200, 2000), 0.3, edit rng)
+  expect camera_motion(tracks, diagonal, edit rng) fails :too_clustered
+}
