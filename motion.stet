@@ -82,7 +82,8 @@ pub fn trend(moves: [Motion]) -> Motion {
   Motion.of(angle / total, 1.0, shift / total)
 }
 
-fn mean(tracks: [Track]) -> Track {
+// Returns the centers of the tracks' starts and of their ends.
+pub fn mean(tracks: [Track]) -> Track {
   var before: Point = Vec2.zero(), after: Point = Vec2.zero()
   for track in tracks {
     before += track.before
