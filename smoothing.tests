@@ -148,3 +148,15 @@ test "with no room, there's no correction" {
   poses = List.filled_by(9, i => Pose { at: vec2(wave(i, 4.0), 0.0) })
   expect steadied(poses, Crop.of(hd, 0.0)) == poses
 }
+
+// Returns how far the steadied picture goes, for a pan that's filmed from rest to rest.
+fn travel(start: Int, length: Int, frames: Int, pace: Point) -> Point {
+  poses = List.filled_by(frames, i => Pose { at: pace * F64((i - start).clamp(0, length)) })
+  after = steadied(poses, roomy)
+  after[frames - 1].at - after[0].at
+}
+
+test "a pan soon after the clip starts, or just before it ends, goes no further than it did" {
+  (start, frames) = each((15, 300), (255, 300), (15, 61))
+  expect travel(start, 30, frames, vec2(10.0, 0.0)).x < 310.0
+}
