@@ -18,8 +18,8 @@ fn moves_of(poses: [Pose]) -> List<Motion?> {
 }
 
 // Returns the scene's pose in each steadied frame.
-fn steadied(poses: [Pose], crop: Crop) -> List<Pose> {
-  fixes = corrections(moves_of(poses), crop, 90)
+fn steadied(poses: [Pose], crop: Crop, period: Period = 90) -> List<Pose> {
+  fixes = corrections(moves_of(poses), crop, period)
   List.filled_by(poses.size, i => {
     angle = fixes[i].sin.asin()
     Pose { at: turned(poses[i].at - fixes[i].shift, -angle), angle: poses[i].angle - angle }
@@ -150,13 +150,29 @@ test "with no room, there's no correction" {
 }
 
 // Returns how far the steadied picture goes, for a pan that's filmed from rest to rest.
-fn travel(start: Int, length: Int, frames: Int, pace: Point) -> Point {
+fn travel(start: Int, length: Int, frames: Int, pace: Point, period: Period = 90) -> Point {
   poses = List.filled_by(frames, i => Pose { at: pace * F64((i - start).clamp(0, length)) })
-  after = steadied(poses, roomy)
+  after = steadied(poses, roomy, period)
   after[frames - 1].at - after[0].at
 }
 
 test "a pan soon after the clip starts, or just before it ends, goes no further than it did" {
   (start, frames) = each((15, 300), (255, 300), (15, 61))
   expect travel(start, 30, frames, vec2(10.0, 0.0)).x < 310.0
+}
+
+// Returns how much further a pan goes once it's steadied, as a share of its length. It may be under
+// way at either end of the clip, and it's slow enough for the crop to have room to ease it.
+fn share_gained(seed: u32, period: Period) -> F64 {
+  var rng = random.new(seed)
+  pace = turned(vec2((300.0 + 700.0 * rng.float()) / F64(period), 0.0), tau * rng.float())
+  frames = rng.between(10, 200)
+  start = rng.below(frames - 1)
+  length = rng.between(1, frames - 1 - start)
+  way = pace * F64(length)
+  travel(start, length, frames, pace, period).dot(way) / way.length_squared() - 1.0
+}
+
+test "wherever a pan is in a clip of any length, it goes no further than it did" (seed: u32) {
+  expect share_gained(seed, each(30, 90, 180)) < 0.01
 }
