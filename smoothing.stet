@@ -80,14 +80,34 @@ fn Cost.add_run(edit self, start: Size, run: [Motion]) {
 
   // Tension would shorten a pan by drawing its ends in. These forces hold them out, as if the
   // camera had gone on as it was going.
-  @squares.pull_on(start, @pace(run.first_items(@period / 2)) * @tension())
-  @squares.pull_on(start + run.size, -@pace(run.last_items(@period / 2)) * @tension())
-
   end = start + run.size
-  if start > 0 { @add_break(start, start, run.first_items(@period / 2)) }
-  if end < @frames - 1 {
-    @add_break(end, end - 1, run.last_items(@period / 2).reversed())
+  (opening, closing) = (run.first_items(@period / 2), run.last_items(@period / 2).reversed())
+  @squares.pull_on(start, @end_pace(opening) * @tension())
+  @squares.pull_on(end, -@end_pace(closing) * @tension())
+
+  if start > 0 { @add_break(start, start, opening) }
+  if end < @frames - 1 { @add_break(end, end - 1, closing) }
+}
+
+// Returns the pace at which the camera would go on past a run's end, given its moves there, nearest
+// first. If a pan starts or stops among them, their trend can be faster than the end itself, and
+// would draw the pan out. So it's at most the pace that leaves the end where it was filmed. Fixing
+// the end there instead would make the path swing backward before a whip pan.
+fn Cost.end_pace(self, moves: [Motion]) -> Block {
+  pace = @pace(moves)
+  if Side(moves.map(move => some(move)), @radius).is_even() { return pace }
+
+  // Each weight is the share of that move that an end would give up if no force held it out.
+  var sum: Block = Vec3.zero(), total = 0.0
+  for i, move in moves {
+    lags = (F64(i) + 0.5) / @lag
+    weight = (1.0 + lags / 3.0) * (-lags).exp()
+    sum += move.in_pixels(@radius) * weight
+    total += weight
   }
+
+  most = sum / total
+  pace.max(most.min(Vec3.zero())).min(most.max(Vec3.zero()))
 }
 
 // Ends a run at a break, whose move is shown as it was filmed. `moves` are those beside it, nearest

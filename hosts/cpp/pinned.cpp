@@ -77,9 +77,9 @@ int main() {
   for (int mode : {FE_TONEAREST, FE_UPWARD, FE_DOWNWARD, FE_TOWARDZERO}) {
     std::fesetround(mode);
     steady::Clip clip = pinned_clip(7);
-    expect_digest(clip.steady(0.08, 90), 0x1d3674110e0e1dac);
-    expect_digest(clip.steady(0.005, 20), 0x61e7221ec0dfe70b);
-    expect_digest(pinned_clip(0xfedcba9876543210).steady(0.2, 1000), 0xec3080c9cbe15fff);
+    expect_digest(clip.steady(0.08, 90), 0xcf8be97315a02cb3);
+    expect_digest(clip.steady(0.005, 20), 0xefa76faaa3e05d67);
+    expect_digest(pinned_clip(0xfedcba9876543210).steady(0.2, 1000), 0x11ae7c2a2203a4f1);
   }
 
   return failures != 0;
