@@ -176,3 +176,16 @@ fn share_gained(seed: u32, period: Period) -> F64 {
 test "wherever a pan is in a clip of any length, it goes no further than it did" (seed: u32) {
   expect share_gained(seed, each(30, 90, 180)) < 0.01
 }
+
+// Returns the share that's kept of a sway as long as the smoothing, far from the clip's ends.
+fn share_kept(period: Period) -> F64 {
+  poses = List.filled_by(4 * period + 1, i => {
+    Pose { at: vec2(20.0 * (tau * F64(i) / F64(period)).cos(), 0.0) }
+  })
+
+  steadied(poses, roomy, period)[2 * period].at.x / 20.0
+}
+
+test "the shortest smoothing halves a sway of its length too" {
+  expect share_kept(each(2, 3, 4)).is_near(0.5, 0.01)
+}
