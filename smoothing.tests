@@ -189,3 +189,7 @@ fn share_kept(period: Period) -> F64 {
 test "the shortest smoothing halves a sway of its length too" {
   expect share_kept(each(2, 3, 4)).is_near(0.5, 0.01)
 }
+
+test "any smoothing halves a sway of its length" (period: Period) {
+  expect share_kept(period).is_near(0.5, 0.01)
+}
