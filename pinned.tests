@@ -80,5 +80,5 @@ test "a clip and a seed give the same bits as in every other build" {
     digest(pinned_clip(0xfedc_ba98_7654_3210).steady(0.2, 1000)),
   ]
 
-  expect digests == ["cf8be97315a02cb3", "efa76faaa3e05d67", "11ae7c2a2203a4f1"]
+  expect digests == ["8dc2c73dfc63a2be", "154f23344f7d495e", "c3e78cdb5e12b84e"]
 }

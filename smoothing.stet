@@ -7,7 +7,7 @@
 // Each term compares neighboring frames only. Nothing adds up the camera's whole path, whose zoom
 // would grow without bound on a long walk.
 
-import math { tau }
+import math { pi }
 import vectors { Vec3, vec2, vec3 }
 import ./crop { Correction, Crop, Limit }
 import ./motion { Motion }
@@ -58,13 +58,13 @@ type Cost {
 }
 
 fn Cost.new(frames: Size, radius: F64, take walls: List<Wall>, period: Period) -> Cost {
-  lag = (2.0.sqrt() - 1.0).sqrt() * F64(period) / tau
+  lag = (2.0.sqrt() - 1.0).sqrt() / (2.0 * (pi / F64(period)).sin())
   Cost { squares: Squares.new(frames), frames, radius, walls, period, lag }
 }
 
 // The weights of velocity and of acceleration. Away from the limits, they keep
-// 1 / (1 + (lag * w)^2)^2 of a sway of w radians a frame. That's critically damped. With less
-// tension, the picture would swing backward before a pan and overshoot after it.
+// 1 / (1 + (lag * w)^2)^2 of a sway of n frames, where w is 2 * sin(pi / n). That's critically
+// damped. With less tension, the picture would swing backward before a pan and overshoot after it.
 fn Cost.tension(self) -> F64 { 2.0 * @lag.powi(2) }
 fn Cost.stiffness(self) -> F64 { @lag.powi(4) }
 

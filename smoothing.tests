@@ -1,3 +1,4 @@
+import math { tau }
 import random
 import ./crop { FrameSize }
 import ./motion { Point }

@@ -77,9 +77,9 @@ int main() {
   for (int mode : {FE_TONEAREST, FE_UPWARD, FE_DOWNWARD, FE_TOWARDZERO}) {
     std::fesetround(mode);
     steady::Clip clip = pinned_clip(7);
-    expect_digest(clip.steady(0.08, 90), 0xcf8be97315a02cb3);
-    expect_digest(clip.steady(0.005, 20), 0xefa76faaa3e05d67);
-    expect_digest(pinned_clip(0xfedcba9876543210).steady(0.2, 1000), 0x11ae7c2a2203a4f1);
+    expect_digest(clip.steady(0.08, 90), 0x8dc2c73dfc63a2be);
+    expect_digest(clip.steady(0.005, 20), 0x154f23344f7d495e);
+    expect_digest(pinned_clip(0xfedcba9876543210).steady(0.2, 1000), 0xc3e78cdb5e12b84e);
   }
 
   return failures != 0;
