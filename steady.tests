@@ -371,3 +371,31 @@ test "a frame lost at the height of a pan doesn't bring back the shake around it
   seen = steadied(swayed(pan, 4.0, 10, edit rng), List.filled_by(150, i => i == 75), 0.08, 90)
   expect worst_jolt(seen[..75]) < 1.0 and worst_jolt(seen[76..]) < 1.0
 }
+
+// Steadies shots that are by turns still and a pan, with a cut between each two. Returns the
+// furthest that a still one travels.
+fn drift_between_pans(lengths: [Size], pan: Pose, smoothing: Int, edit rng: random.Rng) -> F64 {
+  var filmed = List<Pose>(), cuts = List<Size>()
+  for i, length in lengths {
+    own = List.filled(length, if i % 2 == 0 { pan } else { Vec3.zero() })
+    filmed += swayed(own, 4.0, rng.between(6, 12), edit rng)
+    cuts.push(filmed.size)
+    filmed.push(Vec3.zero())
+  }
+
+  seen = steadied(filmed, List.filled_by(filmed.size, i => cuts.has(i)), 0.08, smoothing)
+  var worst = 0.0
+  for i in 1..cuts.size by 2 {
+    var way: Pose = Vec3.zero()
+    for pace in seen[cuts[i - 1] + 1..cuts[i]] { way += pace }
+    worst = max(worst, way.length())
+  }
+
+  worst
+}
+
+test "a short, still shot between two pans stays still" {
+  var rng = random.new(1)
+  (length, smoothing) = each((20, 90), (40, 180))
+  expect drift_between_pans(List.filled(7, length), vec3(8.0, 0.0, 0.0), smoothing, edit rng) < 30.0
+}
