@@ -374,7 +374,7 @@ test "a frame lost at the height of a pan doesn't bring back the shake around it
 
 // Steadies shots that are by turns still and a pan, with a cut between each two. Returns the
 // furthest that a still one travels.
-fn drift_between_pans(lengths: [Size], pan: Pose, smoothing: Int, edit rng: random.Rng) -> F64 {
+fn drift_between_pans(lengths: [Int], pan: Pose, smoothing: Int, edit rng: random.Rng) -> F64 {
   var filmed = List<Pose>(), cuts = List<Size>()
   for i, length in lengths {
     own = List.filled(length, if i % 2 == 0 { pan } else { Vec3.zero() })
@@ -398,4 +398,16 @@ test "a short, still shot between two pans stays still" {
   var rng = random.new(1)
   (length, smoothing) = each((20, 90), (40, 180))
   expect drift_between_pans(List.filled(7, length), vec3(8.0, 0.0, 0.0), smoothing, edit rng) < 30.0
+}
+
+fn drift_in_any_cuts(seed: u32, smoothing: Int) -> F64 {
+  var rng = random.new(seed)
+  lengths = List.filled_by(7, _ => rng.between(15, 60))
+  pan = any_heading(0.0, edit rng) * (6.0 + 14.0 * rng.float())
+  drift_between_pans(lengths, pan, smoothing, edit rng)
+}
+
+// A still shot may travel by the width of its own sway, which is up to 16 pixels.
+test "among shots as short as half a second, no still one takes on a pan" (seed: u32) {
+  expect drift_in_any_cuts(seed, each(90, 180, 400)) < 30.0
 }
