@@ -44,7 +44,7 @@ pub fn bridge(moves: [Motion?], window: Size, radius: F64) -> List<Motion?> {
 fn fill(edit gap: [Motion?], before: Side, after: Side) {
   match (before.is_even(), after.is_even()) {
     (true, true) => {
-      if not before.has_pace_of(after) { return }
+      if not before.has_pace_of(after) or before.begins_other_shot_than(after) { return }
 
       pace = trend(before.known.reversed() + after.known)
       if before.ends_near(pace) and after.ends_near(pace) {

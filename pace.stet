@@ -9,6 +9,9 @@ const negligible = 0.1
 // How many frames beside a gap show how fast the pace is changing there.
 const nearby = 6
 
+// A shorter run of frames than this may be only a part of one sway, so it doesn't show a pace.
+const shortest_shot = 12
+
 // The moves on one side of a gap, nearest first, and those of them that are known. `radius` is the
 // frame's.
 pub type Side { moves: List<Motion?>, pub readonly known: List<Motion>, radius: F64 }
@@ -51,6 +54,20 @@ fn Side.leeway(self) -> F64 { @radius / 200.0 }
 // Whether two sides' paces differ by no more than half the calmer one's shake.
 pub fn Side.has_pace_of(self, other: Side) -> Bool {
   @distance(@pace(), other.pace()) <= min(@shake(), other.shake()) / 2.0
+}
+
+// Whether the moves from this gap to the next differ in pace, on its two sides, by well over their
+// shake. Over a whole side, the pans of some short shots can look like one shot's shake. The two
+// halves of a walker's stride differ by about their shake, and mustn't count.
+pub fn Side.begins_other_shot_than(self, other: Side) -> Bool {
+  (ours, theirs) = (@unbroken(), other.unbroken())
+  min(ours.known.size, theirs.known.size) >= shortest_shot
+    and @distance(ours.pace(), theirs.pace()) > 1.5 * max(ours.shake(), theirs.shake())
+}
+
+fn Side.unbroken(self) -> Side {
+  end = @moves.find_where(move => move is none) else @moves.size
+  Side(copy @moves[..end], @radius)
 }
 
 // Returns how far a typical move is from the pace, in pixels.
