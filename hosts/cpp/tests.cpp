@@ -1,6 +1,7 @@
 // Tests the built library from C++, on tracks that are invented from known camera moves.
 #include <algorithm>
 #include <atomic>
+#include <climits>
 #include <cstdio>
 #include <cstdlib>
 #include <cstring>
@@ -313,12 +314,26 @@ static void bad_settings_throw() {
 }
 
 static std::atomic<bool> is_out_of_memory;
+static std::atomic<long> blocks_held, blocks_left{LONG_MAX};
+
+static bool has_room() { return !is_out_of_memory && blocks_left-- > 0; }
+
+static void *held(void *block) {
+  blocks_held += block != nullptr;
+  return block;
+}
 
 static const steady_Allocator allocator = {
-    [](size_t size) { return is_out_of_memory ? nullptr : std::malloc(size); },
-    [](size_t size) { return is_out_of_memory ? nullptr : std::calloc(size, 1); },
-    [](void *block, size_t size) { return is_out_of_memory ? nullptr : std::realloc(block, size); },
-    std::free,
+    [](size_t size) { return has_room() ? held(std::malloc(size)) : nullptr; },
+    [](size_t size) { return has_room() ? held(std::calloc(size, 1)) : nullptr; },
+    [](void *block, size_t size) {
+      if (!has_room()) return static_cast<void *>(nullptr);
+      return block ? std::realloc(block, size) : held(std::malloc(size));
+    },
+    [](void *block) {
+      blocks_held -= block != nullptr;
+      std::free(block);
+    },
 };
 
 static void a_lack_of_memory_throws() {
@@ -332,6 +347,24 @@ static void a_lack_of_memory_throws() {
   EXPECT(throws<std::bad_alloc>([&] { clip.add_frame(Tracker().track({}, {})); }));
   is_out_of_memory = false;
   EXPECT(throws<std::bad_optional_access>([&] { clip.steady(0.1); }));
+}
+
+// Memory runs out at each of the calls' allocations in turn, until there's enough for them all.
+static void a_lack_of_memory_leaks_none() {
+  const long held_before = blocks_held;
+  bool ran_out = true;
+  for (long room = 0; ran_out && blocks_held == held_before; room++) {
+    steady::Clip clip = film(walk(30), as_it_is);
+    blocks_left = room;
+    ran_out = throws<std::bad_alloc>([&] {
+      clip.steady(0.1);
+      clip.add_frame(Tracker().track({}, {}));
+    });
+
+    blocks_left = LONG_MAX;
+  }
+
+  EXPECT(blocks_held == held_before);
 }
 
 int main() {
@@ -354,6 +387,7 @@ int main() {
   a_track_for_every_pixel_will_do();
   bad_settings_throw();
   a_lack_of_memory_throws();
+  a_lack_of_memory_leaks_none();
   std::printf("%d failed\n", failures);
   return failures != 0;
 }
