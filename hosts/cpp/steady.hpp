@@ -56,44 +56,44 @@ struct Plan {
 class Clip {
  public:
   // Begins a clip, which already has its first frame.
-  Clip(int width, int height, std::uint64_t seed) {
-    steady_ClipOrProblem made = steady_Clip_new(width, height, seed);
+  Clip(int width, int height, std::uint64_t seed) : heap_(new steady_Heap{}) {
+    steady_ClipOrProblem made;
+    attempt(heap_, [&] { made = steady_Clip_new(width, height, seed); });
     if (made.kind != steady_ClipOrProblem_ok) refuse(made.failed);
     clip_ = made.ok;
   }
 
-  Clip(Clip &&other) noexcept : clip_(std::exchange(other.clip_, std::nullopt)) {}
+  Clip(Clip &&other) noexcept
+      : heap_(std::move(other.heap_)), clip_(std::exchange(other.clip_, std::nullopt)) {}
 
   Clip &operator=(Clip other) noexcept {
+    std::swap(heap_, other.heap_);
     std::swap(clip_, other.clip_);
     return *this;
-  }
-
-  ~Clip() {
-    if (clip_) steady_drop_Clip(&*clip_);
   }
 
   // Adds the next frame, given the points that were tracked into it from the frame before.
   // If this throws, the clip is lost, and later calls throw std::bad_optional_access.
   void add_frame(const std::vector<Track> &tracks) {
     steady_Clip clip = std::exchange(clip_, std::nullopt).value();
-    attempt([&] { steady_Clip_add_frame(&clip, {tracks.data(), tracks.size()}); });
+    attempt(heap_, [&] { steady_Clip_add_frame(&clip, {tracks.data(), tracks.size()}); });
     clip_ = clip;
   }
 
   // Plans the clip, cropping the fraction `edge` from each of the frame's four sides.
   Plan steady(double edge, int smoothing = steady_default_smoothing) const {
     const steady_Clip &clip = clip_.value();
+
+    // The plan has its own heap, so that the clip outlives a call that stops.
+    Heap heap(new steady_Heap{});
     steady_PlanOrProblem made;
-    attempt([&] { made = steady_Clip_steady(&clip, edge, smoothing); });
+    attempt(heap, [&] { made = steady_Clip_steady(&clip, edge, smoothing); });
     if (made.kind != steady_PlanOrProblem_ok) refuse(made.failed);
 
-    auto drop = [](steady_Plan *plan) { steady_drop_Plan(plan); };
-    std::unique_ptr<steady_Plan, decltype(drop)> owned(&made.ok, drop);
-    Plan plan{owned->crop, {}};
-    plan.frames.reserve(owned->frames.size);
-    for (std::size_t i = 0; i < owned->frames.size; i++) {
-      const steady_Frame &frame = owned->frames.data[i];
+    Plan plan{made.ok.crop, {}};
+    plan.frames.reserve(made.ok.frames.size);
+    for (std::size_t i = 0; i < made.ok.frames.size; i++) {
+      const steady_Frame &frame = made.ok.frames.data[i];
       plan.frames.push_back({frame.transform, static_cast<Status>(frame.status)});
     }
 
@@ -101,6 +101,16 @@ class Clip {
   }
 
  private:
+  // A heap owns all that its calls allocate, even if one stops partway.
+  struct FreeHeap {
+    void operator()(steady_Heap *heap) const {
+      steady_free_heap(heap);
+      delete heap;
+    }
+  };
+
+  using Heap = std::unique_ptr<steady_Heap, FreeHeap>;
+
   [[noreturn]] static void refuse(steady_Problem problem) {
     steady_Str message = steady_Problem_message(problem);
     throw std::invalid_argument(std::string(message.data, message.size));
@@ -109,12 +119,13 @@ class Clip {
   // Without this, a call that can't go on would abort the whole program. It's left by longjmp, so
   // it mustn't have anything to destroy.
   template <class Call>
-  static void attempt(Call call) {
-    steady_TryStatus status = steady_TRY(nullptr, call());
+  static void attempt(const Heap &heap, Call call) {
+    steady_TryStatus status = steady_TRY(heap.get(), call());
     if (status == steady_OUT_OF_MEMORY) throw std::bad_alloc();
     if (status != steady_RETURNED) throw std::runtime_error(steady_stopped());
   }
 
+  Heap heap_;
   std::optional<steady_Clip> clip_;
 };
 
