@@ -198,7 +198,7 @@ fn is_plausible(found: Motion) -> Bool { 0.5 <= found.zoom() <= 2.0 }
 fn is_clustered(tracks: [Track], diagonal: F64) -> Bool {
   spread = motion.spread(tracks)
   reach = diagonal / 2.0 + motion.mean(tracks).before.length()
-  spread.sqrt() < diagonal / 8.0 or (spread / F64(tracks.size)).sqrt() < reach / 12.0
+  spread.sqrt() < diagonal / 8.0 or (spread / F64(tracks.size)).sqrt() < reach / 14.0
 }
 
 // Whether a track ends within 3 pixels of where a motion takes it, or within 1/400 of the diagonal
