@@ -41,25 +41,28 @@ hosts/cpp/demo.cpp builds the same way, and steadies an invented walk with a pan
 
 - **A transform goes from the steadied frame to the original.** Warp by it, as OpenCV's `warpAffine` does with `WARP_INVERSE_MAP`, and then keep `plan.crop`. Its six fields are that matrix's rows. The top left pixel's center is (0, 0).
 - **`steady(edge, smoothing)`** takes an edge from 0 up to but not including 0.5. `smoothing` is the length of a sway that's halved, from 2 to 1000 frames. The default of 90 suits 30 frames a second, so double it for 60. You can call it again with other settings, without tracking again.
-- **A flagged frame** still has a safe transform, but may keep the shake of the move into it. Its `status` says why: `too_few_points`, `no_consensus` or `too_clustered`.
+- **A flagged frame** still has a safe transform, but may keep the shake of the move into it. Its `status` says why: `too_few_points`, `no_consensus` or `too_clustered`. If every other frame is flagged, next to nothing is steadied.
 - **Errors.** Bad settings throw `std::invalid_argument`, and a lack of memory throws `std::bad_alloc`.
 
-An hour at 30 frames a second with 200 tracks a frame takes 9 to 12 seconds to add, and 1 to 5 seconds and under 100 MB to plan, on one core.
+An hour at 30 frames a second with 200 tracks a frame takes about 15 seconds to add, or 25 if each frame has mismatched tracks, and 1 to 7 seconds and under 100 MB to plan, on one core.
 
 ## Limits
 - **The lens may see up to 110 degrees from corner to corner, and turn up to 5 degrees a frame** in any direction. That's 100 degrees across a 16:9 frame, or 70 across an upright one. You don't give the focal length, but the lens's axis has to be at the frame's center, and a fisheye's distortion isn't allowed for. Beyond that, frames may be flagged.
 - **Where too little is known to tell a pan from shake, the move stays about as it was filmed,** shake included. That's so beside flagged frames where a pan starts, stops or changes its pace unseen, and where too few frames are tracked to show the pace. The steadying fades back in over about a third of `smoothing`, in frames.
 - **A change of pace that's no larger than the shake around it is taken for shake.** A flagged frame there keeps it, as it keeps its own shake. The step to its steadied neighbors is usually no worse than the jolts that were filmed within five frames, and at worst is a little over twice those, plus a pixel or so.
-- **A cut and lost tracking are flagged alike,** since points alone can't tell them apart. If you know your cuts, make a Clip for each shot, and they'll be fully independent. Otherwise two shots that are both mid-pan, at paces within about three frames' jolts of each other, are smoothed as one.
+- **A cut and lost tracking are flagged alike,** since points alone can't tell them apart. If you know your cuts, make a Clip for each shot, and they'll be fully independent. Otherwise two shots that are both mid-pan, at paces within about three frames' jolts of each other, are smoothed as one. So may shots that are shorter than half of `smoothing`, if their paces differ by under 1.5 times their shake.
 - **A bus with most of the points is taken for the background,** and the picture follows it.
-- **A bus too slow to tell from the tracker's noise may pull the picture a little,** by part of its own speed. In trials, it had to move about 5 times the noise each frame when it had 30% of the points, and 10 times when it had 49%. With only 60 tracks, one at 14 times still won a rare frame.
+- **A bus too slow to tell from the tracker's noise may pull the picture a little,** by part of its own speed. In trials with points all over the frame, it had to move about 5 times the noise each frame when it had 30% of them, and 10 times when it had 49%. With the background in just a patch or two, that's 15 and 30 times. Parallax counts as noise, and so do tracks that are only a few pixels wrong.
+- **Mismatched tracks count against the background's majority.** If they and a bus come to half of the tracks, the frame is usually flagged. With under about 60 tracks, the bus may pull it instead.
+- **Tracks in one part of the frame are a noisier guide to the rest,** above all if there are only a dozen. The lens is judged afresh in each frame, so a pan may also flicker by about the tracker's noise, or by up to 7 times that if the tracks are all in one corner.
+- **A pan that's under way in a clip's first or last frame, and lasts only a moment, is partly taken for a bump.** By default it loses up to 6 frames' worth at that end.
 - **A preview and its export match bit for bit if they use the same version of this library.** A version that changes any plan should change the digests in pinned.tests, and its commit says so. `Frame::source` is compiled with your flags, so its last bit may vary.
 
 ## How it works
 | File | Its job |
 |-|-|
 | steady.stet | The calls that C++ sees, which hosts/cpp/steady.hpp wraps |
-| consensus.stet, motion.stet, lens.stet | Find each frame's turn, zoom and shift, and how the lens bends that shift, by random sample consensus. The winner is the motion that a majority of the tracks agree with most closely |
+| consensus.stet, motion.stet, lens.stet | Find each frame's turn, zoom and shift, and how the lens bends that shift, by random sample consensus. The winner is the motion that a majority of the tracks agree with most closely, once the mismatched ones are set aside |
 | gaps.stet, pace.stet | Bridge flagged frames if the camera keeps to one pace on both sides, or if a pan goes on across them. Otherwise the path starts afresh, as after a cut |
 | smoothing.stet, solver/ | Find the smoothest path that stays within the crop, over the whole clip at once. Where it starts afresh near a pan, the correction fades out |
 | crop.stet | Makes the transforms |
@@ -76,7 +79,7 @@ Settings are refused exactly when they're out of range, and bridging a gap never
 The proofs stop at the Stet functions that the wrapper calls, and are about calls that return. They don't say that any shake comes off, or that a frame with good tracks is tracked.
 
 ## What's checked on every call
-- **Most of a `tracked` frame's usable tracks agree with its motion,** to within 3 pixels, or 1/400 of the diagonal if that's more. The library counts them, and it's proved that no frame is `tracked` otherwise. It's also proved from this that, while most tracks are on the background, some of those agree with the motion, so it never follows a bus alone. A bus that's slower than that tolerance isn't ruled out by it. How a motion moves a point, and the frame's center and diagonal, are shared by the code and the claim, and are only tested.
+- **Most of a `tracked` frame's usable tracks agree with its motion,** to within 3 pixels, or 1/400 of the diagonal if that's more. The library counts them, and it's proved that no frame is `tracked` otherwise. It's also proved from this that, if most tracks agree with the background's motion, at least one of those agrees with the motion that was found. That doesn't rule out a motion part of the way toward a bus, at any speed, so that a bus doesn't drag the picture is only tested. How a motion moves a point, and the frame's center and diagonal, are shared by the code and the claim, and are only tested.
 - **The solver's answer is finite.** If it weren't, `steady` would throw `std::runtime_error`.
 
 ## What's only tested
@@ -85,9 +88,10 @@ All the tests use invented tracks, and none uses real footage.
 | That | How |
 |-|-|
 | The shake goes, and a pan survives | Drawn clips from tracks to plan, with various frames and lenses (footage.tests), and fixed ones from C++ |
-| A bus doesn't drag the picture | The same, with a drawn bus on up to 29 of 60 points, and drawn single frames (consensus.tests) |
+| A bus doesn't drag the picture | The same, with a drawn bus on up to 29 of 60 points, and drawn single frames, with and without mismatched tracks (consensus.tests) |
+| A pan near a clip's end goes no further than it did, and `smoothing` halves its sway | Drawn pans that the crop has room to ease, and drawn settings, as exact moves (smoothing.tests) |
 | Flagged frames add no lurch | Drawn pans, shakes and losses, given as exact moves. Each jolt is compared with those filmed within five frames (steady.tests) |
-| A cut doesn't carry a pan into the next shot | Drawn cuts, also as exact moves: between a pan and an even shot, between two shaky pans that differ by 30 pixels a frame or more, and between two that are at rest there (steady.tests) |
+| A cut doesn't carry a pan into the next shot | Drawn cuts, also as exact moves: between a pan and an even shot, between two shaky pans that differ by 30 pixels a frame or more, between two that are at rest there, and among many short shots (steady.tests) |
 | Different builds give the same bits | One clip's plans are pinned, in Stet (pinned.tests) and from C++ (test/builds.sh). That tries four kinds of build, each rounding mode and a caller with `-ffast-math`. It has only been run on x86-64, so run it on any other machine that you ship to |
 | A turn through a wide lens is tracked, and the other two flags | Drawn and fixed frames (consensus.tests) |
-| A zoom survives, and the C++ wrapper works, on several threads too | Fixed clips (hosts/cpp/tests.cpp) |
+| A zoom survives, and the C++ wrapper works, on several threads too, and leaks nothing when memory runs out | Fixed clips (hosts/cpp/tests.cpp) |

@@ -192,9 +192,9 @@ fn tolerance(diagonal: F64) -> F64 { max(3.0, diagonal / 400.0) }
 fn is_plausible(found: Motion) -> Bool { 0.5 <= found.zoom() <= 2.0 }
 
 // A turn that's measured in one small patch is mostly noise by the time it reaches the corners. The
-// error there is about a track's own, times their distance, over the root of the spread, and this
-// allows it to be about four times a track's own. Neighboring tracks can't show the lens, so a
-// patch also has to be wide enough for its place in the frame, however many of them it has.
+// error there is about a track's own, times half the diagonal, over the root of the spread, and
+// this allows it to be four times a track's own. Neighboring tracks can't show the lens, so a patch
+// also has to be wide enough for its place in the frame, however many of them it has.
 fn is_clustered(tracks: [Track], diagonal: F64) -> Bool {
   spread = motion.spread(tracks)
   reach = diagonal / 2.0 + motion.mean(tracks).before.length()
