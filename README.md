@@ -49,11 +49,11 @@ An hour at 30 frames a second with 200 tracks a frame takes about 15 seconds to 
 ## Limits
 - **The lens may see up to 110 degrees from corner to corner, and turn up to 5 degrees a frame** in any direction. That's 100 degrees across a 16:9 frame, or 70 across an upright one. You don't give the focal length, but the lens's axis has to be at the frame's center, and a fisheye's distortion isn't allowed for. Beyond that, frames may be flagged.
 - **Where too little is known to tell a pan from shake, the move stays about as it was filmed,** shake included. That's so beside flagged frames where a pan starts, stops or changes its pace unseen, and where too few frames are tracked to show the pace. The steadying fades back in over about a third of `smoothing`, in frames.
-- **A change of pace that's no larger than the shake around it is taken for shake.** A flagged frame there keeps it, as it keeps its own shake. The step to its steadied neighbors is usually no worse than the jolts that were filmed within five frames, and at worst is a little over twice those, plus a pixel or so.
+- **A change of pace that's no larger than the shake around it is taken for shake.** A flagged frame there keeps it, as it keeps its own shake. The step to its steadied neighbors is usually no worse than the jolts that were filmed within five frames, and at worst is a little over twice those, plus a pixel or so. With 2% of a walk's frames flagged, 15% to 45% of its shake stays, against under 10% with none.
 - **A cut and lost tracking are flagged alike,** since points alone can't tell them apart. If you know your cuts, make a Clip for each shot, and they'll be fully independent. Otherwise two shots that are both mid-pan, at paces within about three frames' jolts of each other, are smoothed as one. So may shots that are shorter than half of `smoothing`, if their paces differ by under 1.5 times their shake.
 - **A bus with most of the points is taken for the background,** and the picture follows it.
-- **A bus too slow to tell from the tracker's noise may pull the picture a little,** by part of its own speed. In trials with points all over the frame, it had to move about 5 times the noise each frame when it had 30% of them, and 10 times when it had 49%. With the background in just a patch or two, that's 15 and 30 times. Parallax counts as noise, and so do tracks that are only a few pixels wrong.
-- **Mismatched tracks count against the background's majority.** If they and a bus come to half of the tracks, the frame is usually flagged. With under about 60 tracks, the bus may pull it instead.
+- **A bus too slow to tell from the tracker's noise may pull the picture a little,** by part of its own speed. In trials with points all over the frame, it had to move about 5 times the noise each frame when it had 30% of them, and 10 times when it had 49%. With the background in just a patch or two, that's 15 and 30 times. Parallax counts as noise, and so do tracks that are only a few pixels wrong. One with 45% of the points, at 4 pixels a frame, moved the picture by 14 pixels when the background was just two trees.
+- **Mismatched tracks count against the background's majority.** If they and a bus come to half of the tracks, the frame is usually flagged, even if the background is the largest group. With under about 60 tracks, the bus may pull it instead.
 - **Tracks in one part of the frame are a noisier guide to the rest,** above all if there are only a dozen. The lens is judged afresh in each frame, so a pan may also flicker by about the tracker's noise, or by up to 7 times that if the tracks are all in one corner.
 - **A pan that's under way in a clip's first or last frame, and lasts only a moment, is partly taken for a bump.** By default it loses up to 6 frames' worth at that end.
 - **A preview and its export match bit for bit if they use the same version of this library.** A version that changes any plan should change the digests in pinned.tests, and its commit says so. `Frame::source` is compiled with your flags, so its last bit may vary.
