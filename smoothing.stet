@@ -1,6 +1,6 @@
 // Chooses each frame's correction, so that the picture moves as evenly as the crop allows.
 //
-// Over the whole clip at once, this minimizes the sum of three squares for each frame: its
+// Over a whole shot at once, this minimizes the sum of three squares for each frame: its
 // correction, the steadied picture's velocity, and that picture's acceleration. The crop's limits
 // are part of the problem, so the path eases up to them and doesn't hit them.
 //

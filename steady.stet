@@ -14,7 +14,7 @@ export const default_smoothing = 90
 // What was learned of the camera's move into a frame. The last three are flags, which say that
 // there was too little to go on.
 pub type Status =
-  | first           // There's no frame before this one.
+  | first           // There's no frame before this one in its shot.
   | tracked         // Most of the tracks agreed on the camera's motion.
   | too_few_points  // There were fewer than 8 usable tracks.
   | no_consensus    // No majority of the tracks agreed on a plausible motion, as at a scene cut.
@@ -28,8 +28,11 @@ export fn Status.is_flagged(self) -> Bool {
 
 pub data Frame { transform: Transform, status: Status }
 
+// The frames from the clip's start or a marked cut, up to the next one or the clip's end.
+pub data Shot { first_frame: Size, frame_count: Size }
+
 // How to steady a clip: warp each frame by its transform, and keep the pixels in `crop`.
-pub data Plan { crop: Rect, frames: List<Frame> }
+pub data Plan { crop: Rect, frames: List<Frame>, shots: List<Shot> }
 
 pub type Problem = bad_frame_size | bad_crop | bad_smoothing
 
@@ -56,44 +59,59 @@ fn Estimate.status(self) -> Status {
   }
 }
 
-// The camera's motion through a clip so far. It keeps no tracks.
-pub type Clip { size: FrameSize, seed: u64, estimates: List<Estimate> }
+// The camera's motion through a clip so far. It keeps no tracks. Each shot has an estimate for each
+// of its frames but the first.
+pub type Clip { size: FrameSize, seed: u64, shots: List<List<Estimate>> } where shots.size >= 1
+
+spec fn Clip.last_shot(self) -> [Estimate] { @shots[@shots.size - 1] }
 
 // Begins a clip, which already has its first frame.
 export fn Clip.new(width: Int, height: Int, seed: u64) -> Clip fails Problem uses nothing {
   claim succeeds == (1 <= width <= 2_147_483_647 and 1 <= height <= 2_147_483_647)
   claim if succeeds {
-    result.size.width == width and result.size.height == height and result.estimates.is_empty()
+    result.size.width == width and result.size.height == height and result.seed == seed
   }
 
-  claim if succeeds { result.seed == seed }
+  claim if succeeds { result.shots.size == 1 and result.shots[0].is_empty() }
 
   size = FrameSize {
     width: Length.of(width) else fail :bad_frame_size,
     height: Length.of(height) else fail :bad_frame_size,
   }
 
-  Clip { size, seed, estimates: [] }
+  Clip { size, seed, shots: [[]] }
 }
 
 // Adds the next frame, given the points that were tracked into it from the frame before. A track is
 // taken as lost, and left out, if an end isn't finite or is over a whole frame outside the frame.
 export fn Clip.add_frame(edit self, tracks: [Track]) uses nothing {
-  claim @size == old @size and @seed == old @seed and @estimates.size == old @estimates.size + 1
-  claim identical(@estimates[..@estimates.size - 1], old @estimates)
+  spec known = (old self).last_shot().size
+
+  claim @size == old @size and @seed == old @seed and @shots.size == old @shots.size
+  claim every i in 0..@shots.size - 1 { identical(@shots[i], (old @shots)[i]) }
+  claim @last_shot().size == known + 1 and identical(@last_shot()[..known], (old self).last_shot())
 
   // **A frame has too few points exactly when it has fewer than 8 usable tracks.**
-  claim (@estimates[old @estimates.size].status() == :too_few_points)
+  claim (@last_shot()[known].status() == :too_few_points)
     == (tracks.count(track => is_usable(track, @size)) < 8)
 
   // **A tracked frame's motion is one that most of its usable tracks agree with.**
-  claim if @estimates[old @estimates.size] is :found(move) {
-    is_backed_by_most(move, tracks, @size)
-  }
+  claim if @last_shot()[known] is :found(move) { is_backed_by_most(move, tracks, @size) }
 
-  // Each frame has its own random numbers, so its estimate doesn't depend on any other's tracks.
-  var rng = random.stream(@seed, @estimates.size)
-  @estimates.push(estimate(tracks, @size, edit rng))
+  // A frame's random numbers go by its place in its shot, so its estimate depends neither on any
+  // other's tracks nor on the shots before it.
+  edit shot = @shots[@shots.size - 1]
+  var rng = random.stream(@seed, shot.size)
+  shot.push(estimate(tracks, @size, edit rng))
+}
+
+// Marks a cut, by adding the next frame as the first of a new shot. It takes the place of
+// `add_frame` for that frame.
+export fn Clip.add_frame_after_cut(edit self) uses nothing {
+  claim @size == old @size and @seed == old @seed and @shots.size == old @shots.size + 1
+  claim identical(@shots[..@shots.size - 1], old @shots) and @last_shot().is_empty()
+
+  @shots.push([])
 }
 
 fn estimate(tracks: [Track], size: FrameSize, edit rng: random.Rng) -> Estimate {
@@ -122,7 +140,7 @@ fn is_in_reach(point: Point, size: FrameSize) -> Bool {
   -width - 0.5 <= point.x <= 2.0 * width - 0.5 and -height - 0.5 <= point.y <= 2.0 * height - 0.5
 }
 
-// Plans the whole clip. `edge` is the fraction of the width to crop from the left and from the
+// Plans each shot by itself. `edge` is the fraction of the width to crop from the left and from the
 // right, and of the height from the top and from the bottom. `smoothing` is the length, in frames,
 // of a sway that's halved. The clip is unchanged, so it can be planned again with other settings.
 export fn Clip.steady(self, edge: F64, smoothing: Int) -> Plan fails Problem uses nothing {
@@ -143,25 +161,56 @@ export fn Clip.steady(self, edge: F64, smoothing: Int) -> Plan fails Problem use
     every frame in result.frames { is_rigid(frame.transform) }
   }
 
+  // **Every shot is there, and every frame is in exactly one.**
+  claim if succeeds {
+    result.shots.size == @shots.size and are_end_to_end(result.shots, result.frames.size)
+  }
+
   // **Every frame is there, with its own status.**
   claim if succeeds {
-    result.frames.size == @estimates.size + 1
-      and result.frames[0].status == :first
-      and every i, estimate in @estimates { result.frames[i + 1].status == estimate.status() }
+    every i, shot in result.shots { has_statuses_of(shot.frames_in(result.frames), @shots[i]) }
   }
 
   if not 0.0 <= edge < 0.5 { fail :bad_crop }
   period = Period.of(smoothing) else fail :bad_smoothing
   kept = Crop.of(@size, edge)
 
-  moves = @estimates.map(estimate => if estimate is :found(move) { some(move) } else { none })
-  fixes = corrections(gaps.bridge(moves, period / 2, @size.radius()), kept, period)
-  frames = List.filled_by(fixes.size, i => Frame {
-    transform: kept.transform(fixes[i]),
-    status: if i == 0 { :first } else { @estimates[i - 1].status() },
-  })
+  var frames = List<Frame>(), shots = List<Shot>()
+  for estimates in @shots {
+    steadied = steady_shot(estimates, kept, period)
+    shots.push(Shot { first_frame: frames.size, frame_count: steadied.size })
+    frames.extend(steadied)
+  }
 
-  Plan { crop: kept.rect(), frames }
+  Plan { crop: kept.rect(), frames, shots }
+}
+
+fn steady_shot(estimates: [Estimate], kept: Crop, period: Period) -> List<Frame> {
+  moves = estimates.map(estimate => if estimate is :found(move) { some(move) } else { none })
+  fixes = corrections(gaps.bridge(moves, period / 2, kept.frame.radius()), kept, period)
+  List.filled_by(fixes.size, i => Frame {
+    transform: kept.transform(fixes[i]),
+    status: if i == 0 { :first } else { estimates[i - 1].status() },
+  })
+}
+
+spec fn Shot.end(self) -> Int { @first_frame + @frame_count }
+
+spec fn Shot.frames_in(self, frames: [Frame]) -> [Frame] {
+  if @end() <= frames.size { frames[@first_frame..@end()] } else { [] }
+}
+
+// Whether some shots take up that many frames, in order, with no gap or overlap.
+spec fn are_end_to_end(shots: [Shot], frame_count: Int) -> Bool {
+  (every i, shot in shots {
+    shot.first_frame == if i == 0 { 0 } else { shots[i - 1].end() }
+  }) and frame_count == if shots.is_empty() { 0 } else { shots[shots.size - 1].end() }
+}
+
+spec fn has_statuses_of(frames: [Frame], estimates: [Estimate]) -> Bool {
+  frames.size == estimates.size + 1
+    and frames[0].status == :first
+    and every i, estimate in estimates { frames[i + 1].status == estimate.status() }
 }
 
 // Whether that fraction of a length, rounded down, is cut from both of its ends.

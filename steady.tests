@@ -117,7 +117,7 @@ fn steadied(paces: [Pose], is_lost: [Bool], edge: F64, smoothing: Int) -> List<P
   for i, pace in paces {
     poses.push(poses[i] + pace)
     move = Motion.of(pace.z / hd.radius(), 1.0, turned(-pace.xy(), poses[i + 1].z))
-    clip.estimates.push(if is_lost[i] { :doubted(:too_few_points) } else { :found(move) })
+    clip.shots[0].push(if is_lost[i] { :doubted(:too_few_points) } else { :found(move) })
   }
 
   center = hd.center()

@@ -23,6 +23,7 @@ using Point = steady_Vec2F64;        // {x, y}, in pixels
 using Track = steady_Track;          // {before, after}
 using Transform = steady_Transform;  // {xx, xy, x0, yx, yy, y0}
 using Rect = steady_Rect;            // {left, top, width, height}
+using Shot = steady_Shot;            // {first_frame, frame_count}
 
 enum class Status : steady_Status {
   first = steady_Status_first,
@@ -49,6 +50,7 @@ struct Frame {
 struct Plan {
   Rect crop;
   std::vector<Frame> frames;
+  std::vector<Shot> shots;
 };
 
 // Bad settings throw std::invalid_argument, and a lack of memory throws std::bad_alloc.
@@ -75,9 +77,13 @@ class Clip {
   // Adds the next frame, given the points that were tracked into it from the frame before.
   // If this throws, the clip is lost, and later calls throw std::bad_optional_access.
   void add_frame(const std::vector<Track> &tracks) {
-    steady_Clip clip = std::exchange(clip_, std::nullopt).value();
-    attempt(heap_, [&] { steady_Clip_add_frame(&clip, {tracks.data(), tracks.size()}); });
-    clip_ = clip;
+    edit([&](steady_Clip *clip) { steady_Clip_add_frame(clip, {tracks.data(), tracks.size()}); });
+  }
+
+  // Marks a cut, by adding the next frame as the first of a new shot. It takes the place of
+  // `add_frame` for that frame, and loses the clip in the same way if it throws.
+  void add_frame_after_cut() {
+    edit([](steady_Clip *clip) { steady_Clip_add_frame_after_cut(clip); });
   }
 
   // Plans the clip, cropping the fraction `edge` from each of the frame's four sides.
@@ -90,7 +96,8 @@ class Clip {
     attempt(heap, [&] { made = steady_Clip_steady(&clip, edge, smoothing); });
     if (made.kind != steady_PlanOrProblem_ok) refuse(made.failed);
 
-    Plan plan{made.ok.crop, {}};
+    const steady_ShotList &shots = made.ok.shots;
+    Plan plan{made.ok.crop, {}, {shots.data, shots.data + shots.size}};
     plan.frames.reserve(made.ok.frames.size);
     for (std::size_t i = 0; i < made.ok.frames.size; i++) {
       const steady_Frame &frame = made.ok.frames.data[i];
@@ -123,6 +130,14 @@ class Clip {
     steady_TryStatus status = steady_TRY(heap.get(), call());
     if (status == steady_OUT_OF_MEMORY) throw std::bad_alloc();
     if (status != steady_RETURNED) throw std::runtime_error(steady_stopped());
+  }
+
+  // A call that stops takes the clip's heap with it, so the clip is only put back afterward.
+  template <class Call>
+  void edit(Call call) {
+    steady_Clip clip = std::exchange(clip_, std::nullopt).value();
+    attempt(heap_, [&] { call(&clip); });
+    clip_ = clip;
   }
 
   Heap heap_;

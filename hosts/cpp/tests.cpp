@@ -226,6 +226,20 @@ static void both_shots_keep_their_pace_at_a_cut() {
   for (int i = 1; i <= 239; i++) EXPECT(i == 120 || std::abs(pace(seen, i) - pace(path, i)) <= 1.5);
 }
 
+static void a_marked_cut_begins_a_shot() {
+  Path path = walk(60, 20.0);
+  steady::Clip clip = film(path, as_it_is);
+  steady::Plan alone = clip.steady(0.08);
+  clip.add_frame_after_cut();
+  Tracker tracker;
+  for (int i = 1; i < 60; i++) clip.add_frame(tracker.track(path[i - 1], path[i]));
+
+  steady::Plan plan = clip.steady(0.08), twice = alone;
+  twice.frames.insert(twice.frames.end(), alone.frames.begin(), alone.frames.end());
+  EXPECT(is_identical(plan, twice) && plan.shots.size() == 2);
+  EXPECT(plan.shots.at(1).first_frame == 60 && plan.shots.at(1).frame_count == 60);
+}
+
 // Steadies a pinhole's turn, in which no frame may be flagged. A bus fills the frame below y = 700.
 static Path seen_turning(const Path &path, double bus_speed = 0) {
   steady::Clip clip(width, height, 1);
@@ -349,6 +363,18 @@ static void a_lack_of_memory_throws() {
   EXPECT(throws<std::bad_optional_access>([&] { clip.steady(0.1); }));
 }
 
+// A mark only allocates when the list of shots is full.
+static void a_lack_of_memory_at_a_mark_loses_the_clip() {
+  steady::Clip clip = film(walk(10), as_it_is);
+  is_out_of_memory = true;
+  EXPECT(throws<std::bad_alloc>([&] {
+    for (int i = 0; i < 10000; i++) clip.add_frame_after_cut();
+  }));
+
+  is_out_of_memory = false;
+  EXPECT(throws<std::bad_optional_access>([&] { clip.add_frame_after_cut(); }));
+}
+
 // Memory runs out at each of the calls' allocations in turn, until there's enough for them all.
 static void a_lack_of_memory_leaks_none() {
   const long held_before = blocks_held;
@@ -359,6 +385,7 @@ static void a_lack_of_memory_leaks_none() {
     ran_out = throws<std::bad_alloc>([&] {
       clip.steady(0.1);
       clip.add_frame(Tracker().track({}, {}));
+      for (int i = 0; i < 10000; i++) clip.add_frame_after_cut();
     });
 
     blocks_left = LONG_MAX;
@@ -379,6 +406,7 @@ int main() {
   lost_frames_add_no_lurch_to_a_pan();
   a_mostly_lost_pan_does_not_stall_where_it_is_tracked();
   both_shots_keep_their_pace_at_a_cut();
+  a_marked_cut_begins_a_shot();
   a_brisk_quarter_turn_is_tracked();
   the_shake_comes_off_a_brisk_turn();
   a_bus_does_not_drag_a_turn();
@@ -387,6 +415,7 @@ int main() {
   a_track_for_every_pixel_will_do();
   bad_settings_throw();
   a_lack_of_memory_throws();
+  a_lack_of_memory_at_a_mark_loses_the_clip();
   a_lack_of_memory_leaks_none();
   std::printf("%d failed\n", failures);
   return failures != 0;

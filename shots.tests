@@ -1,0 +1,159 @@
+// Tests clips with marked cuts, and what a plan says of each shot. It uses only what a caller can.
+
+import math { tau }
+import random
+import vectors { vec2 }
+import ./crop { Transform }
+import ./motion { Point, Track }
+import ./steady { Clip, Frame, Plan }
+
+// The tracks into each frame of a shot but its first.
+type Footage = List<List<Track>>
+
+const center: Point = vec2(959.5, 539.5)
+
+fn clip_of(shots: [Footage], seed: u64 = 1, width: Int = 1920, height: Int = 1080) -> Clip {
+  var clip = Clip.new(width, height, seed)
+  for i, shot in shots {
+    if i > 0 { clip.add_frame_after_cut() }
+    for tracks in shot { clip.add_frame(tracks) }
+  }
+
+  clip
+}
+
+// Exact tracks on a grid over the frame with that middle, which turns about it and then shifts.
+fn grid(shift: Point, degrees: F64 = 0.0, middle: Point = center) -> List<Track> {
+  turn = vec2(degrees.to_radians().cos(), degrees.to_radians().sin())
+  List.filled_by(25, i => {
+    out = middle * vec2(F64(i % 5 - 2), F64(i / 5 - 2)) * 0.4375
+    Track { before: middle + out, after: middle + out.rotate(turn) + shift }
+  })
+}
+
+// A still shot of 61 frames, whose picture moves in frame 30 and back in 31.
+fn jump(x: F64, y: F64, degrees: F64 = 0.0, middle: Point = center) -> Footage {
+  var shot = List.filled(60, grid(vec2(0.0, 0.0), 0.0, middle))
+  shot[29] = grid(vec2(x, y), degrees, middle)
+  shot[30] = grid(vec2(-x, -y), -degrees, middle)
+  shot
+}
+
+fn Transform.source(self, pixel: Point) -> Point {
+  vec2(@xx * pixel.x + @xy * pixel.y + @x0, @yx * pixel.x + @yy * pixel.y + @y0)
+}
+
+fn extents(plan: Plan) -> List<(Int, Int)> {
+  plan.shots.map(shot => (Int(shot.first_frame), Int(shot.frame_count)))
+}
+
+fn frames_where(plan: Plan, is_wanted: fn(Frame) -> Bool) -> List<Int> {
+  List.filled_by(plan.frames.size, i => i).filter(i => is_wanted(plan.frames[i]))
+}
+
+fn flagged(plan: Plan) -> List<Int> { frames_where(plan, frame => frame.status.is_flagged()) }
+
+test "three jumps with marked cuts are three shots" {
+  clip = clip_of([jump(40.0, 0.0), jump(0.0, 40.0), jump(200.0, 0.0)])
+  plan = clip.steady(0.08, 90)
+  expect plan.frames.size == 183 and flagged(plan) == []
+  expect extents(plan) == [(0, 61), (61, 61), (122, 61)]
+  expect frames_where(plan, frame => frame.status == :first) == [0, 61, 122]
+}
+
+test "marks in a row make shots of one frame, which are left as they were filmed" {
+  clip = clip_of([[], [], []])
+  plan = clip.steady(0.08, 90)
+  still = Transform { xx: 1.0, xy: 0.0, x0: 0.0, yx: 0.0, yy: 1.0, y0: 0.0 }
+  expect extents(plan) == [(0, 1), (1, 1), (2, 1)]
+  expect plan.frames == List.filled(3, Frame { transform: still, status: :first })
+}
+
+test "frames with no tracks don't begin a shot" {
+  plan = clip_of([[[], []]]).steady(0.08, 90)
+  expect extents(plan) == [(0, 3)] and flagged(plan) == [1, 2]
+}
+
+fn swaying(frames: Int, pan: F64) -> Footage {
+  path = List.filled_by(frames, i => 20.0 * (tau * F64(i) / 30.0).sin() + pan * F64(i))
+  List.filled_by(frames - 1, i => grid(vec2(path[i + 1] - path[i], 0.0)))
+}
+
+// Returns how far the steadied picture goes in a swaying shot of 45 frames, from frame 90 on.
+fn glide(clip: Clip) -> F64 {
+  frames = clip.steady(0.08, 180).frames
+  followed = frames[134].transform.source(center) - frames[90].transform.source(center)
+  (vec2(20.0 * (tau * 44.0 / 30.0).sin(), 0.0) - followed).length()
+}
+
+test "a still shot between slow pans only glides if its cuts aren't marked" {
+  (pan, still) = (swaying(90, 3.0), swaying(45, 0.0))
+  lost: Footage = [[]]
+  expect glide(clip_of([pan + lost + still + lost + pan])).is_near(34.0, 1.0)
+  expect glide(clip_of([pan, still, pan])) < 1.0
+}
+
+// A shaky pan with noisy tracks. In each frame two are mismatched, and the last `on_bus` are on a
+// bus.
+fn rough(frames: Int, on_bus: Int, edit rng: random.Rng) -> Footage {
+  (pan, shake) = (vec2(rng.normal(), rng.normal()) * 8.0, 40.0.pow(rng.float()))
+  List.filled_by(frames - 1, _ => {
+    var tracks = grid(pan + vec2(rng.normal(), rng.normal()) * shake, 0.05 * shake * rng.normal())
+    for i in 0..tracks.size {
+      tracks[i].after += vec2(rng.normal(), rng.normal()) * if i < 2 { 80.0 } else { 0.3 }
+      if i >= tracks.size - on_bus { tracks[i].after += vec2(25.0, 0.0) }
+    }
+
+    tracks
+  })
+}
+
+// Unlike `==`, these tell zero from minus zero.
+fn bits(frames: [Frame]) -> List<u64> {
+  frames.flat_map(frame => {
+    t = frame.transform
+    [t.xx, t.xy, t.x0, t.yx, t.yy, t.y0].map(x => x.bits())
+  })
+}
+
+fn expect_each_as_if_alone(shots: [Footage], seed: u64, edge: F64, smoothing: Int) {
+  clip = clip_of(shots, seed)
+  plan = clip.steady(edge, smoothing)
+  expect plan.shots.size == shots.size
+  for i, shot in plan.shots {
+    own_clip = clip_of([shots[i]], seed)
+    own = own_clip.steady(edge, smoothing)
+    frames = plan.frames[shot.first_frame..shot.first_frame + shot.frame_count]
+    expect frames == own.frames and bits(frames) == bits(own.frames)
+  }
+}
+
+test "each shot matches a clip of its own, however the others are trimmed or ordered" {
+  var rng = random.new(1)
+  lost: Footage = [[]]
+  first = rough(40, 0, edit rng) + lost
+  second = lost + rough(30, 8, edit rng) + lost
+  third = lost + rough(35, 0, edit rng)
+
+  expect flagged(clip_of([first, second, third], 7).steady(0.08, 90)) == [40, 42, 72, 74]
+  expect_each_as_if_alone([first, second, third], 7, 0.08, 90)
+  expect_each_as_if_alone([copy first[10..], second, third], 7, 0.08, 90)
+  expect_each_as_if_alone([third, first, second], 7, 0.08, 90)
+}
+
+fn any_shots(edit rng: random.Rng) -> List<Footage> {
+  List.filled_by(rng.between(1, 4), _ => {
+    var shot = rough(rng.between(1, 12), rng.below(12), edit rng)
+    for edit tracks in shot {
+      if rng.chance(0.15) { tracks.clear() }
+    }
+
+    shot
+  })
+}
+
+test "so do any shots, with any settings" (seed: u64) {
+  var rng = random.new(seed)
+  (edge, smoothing) = (0.5 * rng.float().powi(3), rng.between(2, 200))
+  expect_each_as_if_alone(any_shots(edit rng), seed, edge, smoothing)
+}
