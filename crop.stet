@@ -55,6 +55,56 @@ pub fn Crop.rect(self) -> Rect {
   Rect { left: @left, top: @top, width: @frame.width - 2 * @left, height: @frame.height - 2 * @top }
 }
 
+// Returns the largest crop that some transforms all keep filled, of those that the fractions up to
+// this crop's give. They're taken to fill this one.
+pub fn Crop.widened(self, transforms: [Transform]) -> Crop {
+  claim result.frame == @frame and result.left <= @left and result.top <= @top
+  claim every t in transforms {
+    if is_rigid(t) and @rect().is_filled_by(t, @frame) { result.rect().is_filled_by(t, @frame) }
+  }
+
+  // Each step's crop contains the next one's, so a binary search will do.
+  var low = 0, high = max(@left * @frame.height, @top * @frame.width), best = self
+  while low < high {
+    middle = (low + high) / 2
+    tried = @at_step(middle)
+    if transforms.all(t => tried.has_corners_filled_by(t)) {
+      high = middle
+      best = tried
+    } else {
+      low = middle + 1
+    }
+  }
+
+  best
+}
+
+// Cuts exactly `step / (width * height)` from each edge, rounded down. A margin only grows at such
+// a fraction, so the steps give every crop. None cuts more than this one, whose fraction was a
+// float, and may have fallen just short of a pixel in one direction and not in the other.
+fn Crop.at_step(self, step: Int) -> Crop {
+  require step >= 0
+
+  Crop { ..self, left: min(step / @frame.height, @left), top: min(step / @frame.width, @top) }
+}
+
+// Rounding never changes the order of two numbers, so no pixel comes from further out than a
+// corner.
+fn Crop.has_corners_filled_by(self, t: Transform) -> Bool {
+  claim if is_rigid(t) { result == @rect().is_filled_by(t, @frame) }
+
+  (right, bottom) = (@frame.width - 1 - @left, @frame.height - 1 - @top)
+  t.fills(@left, @top, @frame)
+    and t.fills(right, @top, @frame)
+    and t.fills(@left, bottom, @frame)
+    and t.fills(right, bottom, @frame)
+}
+
+fn Transform.fills(self, x: Int, y: Int, frame: FrameSize) -> Bool {
+  0.0 <= @xx * F64(x) + @xy * F64(y) + @x0 <= F64(frame.width - 1)
+    and 0.0 <= @yx * F64(x) + @yy * F64(y) + @y0 <= F64(frame.height - 1)
+}
+
 // The crop stays this far, in pixels, from the frame's edge, which is more than rounding can use
 // up.
 const clearance = 0.01
@@ -190,6 +240,13 @@ pub spec fn Rect.is_filled_by(self, t: Transform, frame: FrameSize) -> Bool {
         and 0.0 <= t.yx * F64(x) + t.yy * F64(y) + t.y0 <= F64(frame.height - 1)
     }
   }
+}
+
+pub spec fn Rect.contains(self, other: Rect) -> Bool {
+  @left <= other.left
+    and @top <= other.top
+    and other.left + other.width <= @left + @width
+    and other.top + other.height <= @top + @height
 }
 
 // Whether a transform only shifts, and turns by at most 30 degrees, with no zoom, stretch or

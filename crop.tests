@@ -38,3 +38,29 @@ test "with nothing cropped, nothing moves" {
   expect crop.limits() is none
   expect crop.transform(Correction { shift: vec2(3.0, 3.0), sin: 0.1 }) == identity
 }
+
+fn shifted(x: F64, y: F64) -> Transform { Transform { ..identity, x0: x, y0: y } }
+
+test "a widened crop goes right up to the frame's edge, and no further" {
+  crop = Crop.of(hd, 0.1)
+  expect crop.widened([shifted(each(-16.0, 16.0), 0.0)]) == Crop { frame: hd, left: 16, top: 9 }
+  expect crop.widened([shifted(16.000001, 0.0)]) == Crop { frame: hd, left: 17, top: 9 }
+  expect crop.widened([shifted(0.0, -9.000001)]) == Crop { frame: hd, left: 17, top: 10 }
+}
+
+test "each margin can be reached, even if its fraction as a float falls short of it" {
+  for pixels in 0..500 {
+    widened = Crop.of(hd, 0.49).widened([shifted(F64(pixels), 0.0)])
+    expect widened.left == pixels and widened.top == pixels * 9 / 16
+  }
+}
+
+test "widening cuts no more than a crop that no exact fraction gives" {
+  crop = Crop.of(FrameSize { width: 1280, height: 720 }, 0.35)
+  expect crop.left == 448 and crop.top == 251
+  expect crop.widened([shifted(447.5, 0.0)]) == crop
+}
+
+test "the smallest crop of any frame can be widened to all of it" (frame: FrameSize) {
+  expect Crop.of(frame, 0.5.nextafter(0.0)).widened([identity]) == Crop { frame, left: 0, top: 0 }
+}

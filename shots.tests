@@ -3,7 +3,7 @@
 import math { tau }
 import random
 import vectors { vec2 }
-import ./crop { Transform }
+import ./crop { Rect, Transform }
 import ./motion { Point, Track }
 import ./steady { Clip, Frame, Plan }
 
@@ -53,12 +53,35 @@ fn frames_where(plan: Plan, is_wanted: fn(Frame) -> Bool) -> List<Int> {
 
 fn flagged(plan: Plan) -> List<Int> { frames_where(plan, frame => frame.status.is_flagged()) }
 
+fn crops(plan: Plan) -> List<Rect> { plan.shots.map(shot => shot.crop) }
+
+fn rect(left: Int, top: Int, width: Int, height: Int) -> Rect { Rect { left, top, width, height } }
+
+test "a clip with no marks is one shot, which is cropped only as much as it needs" {
+  clip = clip_of([jump(40.0, 0.0)])
+  plan = clip.steady(0.08, 90)
+  expect extents(plan) == [(0, 61)]
+  expect crops(plan) == [rect(39, 21, 1842, 1038)] and plan.crop == rect(153, 86, 1614, 908)
+}
+
+test "an upright shot's crop keeps its shape" {
+  clip = clip_of([jump(40.0, 0.0, middle: vec2(539.5, 959.5))], width: 1080, height: 1920)
+  expect crops(clip.steady(0.08, 90)) == [rect(39, 69, 1002, 1782)]
+}
+
+test "an edge of 0 keeps the whole frame" {
+  plan = clip_of([jump(40.0, 0.0)]).steady(0.0, 90)
+  expect crops(plan) == [rect(0, 0, 1920, 1080)] and flagged(plan) == []
+}
+
 test "three jumps with marked cuts are three shots" {
   clip = clip_of([jump(40.0, 0.0), jump(0.0, 40.0), jump(200.0, 0.0)])
   plan = clip.steady(0.08, 90)
   expect plan.frames.size == 183 and flagged(plan) == []
   expect extents(plan) == [(0, 61), (61, 61), (122, 61)]
   expect frames_where(plan, frame => frame.status == :first) == [0, 61, 122]
+  expect crops(plan)
+    == [rect(39, 21, 1842, 1038), rect(69, 39, 1782, 1002), rect(153, 86, 1614, 908)]
 }
 
 test "marks in a row make shots of one frame, which are left as they were filmed" {
@@ -67,6 +90,7 @@ test "marks in a row make shots of one frame, which are left as they were filmed
   still = Transform { xx: 1.0, xy: 0.0, x0: 0.0, yx: 0.0, yy: 1.0, y0: 0.0 }
   expect extents(plan) == [(0, 1), (1, 1), (2, 1)]
   expect plan.frames == List.filled(3, Frame { transform: still, status: :first })
+  expect crops(plan) == List.filled(3, rect(0, 0, 1920, 1080))
 }
 
 test "frames with no tracks don't begin a shot" {
@@ -95,10 +119,11 @@ test "a still shot between slow pans only glides if its cuts aren't marked" {
 
 // A shaky pan with noisy tracks. In each frame two are mismatched, and the last `on_bus` are on a
 // bus.
-fn rough(frames: Int, on_bus: Int, edit rng: random.Rng) -> Footage {
+fn rough(frames: Int, on_bus: Int, edit rng: random.Rng, middle: Point = center) -> Footage {
   (pan, shake) = (vec2(rng.normal(), rng.normal()) * 8.0, 40.0.pow(rng.float()))
   List.filled_by(frames - 1, _ => {
-    var tracks = grid(pan + vec2(rng.normal(), rng.normal()) * shake, 0.05 * shake * rng.normal())
+    shift = pan + vec2(rng.normal(), rng.normal()) * shake
+    var tracks = grid(shift, 0.05 * shake * rng.normal(), middle)
     for i in 0..tracks.size {
       tracks[i].after += vec2(rng.normal(), rng.normal()) * if i < 2 { 80.0 } else { 0.3 }
       if i >= tracks.size - on_bus { tracks[i].after += vec2(25.0, 0.0) }
@@ -125,6 +150,7 @@ fn expect_each_as_if_alone(shots: [Footage], seed: u64, edge: F64, smoothing: In
     own = own_clip.steady(edge, smoothing)
     frames = plan.frames[shot.first_frame..shot.first_frame + shot.frame_count]
     expect frames == own.frames and bits(frames) == bits(own.frames)
+    expect crops(own) == [shot.crop]
   }
 }
 
@@ -156,4 +182,35 @@ test "so do any shots, with any settings" (seed: u64) {
   var rng = random.new(seed)
   (edge, smoothing) = (0.5 * rng.float().powi(3), rng.between(2, 200))
   expect_each_as_if_alone(any_shots(edit rng), seed, edge, smoothing)
+}
+
+// A slow model of a shot's crop, which tries each fraction at which a margin grows by a pixel.
+fn largest_filled(frames: [Frame], width: Int, height: Int, edge: F64) -> Rect? {
+  var filled = List<Rect>()
+  for whole in [width, height] {
+    for part in 0..whole {
+      if F64(part) > edge * F64(whole) { break }
+
+      (left, top) = (width * part / whole, height * part / whole)
+      tried = rect(left, top, width - 2 * left, height - 2 * top)
+      if not frames.any(frame => shows_blank(frame, tried, width, height)) { filled.push(tried) }
+    }
+  }
+
+  filled.max_by(kept => kept.width * kept.height)
+}
+
+fn shows_blank(frame: Frame, kept: Rect, width: Int, height: Int) -> Bool {
+  [kept.left, kept.left + kept.width - 1].any(x => [kept.top, kept.top + kept.height - 1].any(y => {
+    at = frame.transform.source(vec2(F64(x), F64(y)))
+    at.x < 0.0 or at.y < 0.0 or at.x > F64(width - 1) or at.y > F64(height - 1)
+  }))
+}
+
+test "in a frame of any shape, a shot's crop is the largest with no blank pixel" (seed: u32) {
+  var rng = random.new(seed)
+  (width, height, edge) = (rng.between(1, 2000), rng.between(1, 2000), 0.5 * rng.float().powi(2))
+  shot = rough(8, 0, edit rng, vec2(F64(width - 1), F64(height - 1)) / 2.0)
+  plan = clip_of([shot], 1, width, height).steady(edge, 90)
+  expect plan.shots[0].crop == largest_filled(plan.frames, width, height, edge)
 }

@@ -28,10 +28,12 @@ export fn Status.is_flagged(self) -> Bool {
 
 pub data Frame { transform: Transform, status: Status }
 
-// The frames from the clip's start or a marked cut, up to the next one or the clip's end.
-pub data Shot { first_frame: Size, frame_count: Size }
+// The frames from the clip's start or a marked cut, up to the next one or the clip's end. `crop`
+// is centered, and cuts only as much of the chosen edge as it takes to show no blank pixel in them.
+pub data Shot { first_frame: Size, frame_count: Size, crop: Rect }
 
-// How to steady a clip: warp each frame by its transform, and keep the pixels in `crop`.
+// How to steady a clip: warp each frame by its transform, and keep the pixels in its shot's crop.
+// For an export at one size, keep those in `crop`.
 pub data Plan { crop: Rect, frames: List<Frame>, shots: List<Shot> }
 
 pub type Problem = bad_frame_size | bad_crop | bad_smoothing
@@ -151,7 +153,19 @@ export fn Clip.steady(self, edge: F64, smoothing: Int) -> Plan fails Problem use
     every frame in result.frames { result.crop.is_filled_by(frame.transform, @size) }
   }
 
+  claim if succeeds {
+    every shot in result.shots {
+      every frame in shot.frames_in(result.frames) {
+        shot.crop.is_filled_by(frame.transform, @size)
+      }
+    }
+  }
+
   // **No more is lost than was chosen.**
+  claim if succeeds {
+    every shot in result.shots { shot.crop.contains(result.crop) }
+  }
+
   claim if succeeds {
     is_cut_within(result.crop.left, result.crop.width, @size.width, edge)
       and is_cut_within(result.crop.top, result.crop.height, @size.height, edge)
@@ -178,7 +192,8 @@ export fn Clip.steady(self, edge: F64, smoothing: Int) -> Plan fails Problem use
   var frames = List<Frame>(), shots = List<Shot>()
   for estimates in @shots {
     steadied = steady_shot(estimates, kept, period)
-    shots.push(Shot { first_frame: frames.size, frame_count: steadied.size })
+    crop = kept.widened(steadied.map(frame => frame.transform)).rect()
+    shots.push(Shot { first_frame: frames.size, frame_count: steadied.size, crop })
     frames.extend(steadied)
   }
 

@@ -23,7 +23,7 @@ using Point = steady_Vec2F64;        // {x, y}, in pixels
 using Track = steady_Track;          // {before, after}
 using Transform = steady_Transform;  // {xx, xy, x0, yx, yy, y0}
 using Rect = steady_Rect;            // {left, top, width, height}
-using Shot = steady_Shot;            // {first_frame, frame_count}
+using Shot = steady_Shot;            // {first_frame, frame_count, crop}
 
 enum class Status : steady_Status {
   first = steady_Status_first,

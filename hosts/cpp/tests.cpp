@@ -68,6 +68,12 @@ static double clearance(const steady::Plan &plan) {
   return least;
 }
 
+// Returns just one shot's frames, with its own crop.
+static steady::Plan only(const steady::Shot &shot, const steady::Plan &plan) {
+  auto first = plan.frames.begin() + shot.first_frame;
+  return {shot.crop, {first, first + shot.frame_count}, {}};
+}
+
 static bool is_identical(const steady::Plan &a, const steady::Plan &b) {
   auto is_same = [](const steady::Frame &x, const steady::Frame &y) {
     return x.status == y.status && !std::memcmp(&x.transform, &y.transform, sizeof x.transform);
@@ -240,6 +246,30 @@ static void a_marked_cut_begins_a_shot() {
   EXPECT(plan.shots.at(1).first_frame == 60 && plan.shots.at(1).frame_count == 60);
 }
 
+// Films a walk of each roughness, with a marked cut between each two.
+static steady::Clip film_shots(int frames, const std::vector<double> &roughnesses) {
+  steady::Clip clip(width, height, 1);
+  Tracker tracker;
+  tracker.points = 30;
+  for (std::size_t shot = 0; shot < roughnesses.size(); shot++) {
+    if (shot > 0) clip.add_frame_after_cut();
+    Path path = walk(frames, 0, roughnesses[shot]);
+    for (int i = 1; i < frames; i++) clip.add_frame(tracker.track(path[i - 1], path[i]));
+  }
+
+  return clip;
+}
+
+static void a_calmer_shot_keeps_more_of_the_picture() {
+  steady::Plan plan = film_shots(120, {0.2, 1, 8}).steady(0.08);
+  auto kept = [](steady::Rect crop) { return double(crop.width * crop.height) / (width * height); };
+  EXPECT(kept(plan.shots.at(0).crop) > 0.97 && kept(plan.shots.at(1).crop) > 0.9);
+  EXPECT(kept(plan.shots.at(2).crop) < 0.72);
+  for (const steady::Shot &shot : plan.shots) {
+    EXPECT(0 <= clearance(only(shot, plan)) && clearance(only(shot, plan)) < 1.1);
+  }
+}
+
 // Steadies a pinhole's turn, in which no frame may be flagged. A bus fills the frame below y = 700.
 static Path seen_turning(const Path &path, double bus_speed = 0) {
   steady::Clip clip(width, height, 1);
@@ -407,6 +437,7 @@ int main() {
   a_mostly_lost_pan_does_not_stall_where_it_is_tracked();
   both_shots_keep_their_pace_at_a_cut();
   a_marked_cut_begins_a_shot();
+  a_calmer_shot_keeps_more_of_the_picture();
   a_brisk_quarter_turn_is_tracked();
   the_shake_comes_off_a_brisk_turn();
   a_bus_does_not_drag_a_turn();
