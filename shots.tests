@@ -35,7 +35,7 @@ fn grid(shift: Point, degrees: F64 = 0.0, middle: Point = center) -> List<Track>
 fn jump(x: F64, y: F64, degrees: F64 = 0.0, middle: Point = center) -> Footage {
   var shot = List.filled(60, grid(vec2(0.0, 0.0), 0.0, middle))
   shot[29] = grid(vec2(x, y), degrees, middle)
-  shot[30] = grid(vec2(-x, -y), -degrees, middle)
+  shot[30] = shot[29].map(track => Track { before: track.after, after: track.before })
   shot
 }
 
@@ -52,6 +52,7 @@ fn frames_where(plan: Plan, is_wanted: fn(Frame) -> Bool) -> List<Int> {
 }
 
 fn flagged(plan: Plan) -> List<Int> { frames_where(plan, frame => frame.status.is_flagged()) }
+fn held_back(plan: Plan) -> List<Int> { frames_where(plan, frame => frame.is_held_back) }
 
 fn crops(plan: Plan) -> List<Rect> { plan.shots.map(shot => shot.crop) }
 
@@ -62,6 +63,7 @@ test "a clip with no marks is one shot, which is cropped only as much as it need
   plan = clip.steady(0.08, 90)
   expect extents(plan) == [(0, 61)]
   expect crops(plan) == [rect(39, 21, 1842, 1038)] and plan.crop == rect(153, 86, 1614, 908)
+  expect held_back(plan) == []
 }
 
 test "an upright shot's crop keeps its shape" {
@@ -69,9 +71,39 @@ test "an upright shot's crop keeps its shape" {
   expect crops(clip.steady(0.08, 90)) == [rect(39, 69, 1002, 1782)]
 }
 
-test "an edge of 0 keeps the whole frame" {
+test "an edge of 0 keeps the whole frame, and holds back every frame without flagging it" {
   plan = clip_of([jump(40.0, 0.0)]).steady(0.0, 90)
   expect crops(plan) == [rect(0, 0, 1920, 1080)] and flagged(plan) == []
+  expect held_back(plan).size == 61
+}
+
+test "a still frame is held back if there's no room down, and not if there's a pixel" {
+  expect held_back(clip_of([[]]).steady(0.0009, 90)) == [0]
+  expect held_back(clip_of([[]]).steady(0.001, 90)) == []
+}
+
+test "a tight edge holds back only the frame that jumps" {
+  expect held_back(clip_of([jump(40.0, 0.0)]).steady(0.02, 90)) == [30]
+}
+
+// The edge leaves 153 pixels across, and within those the crop follows a fixed share of a jump.
+test "a frame is held back within half a pixel of the edge" {
+  share = clip_of([jump(1.0, 0.0)]).steady(0.08, 90).frames[30].transform.x0
+  (spare, expected) = each((0.55, false), (0.45, true))
+  frame = clip_of([jump((153.0 - spare) / share, 0.0)]).steady(0.08, 90).frames[30]
+  expect frame.transform.x0.is_near(153.0 - spare, 0.01)
+  expect frame.is_held_back == expected
+}
+
+test "a roll is held back by each edge that's too small for it" {
+  clip = clip_of([jump(0.0, 0.0, each(12.0, -12.0))])
+  expect held_back(clip.steady(each(0.08, 0.12, 0.13), 90)) == [30]
+}
+
+test "a shift and a roll that each have room are held back together" {
+  (x, y) = each((-135.0, 0.0), (0.0, -55.0))
+  plan = clip_of([jump(x, y), jump(0.0, 0.0, 4.0), jump(x, y, 4.0)]).steady(0.08, 90)
+  expect held_back(plan) == [152]
 }
 
 test "three jumps with marked cuts are three shots" {
@@ -80,6 +112,7 @@ test "three jumps with marked cuts are three shots" {
   expect plan.frames.size == 183 and flagged(plan) == []
   expect extents(plan) == [(0, 61), (61, 61), (122, 61)]
   expect frames_where(plan, frame => frame.status == :first) == [0, 61, 122]
+  expect held_back(plan) == [152]
   expect crops(plan)
     == [rect(39, 21, 1842, 1038), rect(69, 39, 1782, 1002), rect(153, 86, 1614, 908)]
 }
@@ -89,7 +122,8 @@ test "marks in a row make shots of one frame, which are left as they were filmed
   plan = clip.steady(0.08, 90)
   still = Transform { xx: 1.0, xy: 0.0, x0: 0.0, yx: 0.0, yy: 1.0, y0: 0.0 }
   expect extents(plan) == [(0, 1), (1, 1), (2, 1)]
-  expect plan.frames == List.filled(3, Frame { transform: still, status: :first })
+  expect plan.frames
+    == List.filled(3, Frame { transform: still, status: :first, is_held_back: false })
   expect crops(plan) == List.filled(3, rect(0, 0, 1920, 1080))
 }
 
@@ -213,4 +247,22 @@ test "in a frame of any shape, a shot's crop is the largest with no blank pixel"
   shot = rough(8, 0, edit rng, vec2(F64(width - 1), F64(height - 1)) / 2.0)
   plan = clip_of([shot], 1, width, height).steady(edge, 90)
   expect plan.shots[0].crop == largest_filled(plan.frames, width, height, edge)
+}
+
+// Returns the furthest apart that two plans put the top left corner of any frame.
+fn difference(a: Plan, b: Plan) -> F64 {
+  var most = 0.0
+  for i, frame in a.frames {
+    (ours, theirs) = (frame.transform, b.frames[i].transform)
+    most = max(most, vec2(ours.x0 - theirs.x0, ours.y0 - theirs.y0).length())
+  }
+
+  most
+}
+
+test "a jump is held back if a wider edge would take more of it out" (seed: u32) {
+  var rng = random.new(seed)
+  clip = clip_of([copy jump(60.0 * rng.normal(), 40.0 * rng.normal(), 5.0 * rng.normal())[15..45]])
+  plan = clip.steady(0.2 * rng.float(), 90)
+  expect held_back(plan).has(15) or difference(plan, clip.steady(0.25, 90)) < 1.0
 }

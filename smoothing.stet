@@ -45,6 +45,20 @@ pub fn corrections(moves: [Motion?], crop: Crop, period: Period) -> List<Correct
   blocks.map(block => Correction { shift: block.xy(), sin: (block.z / radius).sin() })
 }
 
+// Whether a correction has used up the room that a crop gives, to within half a pixel.
+pub fn is_held_back(fix: Correction, crop: Crop) -> Bool {
+  claim if crop.left == 0 or crop.top == 0 { result }
+
+  (across, down) = crop.limits() else return true
+
+  // The walls stop a turn by its angle, which is a little more than its sine. By its sine, a large
+  // turn that's against one would seem to have pixels to spare.
+  turn = fix.sin.asin().abs()
+  spare_across = across.room - fix.shift.x.abs() - across.lever * turn
+  spare_down = down.room - fix.shift.y.abs() - down.lever * turn
+  min(spare_across, spare_down) <= 0.5
+}
+
 // A frame's three unknowns are its shift in x and y, and its angle times `radius`, which is how far
 // a typical pixel is from the center. So all three are in pixels.
 type Cost {

@@ -6,7 +6,7 @@ import ./consensus { Doubt }
 import ./crop { Crop, FrameSize, Length, Rect, Transform, is_rigid }
 import ./gaps
 import ./motion { Motion, Point, Track }
-import ./smoothing { Period, corrections }
+import ./smoothing { Period, corrections, is_held_back }
 
 // At 30 frames a second, this removes a walker's bob and nearly all of their sway.
 export const default_smoothing = 90
@@ -26,7 +26,9 @@ export fn Status.is_flagged(self) -> Bool {
   self is not (:first | :tracked)
 }
 
-pub data Frame { transform: Transform, status: Status }
+// A frame is held back if its shift and its turn have used up the room that the plan's crop gives,
+// to within half a pixel, so some shake may have had to stay. That isn't a flag.
+pub data Frame { transform: Transform, status: Status, is_held_back: Bool }
 
 // The frames from the clip's start or a marked cut, up to the next one or the clip's end. `crop`
 // is centered, and cuts only as much of the chosen edge as it takes to show no blank pixel in them.
@@ -206,6 +208,7 @@ fn steady_shot(estimates: [Estimate], kept: Crop, period: Period) -> List<Frame>
   List.filled_by(fixes.size, i => Frame {
     transform: kept.transform(fixes[i]),
     status: if i == 0 { :first } else { estimates[i - 1].status() },
+    is_held_back: is_held_back(fixes[i], kept),
   })
 }
 

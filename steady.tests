@@ -15,7 +15,7 @@ test "a clip of one frame is left as it is" {
   plan = Clip.new(640, 360, 1).steady(0.1, default_smoothing)
   still = Transform { xx: 1.0, xy: 0.0, x0: 0.0, yx: 0.0, yy: 1.0, y0: 0.0 }
   expect plan.crop == Rect { left: 64, top: 36, width: 512, height: 288 }
-  expect plan.frames == [Frame { transform: still, status: :first }]
+  expect plan.frames == [Frame { transform: still, status: :first, is_held_back: false }]
 }
 
 test "when the picture jumps for one frame, the crop goes with it" {

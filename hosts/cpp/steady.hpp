@@ -36,6 +36,7 @@ enum class Status : steady_Status {
 struct Frame {
   Transform transform;
   Status status;
+  bool is_held_back;  // Whether it has used up the room that the plan's crop gives.
 
   // Whether there was too little to go on for the camera's move into this frame.
   bool is_flagged() const { return steady_Status_is_flagged(static_cast<steady_Status>(status)); }
@@ -101,7 +102,8 @@ class Clip {
     plan.frames.reserve(made.ok.frames.size);
     for (std::size_t i = 0; i < made.ok.frames.size; i++) {
       const steady_Frame &frame = made.ok.frames.data[i];
-      plan.frames.push_back({frame.transform, static_cast<Status>(frame.status)});
+      plan.frames.push_back(
+          {frame.transform, static_cast<Status>(frame.status), frame.is_held_back});
     }
 
     return plan;

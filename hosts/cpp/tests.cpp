@@ -76,7 +76,8 @@ static steady::Plan only(const steady::Shot &shot, const steady::Plan &plan) {
 
 static bool is_identical(const steady::Plan &a, const steady::Plan &b) {
   auto is_same = [](const steady::Frame &x, const steady::Frame &y) {
-    return x.status == y.status && !std::memcmp(&x.transform, &y.transform, sizeof x.transform);
+    return x.status == y.status && x.is_held_back == y.is_held_back &&
+           !std::memcmp(&x.transform, &y.transform, sizeof x.transform);
   };
 
   return std::equal(a.frames.begin(), a.frames.end(), b.frames.begin(), b.frames.end(), is_same);
@@ -270,6 +271,16 @@ static void a_calmer_shot_keeps_more_of_the_picture() {
   }
 }
 
+static bool holds_back(const steady::Plan &plan, int shot) {
+  std::vector<steady::Frame> frames = only(plan.shots.at(shot), plan).frames;
+  return std::any_of(frames.begin(), frames.end(), [](auto &frame) { return frame.is_held_back; });
+}
+
+static void the_edge_holds_back_a_run_and_not_a_walk() {
+  steady::Plan plan = film_shots(120, {1, 6}).steady(0.08);
+  EXPECT(!holds_back(plan, 0) && holds_back(plan, 1) && flagged(plan).empty());
+}
+
 // Steadies a pinhole's turn, in which no frame may be flagged. A bus fills the frame below y = 700.
 static Path seen_turning(const Path &path, double bus_speed = 0) {
   steady::Clip clip(width, height, 1);
@@ -438,6 +449,7 @@ int main() {
   both_shots_keep_their_pace_at_a_cut();
   a_marked_cut_begins_a_shot();
   a_calmer_shot_keeps_more_of_the_picture();
+  the_edge_holds_back_a_run_and_not_a_walk();
   a_brisk_quarter_turn_is_tracked();
   the_shake_comes_off_a_brisk_turn();
   a_bus_does_not_drag_a_turn();
