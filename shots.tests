@@ -63,7 +63,7 @@ test "a clip with no marks is one shot, which is cropped only as much as it need
   plan = clip.steady(0.08, 90)
   expect extents(plan) == [(0, 61)]
   expect crops(plan) == [rect(39, 21, 1842, 1038)] and plan.crop == rect(153, 86, 1614, 908)
-  expect held_back(plan) == []
+  expect held_back(plan) == [] and clip.needed_edges(90) == [some(0.03)]
 }
 
 test "an upright shot's crop keeps its shape" {
@@ -98,6 +98,15 @@ test "a frame is held back within half a pixel of the edge" {
 test "a roll is held back by each edge that's too small for it" {
   clip = clip_of([jump(0.0, 0.0, each(12.0, -12.0))])
   expect held_back(clip.steady(each(0.08, 0.12, 0.13), 90)) == [30]
+  expect clip.needed_edges(90) == [some(0.14)]
+}
+
+test "a shot may need 0.25, or more than any edge that's offered" {
+  expect clip_of([jump(480.0, 0.0), jump(700.0, 0.0)]).needed_edges(90) == [some(0.25), none]
+}
+
+test "asking with a bad smoothing is refused" {
+  expect clip_of([jump(40.0, 0.0)]).needed_edges(each(1, 1001)) fails :bad_smoothing
 }
 
 test "a shift and a roll that each have room are held back together" {
@@ -113,6 +122,7 @@ test "three jumps with marked cuts are three shots" {
   expect extents(plan) == [(0, 61), (61, 61), (122, 61)]
   expect frames_where(plan, frame => frame.status == :first) == [0, 61, 122]
   expect held_back(plan) == [152]
+  expect clip.needed_edges(90) == [some(0.03), some(0.04), some(0.11)]
   expect crops(plan)
     == [rect(39, 21, 1842, 1038), rect(69, 39, 1782, 1002), rect(153, 86, 1614, 908)]
 }
@@ -125,6 +135,7 @@ test "marks in a row make shots of one frame, which are left as they were filmed
   expect plan.frames
     == List.filled(3, Frame { transform: still, status: :first, is_held_back: false })
   expect crops(plan) == List.filled(3, rect(0, 0, 1920, 1080))
+  expect clip.needed_edges(90) == List.filled(3, some(0.01))
 }
 
 test "frames with no tracks don't begin a shot" {
@@ -177,14 +188,14 @@ fn bits(frames: [Frame]) -> List<u64> {
 
 fn expect_each_as_if_alone(shots: [Footage], seed: u64, edge: F64, smoothing: Int) {
   clip = clip_of(shots, seed)
-  plan = clip.steady(edge, smoothing)
+  (plan, edges) = (clip.steady(edge, smoothing), clip.needed_edges(smoothing))
   expect plan.shots.size == shots.size
   for i, shot in plan.shots {
     own_clip = clip_of([shots[i]], seed)
     own = own_clip.steady(edge, smoothing)
     frames = plan.frames[shot.first_frame..shot.first_frame + shot.frame_count]
     expect frames == own.frames and bits(frames) == bits(own.frames)
-    expect crops(own) == [shot.crop]
+    expect crops(own) == [shot.crop] and own_clip.needed_edges(smoothing) == [edges[i]]
   }
 }
 
@@ -265,4 +276,15 @@ test "a jump is held back if a wider edge would take more of it out" (seed: u32)
   clip = clip_of([copy jump(60.0 * rng.normal(), 40.0 * rng.normal(), 5.0 * rng.normal())[15..45]])
   plan = clip.steady(0.2 * rng.float(), 90)
   expect held_back(plan).has(15) or difference(plan, clip.steady(0.25, 90)) < 1.0
+}
+
+test "a shot's needed edge is the first whose plan holds none of it back" (seed: u32) {
+  var rng = random.new(seed)
+  (clip, smoothing) = (clip_of([rough(8, 0, edit rng)]), rng.between(2, 1000))
+  offered = List.filled_by(25, i => "0.{(i + 1).zero_pad(2)}".to_float() else panic("not a number"))
+  enough = offered.first_where(edge => {
+    held_back(clip.steady(edge, smoothing) catch _ { panic("the settings are good") }) == []
+  })
+
+  expect clip.needed_edges(smoothing)[0] == enough
 }

@@ -202,6 +202,27 @@ export fn Clip.steady(self, edge: F64, smoothing: Int) -> Plan fails Problem use
   Plan { crop: kept.rect(), frames, shots }
 }
 
+// Returns the edge that each shot needs, which is the smallest of 0.01, 0.02 and so on to 0.25 at
+// which a plan holds back none of its frames, or none if no such edge is enough.
+export fn Clip.needed_edges(self, smoothing: Int) -> List<F64?> fails Problem uses nothing {
+  claim succeeds == (2 <= smoothing <= 1000)
+  claim if succeeds { result.size == @shots.size }
+
+  period = Period.of(smoothing) else fail :bad_smoothing
+  @shots.map(estimates => needed_edge(estimates, @size, period))
+}
+
+// This tries each edge in turn, since a wider one doesn't always give more room for a turn.
+fn needed_edge(estimates: [Estimate], size: FrameSize, period: Period) -> F64? {
+  for hundredths in 1..=25 {
+    edge = F64(hundredths) / 100.0
+    frames = steady_shot(estimates, Crop.of(size, edge), period)
+    if not frames.any(frame => frame.is_held_back) { return edge }
+  }
+
+  none
+}
+
 fn steady_shot(estimates: [Estimate], kept: Crop, period: Period) -> List<Frame> {
   moves = estimates.map(estimate => if estimate is :found(move) { some(move) } else { none })
   fixes = corrections(gaps.bridge(moves, period / 2, kept.frame.radius()), kept, period)

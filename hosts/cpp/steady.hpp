@@ -55,7 +55,8 @@ struct Plan {
 };
 
 // Bad settings throw std::invalid_argument, and a lack of memory throws std::bad_alloc.
-// Several threads may call `steady` at once, but none may use a clip while one adds a frame to it.
+// Several threads may call `steady` and `needed_edges` at once, but none may use a clip while one
+// adds a frame to it.
 class Clip {
  public:
   // Begins a clip, which already has its first frame.
@@ -107,6 +108,24 @@ class Clip {
     }
 
     return plan;
+  }
+
+  // Returns the edge that each shot needs, which is the smallest of 0.01, 0.02 and so on to 0.25
+  // that holds back none of its frames, or std::nullopt if no such edge is enough.
+  std::vector<std::optional<double>> needed_edges(int smoothing = steady_default_smoothing) const {
+    const steady_Clip &clip = clip_.value();
+
+    Heap heap(new steady_Heap{});
+    steady_F64OrNoneListOrProblem made;
+    attempt(heap, [&] { made = steady_Clip_needed_edges(&clip, smoothing); });
+    if (made.kind != steady_F64OrNoneListOrProblem_ok) refuse(made.failed);
+
+    std::vector<std::optional<double>> edges(made.ok.size);
+    for (std::size_t i = 0; i < made.ok.size; i++) {
+      if (made.ok.data[i].is_some) edges[i] = made.ok.data[i].value;
+    }
+
+    return edges;
   }
 
  private:

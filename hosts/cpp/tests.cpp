@@ -281,6 +281,19 @@ static void the_edge_holds_back_a_run_and_not_a_walk() {
   EXPECT(!holds_back(plan, 0) && holds_back(plan, 1) && flagged(plan).empty());
 }
 
+static void each_shot_says_what_edge_it_needs() {
+  steady::Clip clip = film_shots(120, {0.2, 6, 30});
+  auto ask = [&] { return clip.needed_edges(); };
+  auto meanwhile = std::async(std::launch::async, ask);
+  std::vector<std::optional<double>> edges = ask();
+  EXPECT(edges == meanwhile.get());
+  EXPECT(edges.size() == 3 && edges[0] == 0.01 && edges[2] == std::nullopt);
+
+  double for_the_run = edges.at(1).value();
+  EXPECT(!holds_back(clip.steady(for_the_run), 1));
+  EXPECT(holds_back(clip.steady(for_the_run - 0.01), 1));
+}
+
 // Steadies a pinhole's turn, in which no frame may be flagged. A bus fills the frame below y = 700.
 static Path seen_turning(const Path &path, double bus_speed = 0) {
   steady::Clip clip(width, height, 1);
@@ -351,6 +364,15 @@ static void an_hour_ends_as_steady_as_it_began() {
   EXPECT(shake(seen, frames - 300, frames - 1) < shake(path, frames - 300, frames - 1) / 10);
 }
 
+static void an_hour_may_have_a_cut_every_two_seconds() {
+  steady::Clip clip = film_shots(60, std::vector<double>(1800, 0.8));
+  steady::Plan plan = clip.steady(0.08);
+
+  EXPECT(plan.frames.size() == 30 * 3600 && plan.shots.size() == 1800 && flagged(plan).empty());
+  for (const steady::Shot &shot : plan.shots) EXPECT(clearance(only(shot, plan)) >= 0);
+  EXPECT(clip.needed_edges() == std::vector<std::optional<double>>(1800, 0.02));
+}
+
 static void a_track_for_every_pixel_will_do() {
   Path path = walk(2);
   auto dense = [](int, Tracker &tracker) { tracker.points = width * height; };
@@ -362,6 +384,7 @@ static void bad_settings_throw() {
   steady::Clip clip(width, height, 1);
   EXPECT(throws<std::invalid_argument>([&] { clip.steady(NAN); }));
   EXPECT(throws<std::invalid_argument>([&] { clip.steady(0.1, 1); }));
+  EXPECT(throws<std::invalid_argument>([&] { clip.needed_edges(1001); }));
 
   clip.add_frame({});
   steady::Clip moved = std::move(clip);
@@ -395,6 +418,7 @@ static void a_lack_of_memory_throws() {
   steady::Clip clip = film(walk(10), as_it_is);
   is_out_of_memory = true;
   EXPECT(throws<std::bad_alloc>([&] { clip.steady(0.1); }));
+  EXPECT(throws<std::bad_alloc>([&] { clip.needed_edges(); }));
   is_out_of_memory = false;
   EXPECT(clip.steady(0.1).frames.size() == 10);
 
@@ -435,6 +459,19 @@ static void a_lack_of_memory_leaks_none() {
   EXPECT(blocks_held == held_before);
 }
 
+static void asking_keeps_the_clip_wherever_memory_runs_out() {
+  steady::Clip clip = film_shots(10, {1, 3});
+  const steady::Plan before = clip.steady(0.08);
+  const long held_before = blocks_held;
+  bool ran_out = true;
+  for (long room = 0; ran_out; room++) {
+    blocks_left = room;
+    ran_out = throws<std::bad_alloc>([&] { clip.needed_edges(); });
+    blocks_left = LONG_MAX;
+    EXPECT(blocks_held == held_before && is_identical(clip.steady(0.08), before));
+  }
+}
+
 int main() {
   steady_use_allocator(&allocator);
   a_walk_is_steadied_and_its_pan_survives();
@@ -450,16 +487,19 @@ int main() {
   a_marked_cut_begins_a_shot();
   a_calmer_shot_keeps_more_of_the_picture();
   the_edge_holds_back_a_run_and_not_a_walk();
+  each_shot_says_what_edge_it_needs();
   a_brisk_quarter_turn_is_tracked();
   the_shake_comes_off_a_brisk_turn();
   a_bus_does_not_drag_a_turn();
   the_export_matches_the_preview();
   an_hour_ends_as_steady_as_it_began();
+  an_hour_may_have_a_cut_every_two_seconds();
   a_track_for_every_pixel_will_do();
   bad_settings_throw();
   a_lack_of_memory_throws();
   a_lack_of_memory_at_a_mark_loses_the_clip();
   a_lack_of_memory_leaks_none();
+  asking_keeps_the_clip_wherever_memory_runs_out();
   std::printf("%d failed\n", failures);
   return failures != 0;
 }
