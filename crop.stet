@@ -94,10 +94,16 @@ fn Crop.has_corners_filled_by(self, t: Transform) -> Bool {
   claim if is_rigid(t) { result == @rect().is_filled_by(t, @frame) }
 
   (right, bottom) = (@frame.width - 1 - @left, @frame.height - 1 - @top)
-  t.fills(@left, @top, @frame)
+  are_filled = t.fills(@left, @top, @frame)
     and t.fills(right, @top, @frame)
     and t.fills(@left, bottom, @frame)
     and t.fills(right, bottom, @frame)
+
+  prove if is_rigid(t) and are_filled { @rect().is_filled_by(t, @frame) } by {
+    corners_suffice(self, t)
+  }
+
+  are_filled
 }
 
 fn Transform.fills(self, x: Int, y: Int, frame: FrameSize) -> Bool {
@@ -267,4 +273,49 @@ proof fn identity_fills(crop: Crop) {
       1.0 * F64(x) + 0.0 * F64(y) + 0.0 == F64(x) and 0.0 * F64(x) + 1.0 * F64(y) + 0.0 == F64(y)
     }
   }
+}
+
+proof fn corners_suffice(crop: Crop, t: Transform) {
+  spec right = crop.frame.width - 1 - crop.left
+  spec bottom = crop.frame.height - 1 - crop.top
+
+  require is_rigid(t)
+  require t.fills(crop.left, crop.top, crop.frame), t.fills(right, crop.top, crop.frame)
+  require t.fills(crop.left, bottom, crop.frame), t.fills(right, bottom, crop.frame)
+
+  claim crop.rect().is_filled_by(t, crop.frame)
+
+  (low, high) = (vec2(F64(crop.left), F64(crop.top)), vec2(F64(right), F64(bottom)))
+  prove every x in crop.left..right + 1 {
+    every y in crop.top..bottom + 1 { t.fills(x, y, crop.frame) }
+  } by {
+    lies_between_corners(t.xx, t.xy, t.x0, F64(crop.frame.width - 1), low, high, F64(x), F64(y))
+    lies_between_corners(t.yx, t.yy, t.y0, F64(crop.frame.height - 1), low, high, F64(x), F64(y))
+  }
+}
+
+// `a`, `b` and `c` are one row of a transform, and `low` and `high` are opposite corners.
+proof fn lies_between_corners(
+  a: F64,
+  b: F64,
+  c: F64,
+  last: F64,
+  low: Point,
+  high: Point,
+  x: F64,
+  y: F64,
+) {
+  require a.abs() <= 2.0, b.abs() <= 2.0, last <= 4e9
+  require 0.0 <= low.x <= x <= high.x <= 4e9, 0.0 <= low.y <= y <= high.y <= 4e9
+  require 0.0 <= a * low.x + b * low.y + c <= last, 0.0 <= a * high.x + b * low.y + c <= last
+  require 0.0 <= a * low.x + b * high.y + c <= last, 0.0 <= a * high.x + b * high.y + c <= last
+
+  claim 0.0 <= a * x + b * y + c <= last
+
+  (least_x, most_x) = if a >= 0.0 { (low.x, high.x) } else { (high.x, low.x) }
+  (least_y, most_y) = if b >= 0.0 { (low.y, high.y) } else { (high.y, low.y) }
+  prove a * least_x <= a * x <= a * most_x
+  prove b * least_y <= b * y <= b * most_y
+  prove a * least_x + b * least_y <= a * x + b * y <= a * most_x + b * most_y
+  prove a * least_x + b * least_y + c <= a * x + b * y + c <= a * most_x + b * most_y + c
 }

@@ -102,11 +102,11 @@ export fn Clip.add_frame(edit self, tracks: [Track]) uses nothing {
   // **A tracked frame's motion is one that most of its usable tracks agree with.**
   claim if @last_shot()[known] is :found(move) { is_backed_by_most(move, tracks, @size) }
 
-  // A frame's random numbers go by its place in its shot, so its estimate depends neither on any
-  // other's tracks nor on the shots before it.
+  // **A frame's estimate depends on no other frame's tracks, and on no other shot.**
+  claim identical(@last_shot()[known], estimate(tracks, @size, @seed, known))
+
   edit shot = @shots[@shots.size - 1]
-  var rng = random.stream(@seed, shot.size)
-  shot.push(estimate(tracks, @size, edit rng))
+  shot.push(estimate(tracks, @size, @seed, shot.size))
 }
 
 // Marks a cut, by adding the next frame as the first of a new shot. It takes the place of
@@ -118,7 +118,8 @@ export fn Clip.add_frame_after_cut(edit self) uses nothing {
   @shots.push([])
 }
 
-fn estimate(tracks: [Track], size: FrameSize, edit rng: random.Rng) -> Estimate {
+// `place` counts the moves before this one in its shot, and picks its random numbers.
+fn estimate(tracks: [Track], size: FrameSize, seed: u64, place: Size) -> Estimate {
   claim (result.status() == :too_few_points) == (tracks.count(track => is_usable(track, size)) < 8)
   claim if result is :found(move) { is_backed_by_most(move, tracks, size) }
 
@@ -128,6 +129,7 @@ fn estimate(tracks: [Track], size: FrameSize, edit rng: random.Rng) -> Estimate 
     .map(track => Track { before: track.before - center, after: track.after - center })
 
   prove usable.size == tracks.count(track => is_usable(track, size))
+  var rng = random.stream(seed, place)
   found = consensus.camera_motion(usable, size.diagonal(), edit rng) catch doubt {
     return :doubted(doubt)
   }
@@ -177,6 +179,14 @@ export fn Clip.steady(self, edge: F64, smoothing: Int) -> Plan fails Problem use
     every frame in result.frames { is_rigid(frame.transform) }
   }
 
+  // Each shot's crop is centered.
+  claim if succeeds {
+    every shot in result.shots {
+      2 * shot.crop.left + shot.crop.width == @size.width
+        and 2 * shot.crop.top + shot.crop.height == @size.height
+    }
+  }
+
   // **Every shot is there, and every frame is in exactly one.**
   claim if succeeds {
     result.shots.size == @shots.size and are_end_to_end(result.shots, result.frames.size)
@@ -187,6 +197,18 @@ export fn Clip.steady(self, edge: F64, smoothing: Int) -> Plan fails Problem use
     every i, shot in result.shots { has_statuses_of(shot.frames_in(result.frames), @shots[i]) }
   }
 
+  // **A shot's plan comes from its own estimates, the frame's size and the settings alone.**
+  claim if succeeds {
+    every i, shot in result.shots {
+      identical(
+        shot.frames_in(result.frames),
+        steady_shot(@shots[i], Crop.of(@size, edge), smoothing),
+      )
+        and shot.crop
+          == crop_for(steady_shot(@shots[i], Crop.of(@size, edge), smoothing), Crop.of(@size, edge))
+    }
+  }
+
   if not 0.0 <= edge < 0.5 { fail :bad_crop }
   period = Period.of(smoothing) else fail :bad_smoothing
   kept = Crop.of(@size, edge)
@@ -194,7 +216,7 @@ export fn Clip.steady(self, edge: F64, smoothing: Int) -> Plan fails Problem use
   var frames = List<Frame>(), shots = List<Shot>()
   for estimates in @shots {
     steadied = steady_shot(estimates, kept, period)
-    crop = kept.widened(steadied.map(frame => frame.transform)).rect()
+    crop = crop_for(steadied, kept)
     shots.push(Shot { first_frame: frames.size, frame_count: steadied.size, crop })
     frames.extend(steadied)
   }
@@ -207,6 +229,9 @@ export fn Clip.steady(self, edge: F64, smoothing: Int) -> Plan fails Problem use
 export fn Clip.needed_edges(self, smoothing: Int) -> List<F64?> fails Problem uses nothing {
   claim succeeds == (2 <= smoothing <= 1000)
   claim if succeeds { result.size == @shots.size }
+  claim if succeeds {
+    every i, edge in result { identical(edge, needed_edge(@shots[i], @size, smoothing)) }
+  }
 
   period = Period.of(smoothing) else fail :bad_smoothing
   @shots.map(estimates => needed_edge(estimates, @size, period))
@@ -231,6 +256,10 @@ fn steady_shot(estimates: [Estimate], kept: Crop, period: Period) -> List<Frame>
     status: if i == 0 { :first } else { estimates[i - 1].status() },
     is_held_back: is_held_back(fixes[i], kept),
   })
+}
+
+fn crop_for(frames: [Frame], kept: Crop) -> Rect {
+  kept.widened(frames.map(frame => frame.transform)).rect()
 }
 
 spec fn Shot.end(self) -> Int { @first_frame + @frame_count }
