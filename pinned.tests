@@ -44,9 +44,13 @@ fn tracks_into(frame: Int, edit state: Int) -> List<Track> {
   })
 }
 
-fn pinned_clip(seed: u64) -> Clip {
+fn pinned_clip(seed: u64, marks_cut: Bool = false) -> Clip {
   var clip = Clip.new(1920, 1080, seed), state = 1
-  for frame in 1..240 { clip.add_frame(tracks_into(frame, edit state)) }
+  for frame in 1..240 {
+    tracks = tracks_into(frame, edit state)
+    if marks_cut and frame == 120 { clip.add_frame_after_cut() } else { clip.add_frame(tracks) }
+  }
+
   clip
 }
 
@@ -81,4 +85,23 @@ test "a clip and a seed give the same bits as in every other build" {
   ]
 
   expect digests == ["8dc2c73dfc63a2be", "154f23344f7d495e", "c3e78cdb5e12b84e"]
+}
+
+fn shots_digest(plan: Plan, edges: [F64?]) -> Text {
+  var bytes = List<u8>()
+  for i, shot in plan.shots {
+    for n in [shot.crop.left, shot.crop.top] { bytes.put_le64(u64(n)) }
+    bytes.put_le64((edges[i] else panic("no edge is enough")).bits())
+  }
+
+  for frame in plan.frames { bytes.put_le64(u64(Int(frame.is_held_back))) }
+  fnv.hash_64(bytes).hex(16)
+}
+
+test "so do its shots, once its cut is marked" {
+  clip = pinned_clip(7, marks_cut: true)
+  plan = clip.steady(0.02, 90)
+  expect plan.frames.any(frame => frame.is_held_back) and plan.shots[1].crop != plan.crop
+  expect [digest(plan), shots_digest(plan, clip.needed_edges(90))]
+    == ["737fd03c4935996d", "e23a764ba3fe802e"]
 }

@@ -38,35 +38,60 @@ static std::vector<steady::Track> tracks_into(int frame, std::int64_t &state) {
   return tracks;
 }
 
-static steady::Clip pinned_clip(std::uint64_t seed) {
+static steady::Clip pinned_clip(std::uint64_t seed, bool marks_cut = false) {
   steady::Clip clip(1920, 1080, seed);
   std::int64_t state = 1;
-  for (int frame = 1; frame < 240; frame++) clip.add_frame(tracks_into(frame, state));
+  for (int frame = 1; frame < 240; frame++) {
+    std::vector<steady::Track> tracks = tracks_into(frame, state);
+    if (marks_cut && frame == 120) {
+      clip.add_frame_after_cut();
+    } else {
+      clip.add_frame(tracks);
+    }
+  }
+
   return clip;
 }
 
 // This is FNV-1a.
-static std::uint64_t digest(const steady::Plan &plan) {
-  std::uint64_t hash = 0xcbf29ce484222325;
-  auto add = [&](std::uint64_t word) {
-    for (int i = 0; i < 8; i++) hash = (hash ^ (word >> 8 * i & 0xff)) * 0x100000001b3;
-  };
+struct Hash {
+  std::uint64_t value = 0xcbf29ce484222325;
 
-  for (auto n : {plan.crop.left, plan.crop.top, plan.crop.width, plan.crop.height}) add(n);
+  void add(std::uint64_t word) {
+    for (int i = 0; i < 8; i++) value = (value ^ (word >> 8 * i & 0xff)) * 0x100000001b3;
+  }
+};
+
+static std::uint64_t digest(const steady::Plan &plan) {
+  Hash hash;
+  for (auto n : {plan.crop.left, plan.crop.top, plan.crop.width, plan.crop.height}) hash.add(n);
   for (const steady::Frame &frame : plan.frames) {
     std::uint64_t words[6];
     std::memcpy(words, &frame.transform, sizeof words);
-    for (std::uint64_t word : words) add(word);
-    add(static_cast<std::uint64_t>(frame.status));
+    for (std::uint64_t word : words) hash.add(word);
+    hash.add(static_cast<std::uint64_t>(frame.status));
   }
 
-  return hash;
+  return hash.value;
+}
+
+static std::uint64_t shots_digest(const steady::Plan &plan,
+                                  const std::vector<std::optional<double>> &edges) {
+  Hash hash;
+  for (std::size_t i = 0; i < plan.shots.size(); i++) {
+    for (auto n : {plan.shots[i].crop.left, plan.shots[i].crop.top}) hash.add(n);
+    std::uint64_t word;
+    std::memcpy(&word, &edges.at(i).value(), sizeof word);
+    hash.add(word);
+  }
+
+  for (const steady::Frame &frame : plan.frames) hash.add(frame.is_held_back);
+  return hash.value;
 }
 
 static int failures = 0;
 
-static void expect_digest(const steady::Plan &plan, unsigned long long expected) {
-  unsigned long long found = digest(plan);
+static void expect_digest(unsigned long long found, unsigned long long expected) {
   if (found == expected) return;
 
   std::printf("in rounding mode %d, got %016llx for %016llx\n", std::fegetround(), found, expected);
@@ -77,9 +102,14 @@ int main() {
   for (int mode : {FE_TONEAREST, FE_UPWARD, FE_DOWNWARD, FE_TOWARDZERO}) {
     std::fesetround(mode);
     steady::Clip clip = pinned_clip(7);
-    expect_digest(clip.steady(0.08, 90), 0x8dc2c73dfc63a2be);
-    expect_digest(clip.steady(0.005, 20), 0x154f23344f7d495e);
-    expect_digest(pinned_clip(0xfedcba9876543210).steady(0.2, 1000), 0xc3e78cdb5e12b84e);
+    expect_digest(digest(clip.steady(0.08, 90)), 0x8dc2c73dfc63a2be);
+    expect_digest(digest(clip.steady(0.005, 20)), 0x154f23344f7d495e);
+    expect_digest(digest(pinned_clip(0xfedcba9876543210).steady(0.2, 1000)), 0xc3e78cdb5e12b84e);
+
+    steady::Clip marked = pinned_clip(7, /*marks_cut=*/true);
+    steady::Plan plan = marked.steady(0.02, 90);
+    expect_digest(digest(plan), 0x737fd03c4935996d);
+    expect_digest(shots_digest(plan, marked.needed_edges(90)), 0xe23a764ba3fe802e);
   }
 
   return failures != 0;
