@@ -79,6 +79,7 @@ An hour at 30 frames a second with 200 tracks a frame takes about 15 seconds to 
 - **Tracks in one part of the frame are a noisier guide to the rest,** above all if there are only a dozen. The lens is judged afresh in each frame, so a pan may also flicker by about the tracker's noise, or by up to 7 times that if the tracks are all in one corner.
 - **A pan that's under way in a shot's first or last frame, and lasts only a moment, is partly taken for a bump.** By default it loses up to 6 frames' worth at that end.
 - **The room for a turn is measured cautiously,** so a turned frame may be held back while its corners are still some way inside the original. Its shot's crop may then be larger than the plan's.
+- **With a very long `smoothing`, the edge may cost a frame a few pixels without holding it back,** since the path can stop over half a pixel short of the crop's limit. For one jump in a shot of 3,000 frames, that was up to 1 pixel with a `smoothing` of 600, and 12 with 1000. With 90 or 180 it was under a tenth of a pixel.
 - **A preview and its export match bit for bit if they use the same version of this library.** A version that changes any plan should change the digests in pinned.tests, and its commit says so. `Frame::source` is compiled with your flags, so its last bit may vary. `plan.crop` leaves room for that, but a shot's crop may go right up to the original's edge.
 
 ## How it works
