@@ -1,7 +1,7 @@
 # Notes
 
 ## Open questions
-None.
+- **What should happen when the plan's crop rounds up past the frame?** 1080 isn't a multiple of 16, so at an edge of 0.003 a height of 1074 would become 1088. That would show blank rows (rule 1), 1072 would lose more than you chose (rule 2), and 1080 isn't a multiple (rule 10). So for now that plan is refused, with a message that says why. At 1920 by 1080, that's an edge under 4/1080 (about 0.0037) with a block size of 16, under 12/1080 (0.0111) with 32, and under 28/1080 (0.0259) with 64. If you'd rather get the largest multiple that fits, rule 2 has to give way there.
 
 ## Rules that must always hold
 1. No blank corner ever shows inside the plan's crop or a shot's, even if some shake has to stay.
@@ -13,13 +13,17 @@ None.
 7. Steadying never adds a lurch to my pan, whichever frames are flagged.
 8. A scene cut doesn't carry one shot's pan into the next.
 9. Each shot's transforms, statuses, crop, held-back frames and needed edge are, bit for bit, those of a clip with only that shot, given the same size, seed and settings. Trimming one shot never changes another.
+10. In every plan that I get, each crop's width and height are multiples of my block size.
+11. A block size of 1, or none, rounds nothing, so every answer is bit for bit what it was before there were block sizes. No block size changes a status or a shot's frames.
 
 ## Other rules
 - Only a marked cut begins a shot. The mark is itself a frame, whose status is `first`, so marks in a row make shots of one frame.
-- A shot's crop is the largest with no blank pixel, among the plan's own and those that the exact fractions from 0 up to the edge give. Any overshoot counts as blank, so a correction that's only rounding, as in a perfectly even pan, can cost a pixel or two.
+- The block size is 1, 2, 4, 8, 16, 32 or 64, and has to be 1 if the frame's width or height is odd. Any other is refused, both in planning and in asking for the needed edges.
+- The plan's crop is the edge's, with its width and its height each rounded up to a multiple of the block size. It stays centered, and the steadying works within it. If it would be wider or taller than the frame, the plan is refused.
+- A shot's crop is the largest with no blank pixel, among the plan's own and those that the exact fractions from 0 up to the edge give, once each is rounded up in the same way. One that rounds up past the frame is left out, so a still shot of 1920 by 1080 keeps 1920 by 1072 with a block size of 16. Any overshoot counts as blank, so a correction that's only rounding, as in a perfectly even pan, can cost a pixel or two.
 - A frame is held back if its shift and its turn come within half a pixel of using up the room that the plan's crop gives, across or down. That's the room that the smoothing works within, which is cautious about a turn. So a turned frame may be held back while its corners are still some way inside the original.
-- The edge that a shot needs is the smallest of 0.01, 0.02 and so on to 0.25 that holds back none of its frames, or none if they all do.
-- The crop is rounded down to whole pixels. If that leaves none in either direction, nothing is steadied, and every frame is held back.
+- The edge that a shot needs is the smallest of 0.01, 0.02 and so on to 0.25 whose plan with that block size holds back none of its frames, or none if there's no such edge. An edge whose plan would be refused doesn't count, so at 1920 by 1080 with a block size of 64, even a still shot needs 0.03.
+- What the edge cuts is rounded down to whole pixels, and then to suit the block size. If that leaves none in either direction, nothing is steadied, and every frame is held back.
 - Only shift and roll are corrected. A zoom, a rolling shutter's wobble and parallax all stay. It's the picture's center that's steadied, so through a wide lens some shake stays toward the edges.
 - A frame that's steadied is turned by at most 30 degrees, and the plan's crop stays at least 0.01 pixels inside the original. A shot's crop may go right up to the original's edge.
 - A track is left out as lost if an end isn't finite, or is more than a whole frame outside the frame.
