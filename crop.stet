@@ -17,6 +17,14 @@ pub fn FrameSize.diagonal(self) -> F64 { vec2(F64(@width), F64(@height)).length(
 // How far a typical pixel is from the center, as a root mean square.
 pub fn FrameSize.radius(self) -> F64 { @diagonal() / 12.0.sqrt() }
 
+// An encoder only takes a picture whose width and height are multiples of its block size.
+pub type BlockSize = Int where it is 1 | 2 | 4 | 8 | 16 | 32 | 64
+
+// A centered crop of an odd length is odd too, so it's only ever a multiple of 1.
+pub fn FrameSize.can_center(self, block: BlockSize) -> Bool {
+  block == 1 or (@width % 2 == 0 and @height % 2 == 0)
+}
+
 // The steadied frame's pixel (x, y) shows the original frame at (xx * x + xy * y + x0,
 // yx * x + yy * y + y0). The fields are in the order of a 2 by 3 matrix's rows.
 pub data Transform { xx: F64, xy: F64, x0: F64, yx: F64, yy: F64, y0: F64 }
@@ -55,20 +63,32 @@ pub fn Crop.rect(self) -> Rect {
   Rect { left: @left, top: @top, width: @frame.width - 2 * @left, height: @frame.height - 2 * @top }
 }
 
+// Rounds the width and the height up to whole blocks, or returns none if the frame is too small.
+pub fn Crop.rounded_up(self, block: BlockSize) -> Crop? {
+  require @frame.can_center(block)
+
+  (width, height) = (@rect().width.round_up(block), @rect().height.round_up(block))
+  if width > @frame.width or height > @frame.height { return none }
+
+  Crop { ..self, left: (@frame.width - width) / 2, top: (@frame.height - height) / 2 }
+}
+
 // Returns the largest crop that some transforms all keep filled, of those that the fractions up to
-// this crop's give. They're taken to fill this one.
-pub fn Crop.widened(self, transforms: [Transform]) -> Crop {
+// this crop's give once they're rounded up. This one is taken to be rounded up, and filled.
+pub fn Crop.widened(self, transforms: [Transform], block: BlockSize = 1) -> Crop {
+  require @frame.can_center(block)
+
   claim result.frame == @frame and result.left <= @left and result.top <= @top
   claim every t in transforms {
     if is_rigid(t) and @rect().is_filled_by(t, @frame) { result.rect().is_filled_by(t, @frame) }
   }
 
-  // Each step's crop contains the next one's, so a binary search will do.
+  // Each step's crop contains the next one's, rounded up or not, so a binary search will do.
   var low = 0, high = max(@left * @frame.height, @top * @frame.width), best = self
   while low < high {
     middle = (low + high) / 2
-    tried = @at_step(middle)
-    if transforms.all(t => tried.has_corners_filled_by(t)) {
+    if @at_step(middle).rounded_up(block) is some(tried)
+        and transforms.all(t => tried.has_corners_filled_by(t)) {
       high = middle
       best = tried
     } else {

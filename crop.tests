@@ -14,6 +14,18 @@ test "the largest crop still leaves a pixel" (frame: FrameSize) {
   expect 1 <= frame.width - 2 * crop.left <= 2 and 1 <= frame.height - 2 * crop.top <= 2
 }
 
+test "a crop is rounded up to whole blocks about its center, unless it's a multiple already" {
+  expect Crop.of(hd, 0.08).rounded_up(16) == Crop { frame: hd, left: 152, top: 84 }
+  expect Crop.of(hd, 0.1).rounded_up(each(1, 2, 16, 32)) == Crop.of(hd, 0.1)
+}
+
+test "a crop can be rounded up as far as the frame, and no further" {
+  expect Crop { frame: hd, left: 7, top: 4 }.rounded_up(16) == Crop { frame: hd, left: 0, top: 4 }
+  expect Crop { frame: hd, left: 7, top: 3 }.rounded_up(16) is none
+  expect Crop { frame: FrameSize { width: 1080, height: 1920 }, left: 3, top: 7 }.rounded_up(16)
+    is none
+}
+
 test "a correction that fits is made in full, about the frame's center" {
   t = Crop.of(hd, 0.1).transform(Correction { shift: vec2(30.0, -20.0), sin: 0.02 })
   expect (t.source(959.5, 539.5) - vec2(989.5, 519.5)).length() < 1e-9
@@ -46,6 +58,13 @@ test "a widened crop goes right up to the frame's edge, and no further" {
   expect crop.widened([shifted(each(-16.0, 16.0), 0.0)]) == Crop { frame: hd, left: 16, top: 9 }
   expect crop.widened([shifted(16.000001, 0.0)]) == Crop { frame: hd, left: 17, top: 9 }
   expect crop.widened([shifted(0.0, -9.000001)]) == Crop { frame: hd, left: 17, top: 10 }
+}
+
+test "a crop is widened by whole blocks, and never past the frame" {
+  crop = Crop.of(hd, 0.1)
+  expect crop.widened([shifted(16.0, 0.0)], 16) == Crop { frame: hd, left: 16, top: 4 }
+  expect crop.widened([shifted(16.000001, 0.0)], 16) == Crop { frame: hd, left: 24, top: 12 }
+  expect crop.widened([identity], 16) == Crop { frame: hd, left: 0, top: 4 }
 }
 
 test "each margin can be reached, even if its fraction as a float falls short of it" {
