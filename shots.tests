@@ -11,6 +11,7 @@ import ./steady { Clip, Frame, Plan }
 type Footage = List<List<Track>>
 
 const center: Point = vec2(959.5, 539.5)
+const as_filmed = Transform { xx: 1.0, xy: 0.0, x0: 0.0, yx: 0.0, yy: 1.0, y0: 0.0 }
 
 fn clip_of(shots: [Footage], seed: u64 = 1, width: Int = 1920, height: Int = 1080) -> Clip {
   var clip = Clip.new(width, height, seed)
@@ -130,10 +131,9 @@ test "three jumps with marked cuts are three shots" {
 test "marks in a row make shots of one frame, which are left as they were filmed" {
   clip = clip_of([[], [], []])
   plan = clip.steady(0.08, 90)
-  still = Transform { xx: 1.0, xy: 0.0, x0: 0.0, yx: 0.0, yy: 1.0, y0: 0.0 }
   expect extents(plan) == [(0, 1), (1, 1), (2, 1)]
   expect plan.frames
-    == List.filled(3, Frame { transform: still, status: :first, is_held_back: false })
+    == List.filled(3, Frame { transform: as_filmed, status: :first, is_held_back: false })
   expect crops(plan) == List.filled(3, rect(0, 0, 1920, 1080))
   expect clip.needed_edges(90) == List.filled(3, some(0.01))
 }
@@ -141,6 +141,88 @@ test "marks in a row make shots of one frame, which are left as they were filmed
 test "frames with no tracks don't begin a shot" {
   plan = clip_of([[[], []]]).steady(0.08, 90)
   expect extents(plan) == [(0, 3)] and flagged(plan) == [1, 2]
+}
+
+test "a block size rounds both crops up" {
+  (block, whole_clip, own) = each(
+    (1, rect(153, 86, 1614, 908), rect(39, 21, 1842, 1038)),
+    (2, rect(153, 86, 1614, 908), rect(39, 21, 1842, 1038)),
+    (16, rect(152, 84, 1616, 912), rect(40, 20, 1840, 1040)),
+    (64, rect(128, 60, 1664, 960), rect(64, 28, 1792, 1024)),
+  )
+
+  clip = clip_of([jump(40.0, 0.0)])
+  plan = clip.steady(0.08, 90, block)
+  expect plan.crop == whole_clip and crops(plan) == [own] and held_back(plan) == []
+}
+
+test "each of three shots has its own crop in whole blocks" {
+  clip = clip_of([jump(40.0, 0.0), jump(0.0, 40.0), jump(200.0, 0.0)])
+  plan = clip.steady(0.08, 90, 16)
+  expect crops(plan)
+    == [rect(40, 20, 1840, 1040), rect(72, 44, 1776, 992), rect(152, 84, 1616, 912)]
+  expect held_back(plan) == [152] and flagged(plan) == []
+}
+
+test "it's the rounded crop's room that holds a frame back" {
+  clip = clip_of([jump(0.0, 87.0)])
+  expect held_back(clip.steady(0.08, 90, 1)) == []
+
+  plan = clip.steady(0.08, 90, 16)
+  expect held_back(plan) == [30] and crops(plan) == [rect(144, 84, 1632, 912)]
+}
+
+test "an upright frame's crops are rounded up too" {
+  clip = clip_of([jump(40.0, 0.0, middle: vec2(539.5, 959.5))], width: 1080, height: 1920)
+  plan = clip.steady(0.08, 90, 16)
+  expect plan.crop == rect(84, 152, 912, 1616) and crops(plan) == [rect(44, 72, 992, 1776)]
+}
+
+fn jump_in_720p() -> Clip {
+  clip_of([jump(40.0, 0.0, middle: vec2(639.5, 359.5))], width: 1280, height: 720)
+}
+
+test "a plan's crop that's in whole blocks already keeps its transforms" {
+  clip = jump_in_720p()
+  plan = clip.steady(0.1, 90, 16)
+  expect plan.crop == rect(128, 72, 1024, 576) and crops(plan) == [rect(40, 16, 1200, 688)]
+  expect bits(plan.frames) == bits(clip.steady(0.1, 90, 1).frames)
+}
+
+test "if rounding up leaves no room, or none across, nothing is steadied" {
+  (clip, edge, kept) = each(
+    (jump_in_720p(), 0.005, rect(0, 0, 1280, 720)),
+    (clip_of([jump(40.0, 0.0)]), 0.004, rect(0, 4, 1920, 1072)),
+  )
+
+  plan = clip.steady(edge, 90, 16)
+  expect plan.crop == kept and crops(plan) == [kept] and held_back(plan).size == 61
+  expect plan.frames.all(frame => frame.transform == as_filmed)
+}
+
+test "a bad block size is refused, and the clip can still be planned" {
+  (clip, block) = (clip_of([jump(40.0, 0.0)]), each(0, -16, 3, 24, 128))
+  expect clip.steady(0.08, 90, block) fails :bad_block_size
+  expect clip.steady(0.08, 90, 16).frames.size == 61
+}
+
+test "a frame with an odd width or height only takes a block size of 1" {
+  (width, height) = each((853, 480), (480, 853))
+  clip = clip_of([[]], 1, width, height)
+  expect clip.steady(0.08, 90, 2) fails :odd_frame_size
+  expect clip.steady(0.08, 90, 1).frames.size == 1
+}
+
+test "a plan is refused if its crop would be rounded up past the frame" {
+  (block, too_small, enough) = each((16, 0.0037, 0.0038), (32, 0.0111, 0.0112), (64, 0.0259, 0.026))
+  clip = clip_of([[]])
+  expect clip.steady(each(0.0, too_small), 90, block) fails :crop_outgrows_frame
+  expect clip.steady(enough, 90, block).crop.height == 1080 / block * block
+}
+
+test "a still shot keeps the largest crop that's inside the frame" {
+  expect crops(clip_of([[]]).steady(0.08, 90, 16)) == [rect(0, 4, 1920, 1072)]
+  expect crops(clip_of([[]]).steady(0.08, 90, 64)) == [rect(32, 28, 1856, 1024)]
 }
 
 fn swaying(frames: Int, pan: F64) -> Footage {
@@ -229,15 +311,23 @@ test "so do any shots, with any settings" (seed: u64) {
   expect_each_as_if_alone(any_shots(edit rng), seed, edge, smoothing)
 }
 
+// A slow model of rounding a crop up, which grows it by a pixel on each side at a time.
+fn grown(kept: Rect, block: Int) -> Rect {
+  var across = 0, down = 0
+  while (kept.width + 2 * across) % block != 0 { across += 1 }
+  while (kept.height + 2 * down) % block != 0 { down += 1 }
+  rect(kept.left - across, kept.top - down, kept.width + 2 * across, kept.height + 2 * down)
+}
+
 // A slow model of a shot's crop, which tries each fraction at which a margin grows by a pixel.
-fn largest_filled(frames: [Frame], width: Int, height: Int, edge: F64) -> Rect? {
+fn largest_filled(frames: [Frame], width: Int, height: Int, edge: F64, block: Int = 1) -> Rect? {
   var filled = List<Rect>()
   for whole in [width, height] {
     for part in 0..whole {
       if F64(part) > edge * F64(whole) { break }
 
       (left, top) = (width * part / whole, height * part / whole)
-      tried = rect(left, top, width - 2 * left, height - 2 * top)
+      tried = grown(rect(left, top, width - 2 * left, height - 2 * top), block)
       if not frames.any(frame => shows_blank(frame, tried, width, height)) { filled.push(tried) }
     }
   }
@@ -258,6 +348,25 @@ test "in a frame of any shape, a shot's crop is the largest with no blank pixel"
   shot = rough(8, 0, edit rng, vec2(F64(width - 1), F64(height - 1)) / 2.0)
   plan = clip_of([shot], 1, width, height).steady(edge, 90)
   expect plan.shots[0].crop == largest_filled(plan.frames, width, height, edge)
+}
+
+fn any_block(edit rng: random.Rng) -> Int { 1 << rng.below(7) }
+
+test "with any block size, the crops are those of the slow models" (seed: u32) {
+  var rng = random.new(seed)
+  (width, height) = (2 * rng.between(1, 1000), 2 * rng.between(1, 1000))
+  (edge, block) = (0.5 * rng.float().powi(2), any_block(edit rng))
+  shot = rough(8, 0, edit rng, vec2(F64(width - 1), F64(height - 1)) / 2.0)
+  clip = clip_of([shot], 1, width, height)
+  kept = grown(clip.steady(edge, 90).crop, block)
+  if kept.left < 0 or kept.top < 0 {
+    expect clip.steady(edge, 90, block) fails :crop_outgrows_frame
+    return
+  }
+
+  plan = clip.steady(edge, 90, block)
+  expect plan.crop == kept
+  expect plan.shots[0].crop == largest_filled(plan.frames, width, height, edge, block)
 }
 
 // Returns the furthest apart that two plans put the top left corner of any frame.

@@ -3,7 +3,7 @@
 
 import random
 import ./consensus { Doubt }
-import ./crop { Crop, FrameSize, Length, Rect, Transform, is_rigid }
+import ./crop { BlockSize, Crop, FrameSize, Length, Rect, Transform, is_rigid }
 import ./gaps
 import ./motion { Motion, Point, Track }
 import ./smoothing { Period, corrections, is_held_back }
@@ -38,13 +38,23 @@ pub data Shot { first_frame: Size, frame_count: Size, crop: Rect }
 // For an export at one size, keep those in `crop`.
 pub data Plan { crop: Rect, frames: List<Frame>, shots: List<Shot> }
 
-pub type Problem = bad_frame_size | bad_crop | bad_smoothing
+pub type Problem =
+  | bad_frame_size
+  | bad_crop
+  | bad_smoothing
+  | bad_block_size
+  | odd_frame_size
+  | crop_outgrows_frame
 
 export fn Problem.message(self) -> Str {
   match self {
     :bad_frame_size => "the width and height must be from 1 to 2147483647"
     :bad_crop => "the crop must be at least 0 and less than 0.5"
     :bad_smoothing => "the smoothing must be from 2 to 1000 frames"
+    :bad_block_size => "the block size must be 1, 2, 4, 8, 16, 32 or 64"
+    :odd_frame_size => "the block size must be 1 if the frame's width or height is odd"
+    :crop_outgrows_frame =>
+      "the block size rounds the crop up past the frame, so use a wider edge or a smaller block"
   }
 }
 
@@ -148,9 +158,15 @@ fn is_in_reach(point: Point, size: FrameSize) -> Bool {
 
 // Plans each shot by itself. `edge` is the fraction of the width to crop from the left and from the
 // right, and of the height from the top and from the bottom. `smoothing` is the length, in frames,
-// of a sway that's halved. The clip is unchanged, so it can be planned again with other settings.
-export fn Clip.steady(self, edge: F64, smoothing: Int) -> Plan fails Problem uses nothing {
-  claim succeeds == (0.0 <= edge < 0.5 and 2 <= smoothing <= 1000)
+// of a sway that's halved. Each crop's width and height are rounded up to multiples of
+// `block_size`. The clip is unchanged, so it can be planned again with other settings.
+export fn Clip.steady(self, edge: F64, smoothing: Int, block_size: Int = 1) -> Plan fails Problem
+    uses nothing {
+  claim succeeds
+    == (0.0 <= edge < 0.5
+      and 2 <= smoothing <= 1000
+      and is_good_block(block_size, @size)
+      and has_room_to_round(Crop.of(@size, edge), block_size))
 
   // **No blank corners.**
   claim if succeeds {
@@ -171,8 +187,10 @@ export fn Clip.steady(self, edge: F64, smoothing: Int) -> Plan fails Problem use
   }
 
   claim if succeeds {
-    is_cut_within(result.crop.left, result.crop.width, @size.width, edge)
-      and is_cut_within(result.crop.top, result.crop.height, @size.height, edge)
+    chosen = Crop.of(@size, edge).rect()
+    is_cut_within(chosen.left, chosen.width, @size.width, edge)
+      and is_cut_within(chosen.top, chosen.height, @size.height, edge)
+      and result.crop.contains(chosen)
   }
 
   claim if succeeds {
@@ -200,23 +218,23 @@ export fn Clip.steady(self, edge: F64, smoothing: Int) -> Plan fails Problem use
   // **A shot's plan comes from its own estimates, the frame's size and the settings alone.**
   claim if succeeds {
     every i, shot in result.shots {
-      identical(
-        shot.frames_in(result.frames),
-        steady_shot(@shots[i], Crop.of(@size, edge), smoothing),
-      )
-        and shot.crop
-          == crop_for(steady_shot(@shots[i], Crop.of(@size, edge), smoothing), Crop.of(@size, edge))
+      Crop.of(@size, edge).rounded_up(block_size) is some(rounded)
+        and identical(shot.frames_in(result.frames), steady_shot(@shots[i], rounded, smoothing))
+        and shot.crop == crop_for(steady_shot(@shots[i], rounded, smoothing), rounded, block_size)
     }
   }
 
   if not 0.0 <= edge < 0.5 { fail :bad_crop }
   period = Period.of(smoothing) else fail :bad_smoothing
-  kept = Crop.of(@size, edge)
+  block = block_for(@size, block_size)
+
+  // Past the frame a crop would show blank pixels, and rounded down it would lose more than `edge`.
+  kept = Crop.of(@size, edge).rounded_up(block) else fail :crop_outgrows_frame
 
   var frames = List<Frame>(), shots = List<Shot>()
   for estimates in @shots {
     steadied = steady_shot(estimates, kept, period)
-    crop = crop_for(steadied, kept)
+    crop = crop_for(steadied, kept, block)
     shots.push(Shot { first_frame: frames.size, frame_count: steadied.size, crop })
     frames.extend(steadied)
   }
@@ -248,6 +266,13 @@ fn needed_edge(estimates: [Estimate], size: FrameSize, period: Period) -> F64? {
   none
 }
 
+fn block_for(size: FrameSize, block_size: Int) -> BlockSize fails Problem {
+  block = BlockSize.of(block_size) else fail :bad_block_size
+  if not size.can_center(block) { fail :odd_frame_size }
+
+  block
+}
+
 fn steady_shot(estimates: [Estimate], kept: Crop, period: Period) -> List<Frame> {
   moves = estimates.map(estimate => if estimate is :found(move) { some(move) } else { none })
   fixes = corrections(gaps.bridge(moves, period / 2, kept.frame.radius()), kept, period)
@@ -258,8 +283,8 @@ fn steady_shot(estimates: [Estimate], kept: Crop, period: Period) -> List<Frame>
   })
 }
 
-fn crop_for(frames: [Frame], kept: Crop) -> Rect {
-  kept.widened(frames.map(frame => frame.transform)).rect()
+fn crop_for(frames: [Frame], kept: Crop, block: BlockSize) -> Rect {
+  kept.widened(frames.map(frame => frame.transform), block).rect()
 }
 
 spec fn Shot.end(self) -> Int { @first_frame + @frame_count }
@@ -287,6 +312,16 @@ spec fn is_cut_within(cut: Int, kept: Int, whole: Length, fraction: F64) -> Bool
     and kept == whole - 2 * cut
     and kept >= 1
     and F64(cut) <= fraction * F64(whole) <= F64(cut) + 1.0001
+}
+
+spec fn is_good_block(block: Int, size: FrameSize) -> Bool {
+  block == 1 or (block is 2 | 4 | 8 | 16 | 32 | 64 and size.width % 2 == 0 and size.height % 2 == 0)
+}
+
+// Whether a crop is no larger than the whole blocks that fit in its frame.
+spec fn has_room_to_round(crop: Crop, block: BlockSize) -> Bool {
+  crop.rect().width <= crop.frame.width - crop.frame.width % block
+    and crop.rect().height <= crop.frame.height - crop.frame.height % block
 }
 
 // **So a tracked frame never follows a bus alone.** If most of the tracks are on the background,

@@ -88,14 +88,16 @@ class Clip {
     edit([](steady_Clip *clip) { steady_Clip_add_frame_after_cut(clip); });
   }
 
-  // Plans the clip, cropping the fraction `edge` from each of the frame's four sides.
-  Plan steady(double edge, int smoothing = steady_default_smoothing) const {
+  // Plans the clip, cropping the fraction `edge` from each of the frame's four sides. Each crop's
+  // width and height are rounded up to multiples of `block_size`, and if the plan's crop would then
+  // be larger than the frame, that's a bad setting.
+  Plan steady(double edge, int smoothing = steady_default_smoothing, int block_size = 1) const {
     const steady_Clip &clip = clip_.value();
 
     // The plan has its own heap, so that the clip outlives a call that stops.
     Heap heap(new steady_Heap{});
     steady_PlanOrProblem made;
-    attempt(heap, [&] { made = steady_Clip_steady(&clip, edge, smoothing); });
+    attempt(heap, [&] { made = steady_Clip_steady(&clip, edge, smoothing, block_size); });
     if (made.kind != steady_PlanOrProblem_ok) refuse(made.failed);
 
     const steady_ShotList &shots = made.ok.shots;

@@ -294,6 +294,22 @@ static void each_shot_says_what_edge_it_needs() {
   EXPECT(holds_back(clip.steady(for_the_run - 0.01), 1));
 }
 
+static void each_crop_is_in_whole_blocks() {
+  steady::Clip clip = film_shots(120, {0.2, 1, 8});
+  EXPECT(is_identical(clip.steady(0.08, 90, 1), clip.steady(0.08)));
+  for (int block : {2, 16, 64}) {
+    auto is_whole = [&](steady::Rect crop) {
+      return crop.width % block == 0 && crop.height % block == 0;
+    };
+
+    steady::Plan plan = clip.steady(0.08, 90, block);
+    EXPECT(is_whole(plan.crop) && clearance(plan) >= 0 && plan.shots.size() == 3);
+    for (const steady::Shot &shot : plan.shots) {
+      EXPECT(is_whole(shot.crop) && clearance(only(shot, plan)) >= 0);
+    }
+  }
+}
+
 // Steadies a pinhole's turn, in which no frame may be flagged. A bus fills the frame below y = 700.
 static Path seen_turning(const Path &path, double bus_speed = 0) {
   steady::Clip clip(width, height, 1);
@@ -389,6 +405,29 @@ static void bad_settings_throw() {
   clip.add_frame({});
   steady::Clip moved = std::move(clip);
   EXPECT(moved.steady(0.1).frames.at(1).status == steady::Status::too_few_points);
+}
+
+// Whether a call is refused with a message that has some words in it.
+template <class Call>
+static bool is_refused_with(const char *words, Call call) {
+  try {
+    call();
+  } catch (const std::invalid_argument &error) {
+    return std::strstr(error.what(), words) != nullptr;
+  }
+
+  return false;
+}
+
+static void a_refused_block_size_says_why_and_keeps_the_clip() {
+  steady::Clip clip(width, height, 1), odd(853, 480, 1);
+  for (int block : {0, -16, 3, 24, 128}) {
+    EXPECT(is_refused_with("1, 2, 4, 8, 16, 32 or 64", [&] { clip.steady(0.08, 90, block); }));
+  }
+
+  EXPECT(is_refused_with("is odd", [&] { odd.steady(0.08, 90, 2); }));
+  EXPECT(is_refused_with("past the frame", [&] { clip.steady(0, 90, 16); }));
+  EXPECT(clip.steady(0.08, 90, 16).crop.width == 1616 && odd.steady(0.08).crop.width == 717);
 }
 
 static std::atomic<bool> is_out_of_memory;
@@ -488,6 +527,7 @@ int main() {
   a_calmer_shot_keeps_more_of_the_picture();
   the_edge_holds_back_a_run_and_not_a_walk();
   each_shot_says_what_edge_it_needs();
+  each_crop_is_in_whole_blocks();
   a_brisk_quarter_turn_is_tracked();
   the_shake_comes_off_a_brisk_turn();
   a_bus_does_not_drag_a_turn();
@@ -496,6 +536,7 @@ int main() {
   an_hour_may_have_a_cut_every_two_seconds();
   a_track_for_every_pixel_will_do();
   bad_settings_throw();
+  a_refused_block_size_says_why_and_keeps_the_clip();
   a_lack_of_memory_throws();
   a_lack_of_memory_at_a_mark_loses_the_clip();
   a_lack_of_memory_leaks_none();
