@@ -200,9 +200,21 @@ test "if rounding up leaves no room, or none across, nothing is steadied" {
   expect plan.frames.all(frame => frame.transform == as_filmed)
 }
 
+test "the needed edges are those of plans with the block size" {
+  clip = clip_of([jump(40.0, 0.0), jump(0.0, 40.0), jump(200.0, 0.0), jump(0.0, 87.0)])
+  expect clip.needed_edges(90, 16) == [some(0.03), some(0.05), some(0.11), some(0.09)]
+  expect clip.needed_edges(90, 1) == [some(0.03), some(0.04), some(0.11), some(0.08)]
+}
+
+test "an edge whose plan would be refused is never the one that's needed" {
+  expect clip_of([[]]).needed_edges(90, 64) == [some(0.03)]
+  expect clip_of([[]], 1, 62, 62).needed_edges(90, 64) == [none]
+}
+
 test "a bad block size is refused, and the clip can still be planned" {
   (clip, block) = (clip_of([jump(40.0, 0.0)]), each(0, -16, 3, 24, 128))
   expect clip.steady(0.08, 90, block) fails :bad_block_size
+  expect clip.needed_edges(90, block) fails :bad_block_size
   expect clip.steady(0.08, 90, 16).frames.size == 61
 }
 
@@ -210,7 +222,8 @@ test "a frame with an odd width or height only takes a block size of 1" {
   (width, height) = each((853, 480), (480, 853))
   clip = clip_of([[]], 1, width, height)
   expect clip.steady(0.08, 90, 2) fails :odd_frame_size
-  expect clip.steady(0.08, 90, 1).frames.size == 1
+  expect clip.needed_edges(90, 2) fails :odd_frame_size
+  expect clip.steady(0.08, 90, 1).frames.size == 1 and clip.needed_edges(90, 1) == [some(0.01)]
 }
 
 test "a plan is refused if its crop would be rounded up past the frame" {
@@ -268,16 +281,16 @@ fn bits(frames: [Frame]) -> List<u64> {
   })
 }
 
-fn expect_each_as_if_alone(shots: [Footage], seed: u64, edge: F64, smoothing: Int) {
+fn expect_each_as_if_alone(shots: [Footage], seed: u64, edge: F64, smoothing: Int, block: Int = 1) {
   clip = clip_of(shots, seed)
-  (plan, edges) = (clip.steady(edge, smoothing), clip.needed_edges(smoothing))
+  (plan, edges) = (clip.steady(edge, smoothing, block), clip.needed_edges(smoothing, block))
   expect plan.shots.size == shots.size
   for i, shot in plan.shots {
     own_clip = clip_of([shots[i]], seed)
-    own = own_clip.steady(edge, smoothing)
+    own = own_clip.steady(edge, smoothing, block)
     frames = plan.frames[shot.first_frame..shot.first_frame + shot.frame_count]
     expect frames == own.frames and bits(frames) == bits(own.frames)
-    expect crops(own) == [shot.crop] and own_clip.needed_edges(smoothing) == [edges[i]]
+    expect crops(own) == [shot.crop] and own_clip.needed_edges(smoothing, block) == [edges[i]]
   }
 }
 
@@ -309,6 +322,15 @@ test "so do any shots, with any settings" (seed: u64) {
   var rng = random.new(seed)
   (edge, smoothing) = (0.5 * rng.float().powi(3), rng.between(2, 200))
   expect_each_as_if_alone(any_shots(edit rng), seed, edge, smoothing)
+}
+
+fn any_block(edit rng: random.Rng) -> Int { 1 << rng.below(7) }
+
+// Every block size fits the frame from an edge of 0.026 on.
+test "and with any block size" (seed: u64) {
+  var rng = random.new(seed)
+  (edge, block) = (0.026 + 0.47 * rng.float().powi(3), any_block(edit rng))
+  expect_each_as_if_alone(any_shots(edit rng), seed, edge, 90, block)
 }
 
 // A slow model of rounding a crop up, which grows it by a pixel on each side at a time.
@@ -350,8 +372,6 @@ test "in a frame of any shape, a shot's crop is the largest with no blank pixel"
   expect plan.shots[0].crop == largest_filled(plan.frames, width, height, edge)
 }
 
-fn any_block(edit rng: random.Rng) -> Int { 1 << rng.below(7) }
-
 test "with any block size, the crops are those of the slow models" (seed: u32) {
   var rng = random.new(seed)
   (width, height) = (2 * rng.between(1, 1000), 2 * rng.between(1, 1000))
@@ -390,10 +410,16 @@ test "a jump is held back if a wider edge would take more of it out" (seed: u32)
 test "a shot's needed edge is the first whose plan holds none of it back" (seed: u32) {
   var rng = random.new(seed)
   (clip, smoothing) = (clip_of([rough(8, 0, edit rng)]), rng.between(2, 1000))
+  block = each(1, any_block(edit rng))
   offered = List.filled_by(25, i => "0.{(i + 1).zero_pad(2)}".to_float() else panic("not a number"))
   enough = offered.first_where(edge => {
-    held_back(clip.steady(edge, smoothing) catch _ { panic("the settings are good") }) == []
+    plan = clip.steady(edge, smoothing, block) catch problem {
+      if problem == :crop_outgrows_frame { return false }
+      panic("the other settings are good")
+    }
+
+    held_back(plan) == []
   })
 
-  expect clip.needed_edges(smoothing)[0] == enough
+  expect clip.needed_edges(smoothing, block)[0] == enough
 }

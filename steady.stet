@@ -243,23 +243,31 @@ export fn Clip.steady(self, edge: F64, smoothing: Int, block_size: Int = 1) -> P
 }
 
 // Returns the edge that each shot needs, which is the smallest of 0.01, 0.02 and so on to 0.25 at
-// which a plan holds back none of its frames, or none if no such edge is enough.
-export fn Clip.needed_edges(self, smoothing: Int) -> List<F64?> fails Problem uses nothing {
-  claim succeeds == (2 <= smoothing <= 1000)
+// which a plan holds back none of its frames, or none if no such edge is enough. An edge doesn't
+// count if its plan would be refused, for a crop that's rounded up past the frame.
+export fn Clip.needed_edges(self, smoothing: Int, block_size: Int = 1) -> List<F64?> fails Problem
+    uses nothing {
+  claim succeeds == (2 <= smoothing <= 1000 and is_good_block(block_size, @size))
   claim if succeeds { result.size == @shots.size }
   claim if succeeds {
-    every i, edge in result { identical(edge, needed_edge(@shots[i], @size, smoothing)) }
+    every i, edge in result {
+      identical(edge, needed_edge(@shots[i], @size, smoothing, block_size))
+    }
   }
 
   period = Period.of(smoothing) else fail :bad_smoothing
-  @shots.map(estimates => needed_edge(estimates, @size, period))
+  block = block_for(@size, block_size)
+  @shots.map(estimates => needed_edge(estimates, @size, period, block))
 }
 
 // This tries each edge in turn, since a wider one doesn't always give more room for a turn.
-fn needed_edge(estimates: [Estimate], size: FrameSize, period: Period) -> F64? {
+fn needed_edge(estimates: [Estimate], size: FrameSize, period: Period, block: BlockSize) -> F64? {
+  require size.can_center(block)
+
   for hundredths in 1..=25 {
     edge = F64(hundredths) / 100.0
-    frames = steady_shot(estimates, Crop.of(size, edge), period)
+    kept = Crop.of(size, edge).rounded_up(block) else continue
+    frames = steady_shot(estimates, kept, period)
     if not frames.any(frame => frame.is_held_back) { return edge }
   }
 

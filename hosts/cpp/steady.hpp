@@ -113,13 +113,14 @@ class Clip {
   }
 
   // Returns the edge that each shot needs, which is the smallest of 0.01, 0.02 and so on to 0.25
-  // that holds back none of its frames, or std::nullopt if no such edge is enough.
-  std::vector<std::optional<double>> needed_edges(int smoothing = steady_default_smoothing) const {
+  // whose plan with that block size holds back none of its frames, or std::nullopt if there's none.
+  std::vector<std::optional<double>> needed_edges(int smoothing = steady_default_smoothing,
+                                                  int block_size = 1) const {
     const steady_Clip &clip = clip_.value();
 
     Heap heap(new steady_Heap{});
     steady_F64OrNoneListOrProblem made;
-    attempt(heap, [&] { made = steady_Clip_needed_edges(&clip, smoothing); });
+    attempt(heap, [&] { made = steady_Clip_needed_edges(&clip, smoothing, block_size); });
     if (made.kind != steady_F64OrNoneListOrProblem_ok) refuse(made.failed);
 
     std::vector<std::optional<double>> edges(made.ok.size);

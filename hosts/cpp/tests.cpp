@@ -310,6 +310,14 @@ static void each_crop_is_in_whole_blocks() {
   }
 }
 
+static void a_larger_block_needs_a_wider_edge() {
+  steady::Clip clip = film_shots(120, {6});
+  double edge = clip.needed_edges(90, 64).at(0).value();
+  EXPECT(edge > clip.needed_edges().at(0).value());
+  EXPECT(!holds_back(clip.steady(edge, 90, 64), 0));
+  EXPECT(holds_back(clip.steady(edge - 0.01, 90, 64), 0));
+}
+
 // Steadies a pinhole's turn, in which no frame may be flagged. A bus fills the frame below y = 700.
 static Path seen_turning(const Path &path, double bus_speed = 0) {
   steady::Clip clip(width, height, 1);
@@ -423,9 +431,11 @@ static void a_refused_block_size_says_why_and_keeps_the_clip() {
   steady::Clip clip(width, height, 1), odd(853, 480, 1);
   for (int block : {0, -16, 3, 24, 128}) {
     EXPECT(is_refused_with("1, 2, 4, 8, 16, 32 or 64", [&] { clip.steady(0.08, 90, block); }));
+    EXPECT(is_refused_with("1, 2, 4, 8, 16, 32 or 64", [&] { clip.needed_edges(90, block); }));
   }
 
   EXPECT(is_refused_with("is odd", [&] { odd.steady(0.08, 90, 2); }));
+  EXPECT(is_refused_with("is odd", [&] { odd.needed_edges(90, 2); }));
   EXPECT(is_refused_with("past the frame", [&] { clip.steady(0, 90, 16); }));
   EXPECT(clip.steady(0.08, 90, 16).crop.width == 1616 && odd.steady(0.08).crop.width == 717);
 }
@@ -528,6 +538,7 @@ int main() {
   the_edge_holds_back_a_run_and_not_a_walk();
   each_shot_says_what_edge_it_needs();
   each_crop_is_in_whole_blocks();
+  a_larger_block_needs_a_wider_edge();
   a_brisk_quarter_turn_is_tracked();
   the_shake_comes_off_a_brisk_turn();
   a_bus_does_not_drag_a_turn();
