@@ -67,10 +67,24 @@ pub fn Crop.rect(self) -> Rect {
 pub fn Crop.rounded_up(self, block: BlockSize) -> Crop? {
   require @frame.can_center(block)
 
+  claim (result is not none) == @has_room_to_round(block)
+  claim if result is some(rounded) {
+    rounded.frame == @frame
+      and rounded.rect().is_in_blocks(block)
+      and 0 <= 2 * (@left - rounded.left) < block
+      and 0 <= 2 * (@top - rounded.top) < block
+  }
+
   (width, height) = (@rect().width.round_up(block), @rect().height.round_up(block))
   if width > @frame.width or height > @frame.height { return none }
 
   Crop { ..self, left: (@frame.width - width) / 2, top: (@frame.height - height) / 2 }
+}
+
+// Whether a crop is no larger than the whole blocks that fit in its frame.
+pub spec fn Crop.has_room_to_round(self, block: BlockSize) -> Bool {
+  @rect().width <= @frame.width - @frame.width % block
+    and @rect().height <= @frame.height - @frame.height % block
 }
 
 // Returns the largest crop that some transforms all keep filled, of those that the fractions up to
@@ -79,6 +93,7 @@ pub fn Crop.widened(self, transforms: [Transform], block: BlockSize = 1) -> Crop
   require @frame.can_center(block)
 
   claim result.frame == @frame and result.left <= @left and result.top <= @top
+  claim if @rect().is_in_blocks(block) { result.rect().is_in_blocks(block) }
   claim every t in transforms {
     if is_rigid(t) and @rect().is_filled_by(t, @frame) { result.rect().is_filled_by(t, @frame) }
   }
@@ -266,6 +281,17 @@ pub spec fn Rect.is_filled_by(self, t: Transform, frame: FrameSize) -> Bool {
         and 0.0 <= t.yx * F64(x) + t.yy * F64(y) + t.y0 <= F64(frame.height - 1)
     }
   }
+}
+
+pub spec fn Rect.is_in_blocks(self, block: BlockSize) -> Bool {
+  @width % block == 0 and @height % block == 0
+}
+
+pub spec fn Rect.is_centered_in(self, frame: FrameSize) -> Bool {
+  @left >= 0
+    and @top >= 0
+    and 2 * @left + @width == frame.width
+    and 2 * @top + @height == frame.height
 }
 
 pub spec fn Rect.contains(self, other: Rect) -> Bool {

@@ -166,7 +166,7 @@ export fn Clip.steady(self, edge: F64, smoothing: Int, block_size: Int = 1) -> P
     == (0.0 <= edge < 0.5
       and 2 <= smoothing <= 1000
       and is_good_block(block_size, @size)
-      and has_room_to_round(Crop.of(@size, edge), block_size))
+      and Crop.of(@size, edge).has_room_to_round(block_size))
 
   // **No blank corners.**
   claim if succeeds {
@@ -197,12 +197,23 @@ export fn Clip.steady(self, edge: F64, smoothing: Int, block_size: Int = 1) -> P
     every frame in result.frames { is_rigid(frame.transform) }
   }
 
-  // Each shot's crop is centered.
+  // **Each crop is in whole blocks.**
+  claim if succeeds { result.crop.is_in_blocks(block_size) }
   claim if succeeds {
-    every shot in result.shots {
-      2 * shot.crop.left + shot.crop.width == @size.width
-        and 2 * shot.crop.top + shot.crop.height == @size.height
-    }
+    every shot in result.shots { shot.crop.is_in_blocks(block_size) }
+  }
+
+  // The plan's crop is rounded up by less than a block, so not at all if it's a multiple already.
+  claim if succeeds {
+    chosen = Crop.of(@size, edge).rect()
+    result.crop.width < chosen.width + block_size
+      and result.crop.height < chosen.height + block_size
+  }
+
+  // Each crop is centered, and no larger than the frame.
+  claim if succeeds { result.crop.is_centered_in(@size) }
+  claim if succeeds {
+    every shot in result.shots { shot.crop.is_centered_in(@size) }
   }
 
   // **Every shot is there, and every frame is in exactly one.**
@@ -252,6 +263,15 @@ export fn Clip.needed_edges(self, smoothing: Int, block_size: Int = 1) -> List<F
   claim if succeeds {
     every i, edge in result {
       identical(edge, needed_edge(@shots[i], @size, smoothing, block_size))
+    }
+  }
+
+  // **An edge that's needed is never one whose plan would be refused.**
+  claim if succeeds {
+    every needed in result {
+      if needed is some(edge) {
+        0.0 <= edge < 0.5 and Crop.of(@size, edge).has_room_to_round(block_size)
+      }
     }
   }
 
@@ -324,12 +344,6 @@ spec fn is_cut_within(cut: Int, kept: Int, whole: Length, fraction: F64) -> Bool
 
 spec fn is_good_block(block: Int, size: FrameSize) -> Bool {
   block == 1 or (block is 2 | 4 | 8 | 16 | 32 | 64 and size.width % 2 == 0 and size.height % 2 == 0)
-}
-
-// Whether a crop is no larger than the whole blocks that fit in its frame.
-spec fn has_room_to_round(crop: Crop, block: BlockSize) -> Bool {
-  crop.rect().width <= crop.frame.width - crop.frame.width % block
-    and crop.rect().height <= crop.frame.height - crop.frame.height % block
 }
 
 // **So a tracked frame never follows a bus alone.** If most of the tracks are on the background,
