@@ -1,5 +1,5 @@
 # Steady
-A library for C++ that steadies handheld video. Give it the points that you tracked between neighboring frames, the frame's size and how much edge to crop. It returns a transform for each frame, and flags those where it had too little to go on. If you mark your cuts, it steadies each shot by itself. It crops a shot only as much as it needs, and says where your edge was too small. Decoding, tracking and warping are yours.
+A library for C++ that steadies handheld video. Give it the points that you tracked between neighboring frames, the frame's size and how much edge to crop. It returns a transform for each frame, and flags those where it had too little to go on. If you mark your cuts, it steadies each shot by itself. It crops a shot only as much as it needs, in sizes that your encoder takes, and says where your edge was too small. Decoding, tracking and warping are yours.
 
 ## Using it
 Save this as example.cpp. The tracks here are a grid that jumps 6 pixels in frame 30, and is lost in frame 50. There's a cut at frame 60, and a jump of 200 pixels in frame 90.
@@ -23,7 +23,9 @@ int main() {
     clip.add_frame(tracks);
   }
 
-  steady::Plan plan = clip.steady(/*edge=*/0.08);  // Crop at most 8% from each side.
+  // Crop at most 8% from each side, for an encoder that takes multiples of 16 pixels.
+  const int smoothing = 90, block_size = 16;
+  steady::Plan plan = clip.steady(/*edge=*/0.08, smoothing, block_size);
   for (int frame : {29, 30, 50, 90}) {
     const steady::Frame &f = plan.frames[frame];
     steady::Point corner = f.source({double(plan.crop.left), double(plan.crop.top)});
@@ -31,7 +33,7 @@ int main() {
                 f.is_flagged() ? ", flagged" : "", f.is_held_back ? ", held back" : "");
   }
 
-  std::vector<std::optional<double>> edges = clip.needed_edges();
+  std::vector<std::optional<double>> edges = clip.needed_edges(smoothing, block_size);
   for (std::size_t i = 0; i < plan.shots.size(); i++) {
     const steady::Shot &shot = plan.shots[i];
     std::printf("%d frames from %d keep %d x %d, and ", int(shot.frame_count),
@@ -48,25 +50,26 @@ c++ -std=c++17 -O2 -iquote out -iquote hosts/cpp example.cpp out/steady_rt.o out
 out/example
 ```
 ```text
-frame 29 starts at x = 153
-frame 30 starts at x = 159
-frame 50 starts at x = 153, flagged
-frame 90 starts at x = 306, held back
-60 frames from 0 keep 1908 x 1074, and need an edge of 0.01
-60 frames from 60 keep 1614 x 908, and need an edge of 0.11
+frame 29 starts at x = 152
+frame 30 starts at x = 158
+frame 50 starts at x = 152, flagged
+frame 90 starts at x = 304, held back
+60 frames from 0 keep 1904 x 1072, and need an edge of 0.01
+60 frames from 60 keep 1616 x 912, and need an edge of 0.11
 ```
 hosts/cpp/demo.cpp builds the same way, and steadies an invented film of three shots: standing, a walk with a pan and a bus, and a run. test/hosts.sh builds and runs it and the C++ tests.
 
 - **A transform goes from the steadied frame to the original.** Warp by it, as OpenCV's `warpAffine` does with `WARP_INVERSE_MAP`, and then keep its shot's crop, or `plan.crop` for an export at one size. Its six fields are that matrix's rows. The top left pixel's center is (0, 0).
-- **`steady(edge, smoothing)`** takes an edge from 0 up to but not including 0.5. `smoothing` is the length of a sway that's halved, from 2 to 1000 frames. The default of 90 suits 30 frames a second, so double it for 60. You can call it again with other settings, without tracking again.
+- **`steady(edge, smoothing, block_size)`** takes an edge from 0 up to but not including 0.5. `smoothing` is the length of a sway that's halved, from 2 to 1000 frames. The default of 90 suits 30 frames a second, so double it for 60. You can call it again with other settings, without tracking again.
+- **`block_size`** is 1, 2, 4, 8, 16, 32 or 64, and 1 by default. It has to be 1 if the frame's width or height is odd, since crops are centered. `plan.crop` is what your edge leaves, with its width and its height each rounded up to a multiple of it, and the steadying works within that. The block size changes no status and no shot's frames.
 - **`add_frame_after_cut()`** adds a frame as the first of a new shot, so call it in place of `add_frame` for that frame. Its status is `first`, which isn't a flag. Each shot comes out bit for bit as it would in a clip of its own, so trimming one never changes another.
-- **`plan.shots`** lists the shots in order, and a clip with no marks is one. A shot's `crop` is the largest that shows no blank pixel in any of its frames, of those that the edges from 0 up to yours give. It's centered, and contains `plan.crop`.
+- **`plan.shots`** lists the shots in order, and a clip with no marks is one. A shot's `crop` is the largest that shows no blank pixel in any of its frames, of those that the edges from 0 up to yours give, once each is rounded up to the block size. It's centered, and contains `plan.crop`.
 - **A frame that `is_held_back`** has used up the room that `plan.crop` gives, to within half a pixel, by its shift, its turn or both. So some shake may have had to stay. If that crop leaves no room, every frame is held back. This isn't a flag.
-- **`needed_edges(smoothing)`** gives, for each shot, the smallest of 0.01, 0.02 and so on to 0.25 at which none of its frames is held back, or `std::nullopt` if no such edge is enough. It leaves the clip as it was.
+- **`needed_edges(smoothing, block_size)`** gives, for each shot, the smallest of 0.01, 0.02 and so on to 0.25 at which a plan with those settings holds back none of its frames, or `std::nullopt` if no such edge is enough. An edge whose plan would be refused doesn't count. It leaves the clip as it was.
 - **A flagged frame** still has a safe transform, but may keep the shake of the move into it. Its `status` says why: `too_few_points`, `no_consensus` or `too_clustered`. If every other frame is flagged, next to nothing is steadied.
-- **Errors.** Bad settings throw `std::invalid_argument`, and a lack of memory throws `std::bad_alloc`.
+- **Errors.** Bad settings throw `std::invalid_argument`, which says what was wrong and leaves the clip as it was. A lack of memory throws `std::bad_alloc`.
 
-An hour at 30 frames a second with 200 tracks a frame takes about 15 seconds to add, or 25 if each frame has mismatched tracks, and 1 to 7 seconds and under 100 MB to plan, on one core. Marked cuts make it no slower. `needed_edges` plans a shot at each edge until one is enough, so that hour takes about 10 seconds for a walk, 45 for a run, and two minutes if none is.
+An hour at 30 frames a second with 200 tracks a frame takes about 15 seconds to add, or 25 if each frame has mismatched tracks, and 1 to 7 seconds and under 100 MB to plan, on one core. Marked cuts and a block size make it no slower. `needed_edges` plans a shot at each edge until one is enough, so that hour takes about 10 seconds for a walk, 45 for a run, and two minutes if none is.
 
 ## Limits
 - **The lens may see up to 110 degrees from corner to corner, and turn up to 5 degrees a frame** in any direction. That's 100 degrees across a 16:9 frame, or 70 across an upright one. You don't give the focal length, but the lens's axis has to be at the frame's center, and a fisheye's distortion isn't allowed for. Beyond that, frames may be flagged.
@@ -78,6 +81,7 @@ An hour at 30 frames a second with 200 tracks a frame takes about 15 seconds to 
 - **Mismatched tracks count against the background's majority.** If they and a bus come to half of the tracks, the frame is usually flagged, even if the background is the largest group. With under about 60 tracks, the bus may pull it instead.
 - **Tracks in one part of the frame are a noisier guide to the rest,** above all if there are only a dozen. The lens is judged afresh in each frame, so a pan may also flicker by about the tracker's noise, or by up to 7 times that if the tracks are all in one corner.
 - **A pan that's under way in a shot's first or last frame, and lasts only a moment, is partly taken for a bump.** By default it loses up to 6 frames' worth at that end.
+- **A plan is refused if its crop would be rounded up past the frame.** That takes a small edge, and a frame that isn't a multiple of the block size. At 1920 by 1080, use an edge of at least 0.004 with a block size of 16, 0.012 with 32, and 0.026 with 64. No shot keeps all of such a frame either, so with 16 a still one keeps 1920 by 1072.
 - **The room for a turn is measured cautiously,** so a turned frame may be held back while its corners are still some way inside the original. Its shot's crop may then be larger than the plan's.
 - **With a very long `smoothing`, the edge may cost a frame a few pixels without holding it back,** since the path can stop over half a pixel short of the crop's limit. For one jump in a shot of 3,000 frames, that was up to 1 pixel with a `smoothing` of 600, and 12 with 1000. With 90 or 180 it was under a tenth of a pixel.
 - **A preview and its export match bit for bit if they use the same version of this library.** A version that changes any plan should change the digests in pinned.tests, and its commit says so. `Frame::source` is compiled with your flags, so its last bit may vary. `plan.crop` leaves room for that, but a shot's crop may go right up to the original's edge.
@@ -89,19 +93,20 @@ An hour at 30 frames a second with 200 tracks a frame takes about 15 seconds to 
 | consensus.stet, motion.stet, lens.stet | Find each frame's turn, zoom and shift, and how the lens bends that shift, by random sample consensus. The winner is the motion that a majority of the tracks agree with most closely, once the mismatched ones are set aside |
 | gaps.stet, pace.stet | Bridge flagged frames if the camera keeps to one pace on both sides, or if a pan goes on across them. Otherwise the path starts afresh, as after an unmarked cut |
 | smoothing.stet, solver/ | Find the smoothest path that stays within the crop, over a whole shot at once, and say which frames the crop held back. Where it starts afresh near a pan, the correction fades out |
-| crop.stet | Makes the transforms, and finds a shot's crop |
+| crop.stet | Makes the transforms, rounds a crop up to whole blocks, and finds a shot's crop |
 
 ## What's proved
 For any tracks and settings, in every plan that's returned:
 - **No blank corner shows.** In every frame, every pixel of the plan's crop and of its shot's comes from inside the original frame. That's for the transform worked out in doubles, rounding included.
-- **No more is lost than you chose.** The plan's crop cuts `edge` from each side, less at most a pixel. Each shot's crop is centered, and contains it. No transform zooms, stretches, mirrors or turns by over 30 degrees.
+- **No more is lost than you chose.** The plan's crop contains the one that cuts `edge` from each side, less at most a pixel, and each shot's crop contains the plan's. They're all centered, and none is larger than the frame. No transform zooms, stretches, mirrors or turns by over 30 degrees.
+- **Each crop's width and height are multiples of the block size.** The plan's are the smallest such that contain what the edge leaves.
 - **Every frame is there,** with the status that it got when it was added, and is in exactly one shot. A shot begins at each mark, and nowhere else but frame 0.
 - **No shot depends on another.** A frame's motion comes from just its tracks, the frame's size, the seed and its place in its shot. A shot's transforms, crop, held-back frames and needed edge come from just those motions, the size and the settings.
 - **A frame gets `too_few_points` exactly when it has fewer than 8 usable tracks.** A track is usable if neither end is more than a whole frame outside the frame.
 
-Settings are refused exactly when they're out of range, and bridging a gap never replaces a tracked frame's motion. The compiler also checks that the library uses no clock, file or outside randomness, so a plan depends only on the tracks, the seed and the settings.
+Settings are refused exactly when they're out of range, when a block size above 1 is given for an odd width or height, or when the plan's crop would be rounded up past the frame. No needed edge is one that would be refused. Bridging a gap never replaces a tracked frame's motion. The compiler also checks that the library uses no clock, file or outside randomness, so a plan depends only on the tracks, the seed and the settings.
 
-The proofs stop at the Stet functions that the wrapper calls, and are about calls that return. They don't say that any shake comes off, or that a frame with good tracks is tracked. That a shot's crop is the largest is only tested, and so are which frames are held back and which edge is needed.
+The proofs stop at the Stet functions that the wrapper calls, and are about calls that return. They don't say that any shake comes off, or that a frame with good tracks is tracked. That a shot's crop is the largest is only tested, and so are which frames are held back and which edge is needed, and that a block size of 1 gives the same bits as before there were block sizes.
 
 ## What's checked on every call
 - **Most of a `tracked` frame's usable tracks agree with its motion,** to within 3 pixels, or 1/400 of the diagonal if that's more. The library counts them, and it's proved that no frame is `tracked` otherwise. It's also proved from this that, if most tracks agree with the background's motion, at least one of those agrees with the motion that was found. That doesn't rule out a motion part of the way toward a bus, at any speed, so that a bus doesn't drag the picture is only tested. How a motion moves a point, and the frame's center and diagonal, are shared by the code and the claim, and are only tested.
@@ -117,8 +122,8 @@ All the tests use invented tracks, and none uses real footage.
 | A pan near a clip's end goes no further than it did, and `smoothing` halves its sway | Drawn pans that the crop has room to ease, and drawn settings, as exact moves (smoothing.tests) |
 | Flagged frames add no lurch | Drawn pans, shakes and losses, given as exact moves. Each jolt is compared with those filmed within five frames (steady.tests) |
 | An unmarked cut doesn't carry a pan into the next shot | Drawn cuts, also as exact moves: between a pan and an even shot, between two shaky pans that differ by 30 pixels a frame or more, between two that are at rest there, and among many short shots (steady.tests) |
-| A shot's crop is the largest with no blank pixel | Drawn shots in frames of any shape, against a slow model that tries every crop (shots.tests) |
-| The right frames are held back, and a needed edge is the smallest | Fixed jumps, drawn ones against a plan with a wider edge, and drawn shots against a plan at each edge (shots.tests) |
-| Different builds give the same bits | One clip's plans are pinned, in Stet (pinned.tests) and from C++ (test/builds.sh). That tries four kinds of build, each rounding mode and a caller with `-ffast-math`. It has only been run on x86-64, so run it on any other machine that you ship to |
+| A shot's crop is the largest with no blank pixel | Drawn shots in frames of any shape, with any block size, against a slow model that tries every crop (shots.tests) |
+| The right frames are held back, and a needed edge is the smallest | Fixed jumps, drawn ones against a plan with a wider edge, and drawn shots against a plan at each edge, with any block size (shots.tests) |
+| Different builds give the same bits, and a block size of 1 changes none | One clip's plans are pinned with that block size, in Stet (pinned.tests) and from C++ (test/builds.sh). That tries four kinds of build, each rounding mode and a caller with `-ffast-math`. It has only been run on x86-64, so run it on any other machine that you ship to |
 | A turn through a wide lens is tracked, and the other two flags | Drawn and fixed frames (consensus.tests) |
 | A zoom survives, and the C++ wrapper works, on several threads too, and leaks nothing when memory runs out. Asking for the needed edges keeps the clip even then | Fixed clips (hosts/cpp/tests.cpp) |

@@ -24,8 +24,9 @@ int main() {
     clip.add_frame(tracker.track(path[i - 1], path[i]));
   }
 
-  steady::Plan plan = clip.steady(/*edge=*/0.08);
-  std::vector<std::optional<double>> edges = clip.needed_edges();
+  const int smoothing = 90, block_size = 16;  // The encoder takes multiples of 16 pixels.
+  steady::Plan plan = clip.steady(/*edge=*/0.08, smoothing, block_size);
+  std::vector<std::optional<double>> edges = clip.needed_edges(smoothing, block_size);
 
   std::printf("at one size, keeping %d x %d pixels\n", int(plan.crop.width), int(plan.crop.height));
   for (std::size_t i = 0; i < plan.frames.size(); i++) {
