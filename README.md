@@ -97,19 +97,22 @@ An hour at 30 frames a second with 200 tracks a frame takes about 15 seconds to 
 
 ## What's proved
 For any tracks and settings, in every plan that's returned:
-- **No blank corner shows.** In every frame, every pixel of the plan's crop and of its shot's comes from inside the original frame. That's for the transform worked out in doubles, rounding included.
-- **No more is lost than you chose.** The plan's crop contains the one that cuts `edge` from each side, less at most a pixel, and each shot's crop contains the plan's. They're all centered, and none is larger than the frame. No transform zooms, stretches, mirrors or turns by over 30 degrees.
-- **Each crop's width and height are multiples of the block size.** The plan's are the smallest such that contain what the edge leaves.
+- **No blank corner shows.** In every frame, every pixel of the plan's crop and of its shot's comes from inside the original frame. That's for the transform worked out in doubles, rounding included, and it's enough for a nearest or bilinear warp. A bicubic or Lanczos warp also reads pixels further out, which may be past the edge, so have it repeat the border (OpenCV's `BORDER_REPLICATE`).
+- **No more is lost than you chose.** The plan's crop cuts at most `edge` from each side, and each shot's crop contains the plan's. They're all centered, and none is larger than the frame. A transform only shifts the picture and turns it, by at most 30 degrees.
+- **Each crop's width and height are multiples of the block size.** The plan's crop is what your edge leaves, in whole pixels, rounded up to the nearest such size.
 - **Every frame is there,** with the status that it got when it was added, and is in exactly one shot. A shot begins at each mark, and nowhere else but frame 0.
-- **No shot depends on another.** A frame's motion comes from just its tracks, the frame's size, the seed and its place in its shot. A shot's transforms, crop, held-back frames and needed edge come from just those motions, the size and the settings.
+- **No shot depends on another.** A shot's transforms, statuses, crop, held-back frames and needed edge come from just its own tracks, the frame's size, the seed and the settings.
 - **A frame gets `too_few_points` exactly when it has fewer than 8 usable tracks.** A track is usable if neither end is more than a whole frame outside the frame.
 
-Settings are refused exactly when they're out of range, when a block size above 1 is given for an odd width or height, or when the plan's crop would be rounded up past the frame. No needed edge is one that would be refused. Bridging a gap never replaces a tracked frame's motion. The compiler also checks that the library uses no clock, file or outside randomness, so a plan depends only on the tracks, the seed and the settings.
+These hold too:
+- **Settings are refused in just three cases:** one is out of range, the block size is above 1 for an odd width or height, or the plan's crop would be rounded up past the frame. An edge from `needed_edges` is never refused with the same settings.
+- **Guessing at a flagged frame's motion never replaces a tracked frame's.**
+- **The library uses no clock, file or outside randomness.** That different builds give the same bits is only tested.
 
-The proofs stop at the Stet functions that the wrapper calls, and are about calls that return. They don't say that any shake comes off, or that a frame with good tracks is tracked. That a shot's crop is the largest is only tested, and so are which frames are held back and which edge is needed, and that a block size of 1 gives the same bits as before there were block sizes.
+The proofs cover the Stet code, in calls that return, and not the C++ wrapper. They don't say that any shake comes off, that none is added, or that a frame with good tracks is `tracked`. That a shot's crop is the largest is only tested. So are which frames are held back, which edge is needed, and that a block size of 1 changes nothing.
 
 ## What's checked on every call
-- **Most of a `tracked` frame's usable tracks agree with its motion,** to within 3 pixels, or 1/400 of the diagonal if that's more. The library counts them, and it's proved that no frame is `tracked` otherwise. It's also proved from this that, if most tracks agree with the background's motion, at least one of those agrees with the motion that was found. That doesn't rule out a motion part of the way toward a bus, at any speed, so that a bus doesn't drag the picture is only tested. How a motion moves a point, and the frame's center and diagonal, are shared by the code and the claim, and are only tested.
+- **Most of a `tracked` frame's usable tracks agree with its motion,** to within 3 pixels, or 1/400 of the diagonal if that's more. The library counts them, and it's proved that no frame is `tracked` otherwise. So if most tracks are on the background, at least one of those agrees with the motion that was found. That still allows a motion part of the way toward a bus, at any speed, so it's only tested that a bus doesn't drag the picture. The geometry behind the count is only tested too: where a motion takes a point, and the frame's center and diagonal.
 - **The solver's answer is finite.** If it weren't, `steady` would throw `std::runtime_error`.
 
 ## What's only tested
