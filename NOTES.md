@@ -1,8 +1,5 @@
 # Notes
 
-## Open questions
-- **What should happen when the plan's crop rounds up past the frame?** 1080 isn't a multiple of 16, so at an edge of 0.003 a height of 1074 would become 1088. That would show blank rows (rule 1), 1072 would lose more than you chose (rule 2), and 1080 isn't a multiple (rule 10). So for now that plan is refused, with a message that says why. At 1920 by 1080, that's an edge under 4/1080 (about 0.0037) with a block size of 16, under 12/1080 (0.0111) with 32, and under 28/1080 (0.0259) with 64. If you'd rather get the largest multiple that fits, rule 2 has to give way there.
-
 ## Rules that must always hold
 1. No blank corner ever shows inside the plan's crop or a shot's, even if some shake has to stay.
 2. I never lose more of the picture than the crop that I chose, and a shot's crop contains all of it.
@@ -14,7 +11,7 @@
 8. A scene cut doesn't carry one shot's pan into the next.
 9. Each shot's transforms, statuses, crop, held-back frames and needed edge are, bit for bit, those of a clip with only that shot, given the same size, seed and settings. Trimming one shot never changes another.
 10. In every plan that I get, each crop's width and height are multiples of my block size.
-11. A block size of 1, or none, rounds nothing, so every answer is bit for bit what it was before there were block sizes. No block size changes a status or a shot's frames.
+11. A block size of 1, or none, rounds nothing. No block size changes a status or a shot's frames.
 
 ## Other rules
 - Only a marked cut begins a shot. The mark is itself a frame, whose status is `first`, so marks in a row make shots of one frame.

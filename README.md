@@ -109,7 +109,7 @@ These hold too:
 - **Guessing at a flagged frame's motion never replaces a tracked frame's.**
 - **The library uses no clock, file or outside randomness.** That different builds give the same bits is only tested.
 
-The proofs cover the Stet code, in calls that return, and not the C++ wrapper. They don't say that any shake comes off, that none is added, or that a frame with good tracks is `tracked`. That a shot's crop is the largest is only tested. So are which frames are held back, which edge is needed, and that a block size of 1 changes nothing.
+The proofs cover the Stet code, in calls that return, and not the C++ wrapper. They don't say that any shake comes off, that none is added, or that a frame with good tracks is `tracked`. That a shot's crop is the largest is only tested. So are which frames are held back, and which edge is needed.
 
 ## What's checked on every call
 - **Most of a `tracked` frame's usable tracks agree with its motion,** to within 3 pixels, or 1/400 of the diagonal if that's more. The library counts them, and it's proved that no frame is `tracked` otherwise. So if most tracks are on the background, at least one of those agrees with the motion that was found. That still allows a motion part of the way toward a bus, at any speed, so it's only tested that a bus doesn't drag the picture. The geometry behind the count is only tested too: where a motion takes a point, and the frame's center and diagonal.
@@ -127,6 +127,6 @@ All the tests use invented tracks, and none uses real footage.
 | An unmarked cut doesn't carry a pan into the next shot | Drawn cuts, also as exact moves: between a pan and an even shot, between two shaky pans that differ by 30 pixels a frame or more, between two that are at rest there, and among many short shots (steady.tests) |
 | A shot's crop is the largest with no blank pixel | Drawn shots in frames of any shape, with any block size, against a slow model that tries every crop (shots.tests) |
 | The right frames are held back, and a needed edge is the smallest | Fixed jumps, drawn ones against a plan with a wider edge, and drawn shots against a plan at each edge, with any block size (shots.tests) |
-| Different builds give the same bits, and a block size of 1 changes none | One clip's plans are pinned with that block size, in Stet (pinned.tests) and from C++ (test/builds.sh). That tries four kinds of build, each rounding mode and a caller with `-ffast-math`. It has only been run on x86-64, so run it on any other machine that you ship to |
+| Different builds give the same bits | One clip's plans are pinned, in Stet (pinned.tests) and from C++ (test/builds.sh). That tries four kinds of build, each rounding mode and a caller with `-ffast-math`. It has only been run on x86-64, so run it on any other machine that you ship to |
 | A turn through a wide lens is tracked, and the other two flags | Drawn and fixed frames (consensus.tests) |
 | A zoom survives, and the C++ wrapper works, on several threads too, and leaks nothing when memory runs out. Asking for the needed edges keeps the clip even then | Fixed clips (hosts/cpp/tests.cpp) |
