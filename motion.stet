@@ -14,7 +14,17 @@ pub data Track { before: Point, after: Point }
 // If the shift comes from swinging the camera, the picture spreads on the side that's leaving and
 // gathers on the other. `bend` is then one over the square of the focal length, and the origin is
 // the frame's center. It's 0 for a picture that slides as a whole.
-pub data Motion { spin: Point, shift: Point, bend: F64 = 0.0 }
+//
+// If the camera travels over flat ground, the nearer part goes by faster. The picture is then drawn
+// out one way and squeezed the other by `stretch`, and grows more toward the side that `lean`
+// points to.
+pub data Motion {
+  spin: Point,
+  shift: Point,
+  bend: F64 = 0.0,
+  stretch: Point = vec2(0.0, 0.0),
+  lean: Point = vec2(0.0, 0.0),
+}
 
 pub fn Motion.of(angle: F64, zoom: F64, shift: Point) -> Motion {
   Motion { spin: vec2(angle.cos(), angle.sin()) * zoom, shift }
@@ -24,9 +34,13 @@ pub fn Motion.angle(self) -> F64 { @spin.y.atan2(@spin.x) }
 pub fn Motion.zoom(self) -> F64 { @spin.length() }
 
 pub fn Motion.apply(self, point: Point) -> Point {
-  (spun, half) = (point.rotate(@spin), @shift * 0.5)
-  (spun + half) * (1.0 / (1.0 - @bend * @shift.dot(spun))) + half
+  (across, down, half) = (@spin + @stretch, (@spin - @stretch).perpendicular(), @shift * 0.5)
+  slope = @lean + vec2(@spin.dot(@shift), @spin.cross(@shift)) * @bend
+  (across * point.x + down * point.y + half) * (1.0 / (1.0 - slope.dot(point))) + half
 }
+
+// Returns the sum of some tracks' squared misses.
+pub fn Motion.missed(self, tracks: [Track]) -> F64 { tracks.sum(track => @squared_miss(track)) }
 
 // Returns the turn, zoom and shift that are a share of the way from this motion's to another's.
 pub fn Motion.mix(self, other: Motion, share: F64) -> Motion {
