@@ -7,29 +7,29 @@ import vectors { Vec2, Vec3, vec2, vec3 }
 import ./motion { Track }
 import ./steady { Clip, Plan }
 
-type Pair = Vec2<F64>
+pub type Pair = Vec2<F64>
 
 const frame_count = 120
 
 // A pinhole camera. One with a very long focal length sees a flat picture slide.
-data Camera { width: Int, height: Int, focal_length: F64 }
+pub data Camera { width: Int, height: Int, focal_length: F64 }
 
 // Where the camera points, as its two angles times its focal length, and its roll in radians.
-data Pose { aim: Pair, roll: F64 = 0.0 }
+pub data Pose { aim: Pair, roll: F64 = 0.0 }
 
 fn turned(pair: Pair, angle: F64) -> Pair { pair.rotate(vec2(angle.cos(), angle.sin())) }
 
-fn Camera.center(self) -> Pair { vec2(F64(@width - 1), F64(@height - 1)) / 2.0 }
+pub fn Camera.center(self) -> Pair { vec2(F64(@width - 1), F64(@height - 1)) / 2.0 }
 
 // Returns the direction in the scene that a pixel shows.
-fn Camera.ray(self, pose: Pose, pixel: Pair) -> Vec3<F64> {
+pub fn Camera.ray(self, pose: Pose, pixel: Pair) -> Vec3<F64> {
   level = turned(pixel - @center(), pose.roll)
   tilted = turned(vec2(@focal_length, level.y), pose.aim.y / @focal_length)
   panned = turned(vec2(tilted.x, level.x), pose.aim.x / @focal_length)
   vec3(panned.y, tilted.y, panned.x)
 }
 
-fn Camera.pixel(self, pose: Pose, ray: Vec3<F64>) -> Pair {
+pub fn Camera.pixel(self, pose: Pose, ray: Vec3<F64>) -> Pair {
   unpanned = turned(vec2(ray.z, ray.x), -pose.aim.x / @focal_length)
   untilted = turned(vec2(unpanned.x, ray.y), -pose.aim.y / @focal_length)
   @center() + turned(vec2(unpanned.y, untilted.y) * (@focal_length / untilted.x), -pose.roll)
@@ -55,7 +55,7 @@ fn even_pan(pace: Pair) -> List<Pose> {
 }
 
 // Adds a walker's sway, bob, roll and tremor.
-fn shaken(path: [Pose], edit rng: random.Rng) -> List<Pose> {
+pub fn shaken(path: [Pose], edit rng: random.Rng) -> List<Pose> {
   (stride, phase, size) = (16.0 + 16.0 * rng.float(), tau * rng.float(), 0.5 + rng.float())
   List.filled_by(path.size, i => {
     at = phase + tau * F64(i) / stride

@@ -1,0 +1,114 @@
+// Films scenes with a camera that may be tilted, and may travel over flat ground. It uses only what
+// a caller can.
+
+import math { tau }
+import random
+import vectors { vec2, vec3 }
+import ./crop { Transform }
+import ./footage { Camera, Pair, Pose, shaken }
+import ./motion { Track }
+import ./steady { Clip, Plan }
+
+// It sees 70 degrees across.
+const ordinary = Camera { width: 1920, height: 1080, focal_length: 1371.0 }
+
+// Points below the horizon are on the ground, 1.5 m down, and the rest are too far off to move as
+// the camera travels. It goes ahead at `speed` meters a second, and takes 30 frames in each.
+data Scene { camera: Camera = ordinary, path: List<Pose>, speed: F64 = 0.0, noise: F64 = 0.0 }
+
+// Returns the pose that's turned right and tilted down by some degrees.
+fn facing(right: F64, down: F64, camera: Camera = ordinary) -> Pose {
+  Pose { aim: vec2(right.to_radians(), down.to_radians()) * camera.focal_length }
+}
+
+fn grid(camera: Camera = ordinary) -> List<Pair> {
+  (across, down) = ((camera.width + 59) / 120, (camera.height + 59) / 120)
+  List.filled_by(across * down, i => vec2(F64(i / down) + 0.5, F64(i % down) + 0.5) * 120.0)
+}
+
+fn scattered(edit rng: random.Rng) -> List<Pair> {
+  List.filled_by(200, _ => vec2(1919.0 * rng.float(), 1079.0 * rng.float()))
+}
+
+fn Scene.tracks_into(self, frame: Int, starts: [Pair], edit rng: random.Rng) -> List<Track> {
+  starts.map(before => {
+    ray = @camera.ray(@path[frame - 1], before)
+    nearer = ray - vec3(0.0, 0.0, @speed / 30.0 * max(ray.y, 0.0) / 1.5)
+    noise = vec2(rng.normal(), rng.normal()) * @noise
+    Track { before, after: @camera.pixel(@path[frame], nearer) + noise }
+  })
+}
+
+fn Scene.film_with(self, seed: u64, tracks_into: fn(Int) -> List<Track>) -> Clip {
+  var clip = Clip.new(@camera.width, @camera.height, seed)
+  for frame in 1..@path.size { clip.add_frame(tracks_into(frame)) }
+  clip
+}
+
+fn Scene.film(self, seed: u64 = 1) -> Clip {
+  var rng = random.new(seed)
+  @film_with(seed, frame => @tracks_into(frame, grid(@camera), edit rng))
+}
+
+fn plan_of(clip: Clip) -> Plan {
+  plan = clip.steady(0.08, 90)
+  expect plan.frames.all(frame => not frame.status.is_flagged())
+  plan
+}
+
+fn Transform.source(self, pixel: Pair) -> Pair {
+  vec2(@xx * pixel.x + @xy * pixel.y + @x0, @yx * pixel.x + @yy * pixel.y + @y0)
+}
+
+// Returns how far each frame's center is moved.
+fn offsets(plan: Plan, camera: Camera = ordinary) -> List<Pair> {
+  plan.frames.map(frame => frame.transform.source(camera.center()) - camera.center())
+}
+
+// Returns each change in the pace of the steadied picture's center. An even walk adds the same to
+// every pace, so this leaves it out.
+fn Scene.jolts(self, plan: Plan) -> List<Pair> {
+  center = @camera.center()
+  paces = List.filled_by(@path.size - 1, i => {
+    (from, to) = (plan.frames[i].transform, plan.frames[i + 1].transform)
+    moved = @camera.pixel(@path[i + 1], @camera.ray(@path[i], from.source(center)))
+    (moved - to.source(center)).rotate(vec2(to.xx, to.xy))
+  })
+
+  List.filled_by(paces.size - 1, i => paces[i + 1] - paces[i])
+}
+
+fn largest(pairs: [Pair]) -> F64 {
+  pairs.map(pair => pair.length()).max() else panic("no frames")
+}
+
+fn Scene.shake(self, plan: Plan) -> F64 {
+  jolts = @jolts(plan)
+  (jolts.sum(jolt => jolt.length_squared()) / F64(jolts.size)).sqrt()
+}
+
+// Adds a walker's wobble to a path, so that it's filmed with that many pixels of shake.
+fn wobbling(path: [Pose], shake: F64, camera: Camera = ordinary) -> List<Pose> {
+  var rng = random.new(1)
+  scene = Scene { camera, path: shaken(path, edit rng) }
+  share = shake / scene.shake(scene.film_with(1, _ => []).steady(0.0, 90))
+  List.filled_by(path.size, i => Pose {
+    aim: path[i].aim.mix(scene.path[i].aim, share),
+    roll: path[i].roll + scene.path[i].roll * share,
+  })
+}
+
+test "a smooth walk with the camera tilted down stays smooth and centered" {
+  (tilt, seed) = each((25.0, 1), (25.0, 2), (25.0, 3), (15.0, 1), (35.0, 1))
+  walk = Scene { path: List.filled(300, facing(0.0, tilt)), speed: 1.4 }
+  plan = plan_of(walk.film(u64(seed)))
+  expect largest(offsets(plan)) <= 1.0 and largest(walk.jolts(plan)) <= 0.5
+}
+
+test "a shaky one loses its shake" {
+  var rng = random.new(1)
+  path = wobbling(List.filled(300, facing(0.0, 25.0)), each(4.0, 1.2))
+  walk = Scene { path, speed: 1.4, noise: 0.3 }
+  clip = walk.film_with(1, frame => walk.tracks_into(frame, scattered(edit rng), edit rng))
+  expect walk.shake(plan_of(clip)) <= 0.2
+}
