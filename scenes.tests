@@ -112,3 +112,50 @@ test "a shaky one loses its shake" {
   clip = walk.film_with(1, frame => walk.tracks_into(frame, scattered(edit rng), edit rng))
   expect walk.shake(plan_of(clip)) <= 0.2
 }
+
+// A wide or an upright frame, through a lens that sees 45 to 110 degrees from corner to corner.
+fn any_camera(edit rng: random.Rng) -> Camera {
+  (width, height) = if rng.chance(0.5) { (1920, 1080) } else { (1080, 1920) }
+  view = (45.0 + 65.0 * rng.float()).to_radians()
+  Camera { width, height, focal_length: 1101.5 / (view / 2.0).tan() }
+}
+
+// Half of these have the horizon near the middle, and the rest look anywhere up to straight down.
+fn any_tilt(edit rng: random.Rng) -> F64 {
+  if rng.chance(0.5) { 20.0 * rng.float() } else { -30.0 + 120.0 * rng.float() }
+}
+
+test "at any tilt and pace, through any lens, a smooth walk gains no jolt" (seed: u32) {
+  var rng = random.new(seed)
+  camera = any_camera(edit rng)
+  pose = facing(0.0, any_tilt(edit rng), camera)
+  walk = Scene { camera, path: List.filled(12, pose), speed: 0.3 + 2.0 * rng.float() }
+  plan = plan_of(walk.film(u64(seed)))
+  expect largest(offsets(plan, camera)) <= 1.0 and largest(walk.jolts(plan)) <= 0.5
+}
+
+// The camera sees only ground, and may look a little to one side. From frame 6 on, a bus has 20% to
+// 45% of the tracks, along any side of the frame, and goes in any direction at 20 to 120 pixels a
+// frame. Returns the most that any frame is then moved.
+fn drag_on_a_walk(seed: u32) -> F64 {
+  var rng = random.new(seed)
+  pose = facing(10.0 * rng.normal(), 22.0 + 60.0 * rng.float())
+  walk = Scene { path: List.filled(12, pose), speed: 1.4, noise: 0.3 }
+  (side, heading) = (tau * F64(rng.below(4)) / 4.0, tau * rng.float())
+  pace = vec2(heading.cos(), heading.sin()) * (20.0 * 6.0.pow(rng.float()))
+  on_bus = rng.between(40, 90)
+
+  clip = walk.film_with(1, frame => {
+    starts = scattered(edit rng).sorted_by(start => start.dot(vec2(side.cos(), side.sin())))
+    var tracks = walk.tracks_into(frame, starts, edit rng)
+    if frame >= 6 {
+      for edit track in tracks[..on_bus] { track.after += pace }
+    }
+
+    tracks
+  })
+
+  largest(offsets(plan_of(clip)))
+}
+
+test "no bus drags a tilted walk" (seed: u32) { expect drag_on_a_walk(seed) < 1.0 }
