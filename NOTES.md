@@ -12,6 +12,7 @@
 9. Each shot's transforms, statuses, crop, held-back frames and needed edge are, bit for bit, those of a clip with only that shot, given the same size, seed and settings. Trimming one shot never changes another.
 10. In every plan that I get, each crop's width and height are multiples of my block size.
 11. A block size of 1, or none, rounds nothing. No block size changes a status or a shot's frames.
+12. A smooth walk or an even pan stays smooth and centered, however I tilt the camera.
 
 ## Other rules
 - Only a marked cut begins a shot. The mark is itself a frame, whose status is `first`, so marks in a row make shots of one frame.
@@ -21,10 +22,10 @@
 - A frame is held back if its shift and its turn come within half a pixel of using up the room that the plan's crop gives, across or down. That's the room that the smoothing works within, which is cautious about a turn. So a turned frame may be held back while its corners are still some way inside the original.
 - The edge that a shot needs is the smallest of 0.01, 0.02 and so on to 0.25 whose plan with that block size holds back none of its frames, or none if there's no such edge. An edge whose plan would be refused doesn't count, so at 1920 by 1080 with a block size of 64, even a still shot needs 0.03.
 - What the edge cuts is rounded down to whole pixels, and then to suit the block size. If that leaves none in either direction, nothing is steadied, and every frame is held back.
-- Only shift and roll are corrected. A zoom, a rolling shutter's wobble and parallax all stay. It's the picture's center that's steadied, so through a wide lens some shake stays toward the edges.
+- Only shift and roll are corrected. A zoom, a rolling shutter's wobble and parallax all stay. It's the picture's center that's steadied, so through a wide lens some shake stays toward the edges. When most tracks are on the ground, and so is the center, that's the ground at the center.
 - A frame that's steadied is turned by at most 30 degrees, and the plan's crop stays at least 0.01 pixels inside the original. A shot's crop may go right up to the original's edge.
 - A track is left out as lost if an end isn't finite, or is more than a whole frame outside the frame.
-- `no_consensus` means that the best motion found doesn't have a majority of the tracks within 3 pixels, or 1/400 of the diagonal if that's more, or that it more than halves or doubles the picture. A bare majority that's close to that distance may be missed. The motion may be a flat slide, or a swing through any lens up to the widest.
+- `no_consensus` means that the best motion found doesn't have a majority of the tracks within 3 pixels, or 1/400 of the diagonal if that's more, or that it more than halves or doubles the picture. A bare majority that's close to that distance may be missed. The motion may be a flat slide, a swing through any lens up to the widest, or flat ground going by.
 - `too_clustered` means that the tracks that agree are in one small patch, however many there are. In a frame of 1920 by 1080, that's about 190 pixels square at the center, and 330 in a corner.
 - A pan is eased in and out, so it starts a little early and ends a little late. Beside a flagged frame that isn't bridged, it's eased less or not at all. Near a shot's start or end, one that's too fast for the crop to ease may be lengthened by up to the crop's margin, and a slow one that's lost in its shake by about that shake.
 - If one side of a flagged frame has to stay as it was filmed, both sides do. So after an unmarked cut from a pan, even a level shot keeps its shake for a moment.

@@ -80,6 +80,8 @@ An hour at 30 frames a second with 200 tracks a frame takes about 15 seconds to 
 - **A bus too slow to tell from the tracker's noise may pull the picture a little,** by part of its own speed. In trials with points all over the frame, it had to move about 5 times the noise each frame when it had 30% of them, and 10 times when it had 49%. With the background in just a patch or two, that's 15 and 30 times. Parallax counts as noise, and so do tracks that are only a few pixels wrong. One with 45% of the points, at 4 pixels a frame, moved the picture by 14 pixels when the background was just two trees.
 - **Mismatched tracks count against the background's majority.** If they and a bus come to half of the tracks, the frame is usually flagged, even if the background is the largest group. With under about 60 tracks, the bus may pull it instead.
 - **Tracks in one part of the frame are a noisier guide to the rest,** above all if there are only a dozen. The lens is judged afresh in each frame, so a pan may also flicker by about the tracker's noise, or by up to 7 times that if the tracks are all in one corner.
+- **A walk over ground is only as smooth as the ground is flat, and its tracks are many and spread out.** With under about 40 tracks, or with noisy ones in a strip or 70% of them on one patch, a tilted walk may still judder by several pixels. Rough ground leaves jolts of 1 or 2 pixels, and a horizon near the frame's center about 1.
+- **On a walk over ground, a bus has to be faster to be told apart.** At under about 12 pixels a frame it may pull the picture by part of its speed, and more so with the sky in view. In trials, a faster one did so in about one frame in 70,000.
 - **A pan that's under way in a shot's first or last frame, and lasts only a moment, is partly taken for a bump.** By default it loses up to 6 frames' worth at that end.
 - **A plan is refused if its crop would be rounded up past the frame.** That takes a small edge, and a frame that isn't a multiple of the block size. At 1920 by 1080, use an edge of at least 0.004 with a block size of 16, 0.012 with 32, and 0.026 with 64. No shot keeps all of such a frame either, so with 16 a still one keeps 1920 by 1072.
 - **The room for a turn is measured cautiously,** so a turned frame may be held back while its corners are still some way inside the original. Its shot's crop may then be larger than the plan's.
@@ -91,6 +93,7 @@ An hour at 30 frames a second with 200 tracks a frame takes about 15 seconds to 
 |-|-|
 | steady.stet | The calls that C++ sees, which hosts/cpp/steady.hpp wraps. It takes each shot through the files below by itself |
 | consensus.stet, motion.stet, lens.stet | Find each frame's turn, zoom and shift, and how the lens bends that shift, by random sample consensus. The winner is the motion that a majority of the tracks agree with most closely, once the mismatched ones are set aside |
+| depth.stet, ground.stet | Look for flat ground going by, as on a walk with the camera tilted down, and take its motion if it fits plainly better |
 | gaps.stet, pace.stet | Bridge flagged frames if the camera keeps to one pace on both sides, or if a pan goes on across them. Otherwise the path starts afresh, as after an unmarked cut |
 | smoothing.stet, solver/ | Find the smoothest path that stays within the crop, over a whole shot at once, and say which frames the crop held back. Where it starts afresh near a pan, the correction fades out |
 | crop.stet | Makes the transforms, rounds a crop up to whole blocks, and finds a shot's crop |
@@ -122,6 +125,7 @@ All the tests use invented tracks, and none uses real footage.
 |-|-|
 | The shake goes, and a pan survives | Drawn clips from tracks to plan, with various frames and lenses (footage.tests), and fixed ones from C++ |
 | A bus doesn't drag the picture | The same, with a drawn bus on up to 29 of 60 points, and drawn single frames, with and without mismatched tracks (consensus.tests) |
+| A smooth walk stays smooth and centered at any tilt, a shaky one loses its shake, and a bus doesn't drag one | Fixed walks over flat ground, drawn ones with any tilt, pace and lens, and drawn buses at 20 pixels a frame or more with only ground in view (scenes.tests) |
 | A pan near a clip's end goes no further than it did, and `smoothing` halves its sway | Drawn pans that the crop has room to ease, and drawn settings, as exact moves (smoothing.tests) |
 | Flagged frames add no lurch | Drawn pans, shakes and losses, given as exact moves. Each jolt is compared with those filmed within five frames (steady.tests) |
 | An unmarked cut doesn't carry a pan into the next shot | Drawn cuts, also as exact moves: between a pan and an even shot, between two shaky pans that differ by 30 pixels a frame or more, between two that are at rest there, and among many short shots (steady.tests) |

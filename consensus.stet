@@ -8,9 +8,13 @@
 // Mismatched tracks can leave the background short of a majority, and such a halfway motion would
 // then win after all. So there's a second vote without them.
 
+part depth
+
+import arrays
 import random
 import sorted
 import vectors { vec2 }
+import ./ground
 import ./lens
 import ./motion { Motion, Track }
 
@@ -37,6 +41,9 @@ const fine = 0.001
 // A motion, and the squared distance within which a majority of the tracks agree with it.
 data Candidate { motion: Motion, squared_radius: F64 }
 
+// An election's winner, the tracks that are taken for the background, and their closest fit.
+data Finding { winner: Candidate, background: List<Track>, refined: Motion }
+
 // Returns the motion of most of the tracks, in a frame whose diagonal is that many pixels.
 pub fn camera_motion(tracks: [Track], diagonal: F64, edit rng: random.Rng) -> Motion fails Doubt {
   claim (fails :too_few_points) == (tracks.size < 8)
@@ -47,19 +54,24 @@ pub fn camera_motion(tracks: [Track], diagonal: F64, edit rng: random.Rng) -> Mo
   if tracks.size < min_tracks { fail :too_few_points }
 
   guesses = sample_motions(tracks, diagonal, edit rng)
-  best = elect(guesses, tracks, diagonal) else fail :too_clustered
-  if best.squared_radius.sqrt() > tolerance(diagonal) { fail :no_consensus }
-
-  background = inliers(best, tracks)
-  refined = lens.fit(background, diagonal, fine) else fail :too_clustered
+  winner = elect(guesses, tracks, diagonal) else fail :too_clustered
+  distant = through_lens(winner, tracks, diagonal)
+  best = over_ground(distant, tracks, diagonal, edit rng) else distant
+  if best.winner.squared_radius.sqrt() > tolerance(diagonal) { fail :no_consensus }
 
   // With a poor tracker, the inliers may take in some of a bus, and their fit lose the majority.
-  found = [refined, best.motion].first_where(fit => has_majority(fit, tracks, diagonal))
+  found = [best.refined, best.winner.motion].first_where(fit => has_majority(fit, tracks, diagonal))
     else fail :no_consensus
 
   if not is_plausible(found) { fail :no_consensus }
-  if is_clustered(background, diagonal) { fail :too_clustered }
+  if is_clustered(best.background, diagonal) { fail :too_clustered }
   found
+}
+
+// Returns the winner's motion, refined by all the tracks that follow it.
+fn through_lens(winner: Candidate, tracks: [Track], diagonal: F64) -> Finding {
+  background = inliers(winner, tracks)
+  Finding { winner, background, refined: lens.fit(background, diagonal, fine) else winner.motion }
 }
 
 // A sample whose tracks all start in the same place gives no motion.
