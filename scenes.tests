@@ -159,3 +159,53 @@ fn drag_on_a_walk(seed: u32) -> F64 {
 }
 
 test "no bus drags a tilted walk" (seed: u32) { expect drag_on_a_walk(seed) < 1.0 }
+
+fn pan(frames: Int, degrees_a_frame: F64, tilt: F64, camera: Camera = ordinary) -> List<Pose> {
+  List.filled_by(frames, i => facing(degrees_a_frame * F64(i), tilt, camera))
+}
+
+fn expect_left_as_filmed(clip: Clip) {
+  plan = plan_of(clip)
+  expect largest(offsets(plan)) <= 1.0 and not plan.frames.any(frame => frame.is_held_back)
+  expect clip.needed_edges(90) == [some(0.01)]
+}
+
+test "an even pan with the camera tilted stays where it was filmed" {
+  expect_left_as_filmed(Scene { path: pan(90, each(2.0, 3.0), each(25.0, -25.0)) }.film())
+}
+
+test "so does a flat picture that turns and slides alike in each frame" {
+  (center, turn) = (ordinary.center(), vec2(0.015.cos(), 0.015.sin()))
+  tracks = grid().map(before => {
+    Track { before, after: center + (before - center).rotate(turn) + vec2(43.0, 0.0) }
+  })
+
+  expect_left_as_filmed(Scene { path: pan(90, 0.0, 0.0) }.film_with(1, _ => tracks))
+}
+
+test "a tilted pan's wobble needs hardly more edge than a level one's" {
+  level = Scene { path: wobbling(pan(180, 2.0, 0.0), 3.5) }
+  expect level.film().needed_edges(90) == [some(0.02)]
+
+  path = level.path.map(pose => Pose { ..pose, aim: pose.aim + facing(0.0, 25.0).aim })
+  clip = Scene { path }.film()
+  expect not plan_of(clip).frames.any(frame => frame.is_held_back)
+  expect clip.needed_edges(90)[0] is some(edge) and edge <= 0.03
+}
+
+fn quarter_turn(tilt: F64) -> List<Pair> {
+  path = List.filled_by(210, i => {
+    facing(45.0 * (1.0 - (tau * F64((i - 60).clamp(0, 90)) / 180.0).cos()), tilt)
+  })
+
+  offsets(plan_of(Scene { path }.film()))
+}
+
+test "a tilted quarter turn is eased as a level one is, and doesn't dip" {
+  (level, tilted) = (quarter_turn(0.0), quarter_turn(25.0))
+  expect largest(level) > 100.0
+  for i, offset in tilted {
+    // The picture's center goes more slowly, by the cosine of the tilt.
+    expect offset.x.is_near(level[i].x * 25.0.to_radians().cos(), 2.0) and offset.y.abs() <= 10.0
+  }
+}
