@@ -209,3 +209,21 @@ test "a tilted quarter turn is eased as a level one is, and doesn't dip" {
     expect offset.x.is_near(level[i].x * 25.0.to_radians().cos(), 2.0) and offset.y.abs() <= 10.0
   }
 }
+
+// Its pace may change once, at any frame, and either pace may be up to 4 degrees a frame.
+test "at any tilt, through any lens, a pan isn't moved up or down" (seed: u32) {
+  var rng = random.new(seed)
+  (camera, tilt) = (any_camera(edit rng), -60.0 + 120.0 * rng.float())
+  first = 8.0 * rng.float() - 4.0
+  (second, change) = (if rng.chance(0.5) { first } else { 8.0 * rng.float() - 4.0 }, rng.below(40))
+  path = List.filled_by(40, i => {
+    facing(first * F64(min(i, change)) + second * F64(max(i - change, 0)), tilt, camera)
+  })
+
+  scene = Scene { camera, path }
+  starts = grid(camera).chunks(7).map(chunk => chunk[0])
+  plan = plan_of(scene.film_with(1, frame => scene.tracks_into(frame, starts, edit rng)))
+  for offset in offsets(plan, camera) {
+    expect if first == second { offset.length() <= 0.1 } else { offset.y.abs() <= 10.0 }
+  }
+}

@@ -194,3 +194,12 @@ test "the shortest smoothing halves a sway of its length too" {
 test "any smoothing halves a sway of its length" (period: Period) {
   expect share_kept(period).is_near(0.5, 0.01)
 }
+
+test "any move that's the same in every frame is left alone" (seed: u32, period: Period) {
+  var rng = random.new(seed)
+  shift = vec2(rng.normal(), rng.normal()) * 40.0
+  move = Motion.of(rng.normal() * 0.03, 1.0 + rng.normal() * 0.01, shift)
+  for fix in corrections(List.filled(rng.below(100), some(move)), roomy, period) {
+    expect fix.shift.length() < 1e-3 and fix.sin.abs() < 1e-6
+  }
+}
