@@ -82,6 +82,7 @@ An hour at 30 frames a second with 200 tracks a frame takes about 15 seconds to 
 - **Tracks in one part of the frame are a noisier guide to the rest,** above all if there are only a dozen. The lens is judged afresh in each frame, so a pan may also flicker by about the tracker's noise, or by up to 7 times that if the tracks are all in one corner.
 - **A walk over ground is only as smooth as the ground is flat, and its tracks are many and spread out.** With under about 40 tracks, or with noisy ones in a strip or 70% of them on one patch, a tilted walk may still judder by several pixels. Rough ground leaves jolts of 1 or 2 pixels, and a horizon near the frame's center about 1.
 - **On a walk over ground, a bus has to be faster to be told apart.** At under about 12 pixels a frame it may pull the picture by part of its speed, and more so with the sky in view. In trials, a faster one did so in about one frame in 70,000.
+- **A level pan during which the camera also keeps rolling is a curve in the picture,** and is eased as one. At 1 degree a frame, with a roll of 0.3 degrees a frame, it was about 20 pixels off center.
 - **A pan that's under way in a shot's first or last frame, and lasts only a moment, is partly taken for a bump.** By default it loses up to 6 frames' worth at that end.
 - **A plan is refused if its crop would be rounded up past the frame.** That takes a small edge, and a frame that isn't a multiple of the block size. At 1920 by 1080, use an edge of at least 0.004 with a block size of 16, 0.012 with 32, and 0.026 with 64. No shot keeps all of such a frame either, so with 16 a still one keeps 1920 by 1072.
 - **The room for a turn is measured cautiously,** so a turned frame may be held back while its corners are still some way inside the original. Its shot's crop may then be larger than the plan's.
@@ -126,6 +127,7 @@ All the tests use invented tracks, and none uses real footage.
 | The shake goes, and a pan survives | Drawn clips from tracks to plan, with various frames and lenses (footage.tests), and fixed ones from C++ |
 | A bus doesn't drag the picture | The same, with a drawn bus on up to 29 of 60 points, and drawn single frames, with and without mismatched tracks (consensus.tests) |
 | A smooth walk stays smooth and centered at any tilt, a shaky one loses its shake, and a bus doesn't drag one | Fixed walks over flat ground, drawn ones with any tilt, pace and lens, and drawn buses at 20 pixels a frame or more with only ground in view (scenes.tests) |
+| An even pan stays where it was filmed at any tilt, and an uneven one doesn't dip | Fixed pans and drawn ones with any tilt and lens (scenes.tests), and any repeated move, given exactly (smoothing.tests) |
 | A pan near a clip's end goes no further than it did, and `smoothing` halves its sway | Drawn pans that the crop has room to ease, and drawn settings, as exact moves (smoothing.tests) |
 | Flagged frames add no lurch | Drawn pans, shakes and losses, given as exact moves. Each jolt is compared with those filmed within five frames (steady.tests) |
 | An unmarked cut doesn't carry a pan into the next shot | Drawn cuts, also as exact moves: between a pan and an even shot, between two shaky pans that differ by 30 pixels a frame or more, between two that are at rest there, and among many short shots (steady.tests) |

@@ -4,8 +4,9 @@
 // correction, the steadied picture's velocity, and that picture's acceleration. The crop's limits
 // are part of the problem, so the path eases up to them and doesn't hit them.
 //
-// Each term compares neighboring frames only. Nothing adds up the camera's whole path, whose zoom
-// would grow without bound on a long walk.
+// Velocity is measured in the steadied picture's own directions, so a move that's the same in every
+// frame is left alone. Each term compares neighboring frames only. Nothing adds up the camera's
+// whole path, whose zoom would grow without bound on a long walk.
 
 import math { pi }
 import vectors { Vec3, vec2, vec3 }
@@ -26,7 +27,30 @@ pub fn corrections(moves: [Motion?], crop: Crop, period: Period) -> List<Correct
     else return List.filled(moves.size + 1, Correction { shift: vec2(0.0, 0.0), sin: 0.0 })
 
   radius = crop.frame.radius()
-  var cost = Cost.new(moves.size + 1, radius, walls(across, down, radius), period)
+  limits = walls(across, down, radius)
+  rough = cost_of(moves, radius, limits, period).minimize_roughly(limits)
+  seen = List.filled_by(
+    moves.size,
+    i => moves[i].map(move => as_seen(move, rough[i], rough[i + 1], radius)),
+  )
+  blocks = cost_of(seen, radius, limits, period).minimize(limits)
+  blocks.map(block => Correction { shift: block.xy(), sin: (block.z / radius).sin() })
+}
+
+// Returns a move with the shift that it seems to have in the steadied picture, between two frames
+// with roughly these corrections.
+//
+// A shaky roll makes a straight pan look crooked, and a turn or a zoom moves a crop that's off
+// center. If the sum itself allowed for that, it could slow a pan that also turns, as a tilted
+// camera's does, by pushing the crop toward the center of the turn. So it's only told the result.
+fn as_seen(move: Motion, from: Block, to: Block, radius: F64) -> Motion {
+  velocity = move.shift + from.xy().rotate(move.spin) - to.xy()
+  upright = velocity.rotate(vec2((to.z / radius).cos(), -(to.z / radius).sin()))
+  Motion { ..move, shift: upright + to.xy() - from.xy() }
+}
+
+fn cost_of(moves: [Motion?], radius: F64, walls: [Wall], period: Period) -> Squares {
+  var cost = Cost.new(moves.size + 1, radius, copy walls, period)
   var run = List<Motion>()
   for frame, move in moves {
     if move is some(known) {
@@ -40,9 +64,7 @@ pub fn corrections(moves: [Motion?], crop: Crop, period: Period) -> List<Correct
 
   cost.add_run(moves.size - run.size, run)
   cost.add_anchors(moves)
-
-  blocks = cost.squares.minimize(cost.walls)
-  blocks.map(block => Correction { shift: block.xy(), sin: (block.z / radius).sin() })
+  cost.squares
 }
 
 // Whether a correction has used up the room that a crop gives, to within half a pixel.
@@ -178,30 +200,26 @@ fn Cost.strain(self, before: [Motion], after: [Motion]) -> F64 {
 
 fn Cost.pace(self, moves: [Motion]) -> Block { motion.trend(moves).in_pixels(@radius) }
 
-// With points as complex numbers, the steadied picture's velocity is `c1 - spin * c0 - shift`,
-// where c0 and c1 are the corrections of this frame and the next. This term draws it toward a
-// pace. It leaves the zoom out of the spin, or a pan during a zoom would be pushed aside.
+// The steadied picture's velocity is `move + c0 - c1`, where c0 and c1 are the corrections of this
+// frame and the next. This term draws it toward a pace.
 fn Cost.add_velocity(edit self, frame: Size, move: Motion, pace: Block, weight: F64) {
   excess = move.in_pixels(@radius) - pace
-  turn = move.spin / move.zoom()
-  @squares.add(3 * frame, [-turn.x, turn.y, 0.0, 1.0, 0.0], excess.x, weight)
-  @squares.add(3 * frame, [-turn.y, -turn.x, 0.0, 0.0, 1.0], excess.y, weight)
-  @squares.add(3 * frame + 2, [-1.0, 0.0, 0.0, 1.0], excess.z, weight)
+  for axis in 0..3 {
+    @squares.add(3 * frame + axis, [-1.0, 0.0, 0.0, 1.0], excess.component(axis), weight)
+  }
 }
 
-// The acceleration over this frame and the next two is `c2 + b * c1 + a * c0 - jolt`. The earlier
-// velocity is turned along with the second move, so that a shaky roll doesn't make a straight pan
-// look crooked.
+// The acceleration over this frame and the next two is `jolt - c0 + 2 * c1 - c2`.
 fn Cost.add_acceleration(edit self, frame: Size, first: Motion, second: Motion, weight: F64) {
-  turn = second.spin / second.zoom()
-  a = first.spin.rotate(turn)
-  b = -(second.spin + turn)
-  jolt = second.shift - first.shift.rotate(turn)
-  twist = (second.angle() - first.angle()) * @radius
-
-  @squares.add(3 * frame, [a.x, -a.y, 0.0, b.x, -b.y, 0.0, 1.0, 0.0], jolt.x, weight)
-  @squares.add(3 * frame, [a.y, a.x, 0.0, b.y, b.x, 0.0, 0.0, 1.0], jolt.y, weight)
-  @squares.add(3 * frame + 2, [1.0, 0.0, 0.0, -2.0, 0.0, 0.0, 1.0], twist, weight)
+  jolt = second.in_pixels(@radius) - first.in_pixels(@radius)
+  for axis in 0..3 {
+    @squares.add(
+      3 * frame + axis,
+      [1.0, 0.0, 0.0, -2.0, 0.0, 0.0, 1.0],
+      jolt.component(axis),
+      weight,
+    )
+  }
 }
 
 // Keeps the correction nearly the same across a break. If the break is only lost tracking and not a

@@ -61,6 +61,19 @@ pub fn Squares.minimize(self, walls: [Wall]) -> List<Block> {
   List.filled_by(@pull.size / 3, i => block_at(search.x, i))
 }
 
+// Returns the blocks that make the sum least, each drawn in toward zero until it's within the
+// walls. That takes one step, and is the same as `minimize` if the walls aren't reached.
+pub fn Squares.minimize_roughly(take self, walls: [Wall]) -> List<Block> {
+  var x = take @pull
+  factors = (take @curvature).factor() else panic("each unknown's own square is in the sum")
+  factors.solve(edit x)
+  List.filled_by(x.size / 3, i => {
+    var excess = 1.0
+    for wall in walls { excess = max(excess, wall.dot(block_at(x, i))) }
+    block_at(x, i) / excess
+  })
+}
+
 // How far one block is from one wall, and how hard that wall pushes it. Both stay positive, and at
 // the answer their product is zero.
 data Contact { slack: F64, force: F64 }

@@ -77,3 +77,10 @@ test "it finds what moving one unknown at a time does" (seed: u32) {
     expect (block - block_at(expected, i)).length() < 1e-4
   }
 }
+
+test "a rough answer is the best one within the walls, and is drawn straight in from beyond them" {
+  var squares = Squares.new(2)
+  squares.pull_on(0, vec3(1.0, -2.0, 3.0))
+  squares.pull_on(1, vec3(40.0, -8.0, 0.0))
+  expect squares.minimize_roughly(cube(10.0)) == [vec3(1.0, -2.0, 3.0), vec3(10.0, -2.0, 0.0)]
+}
