@@ -227,3 +227,42 @@ test "at any tilt, through any lens, a pan isn't moved up or down" (seed: u32) {
     expect if first == second { offset.length() <= 0.1 } else { offset.y.abs() <= 10.0 }
   }
 }
+
+// 144 starts on one detailed patch, and 96 all over the frame.
+const on_patch =
+  List.filled_by(144, i => vec2(1500.0 + 15.0 * F64(i / 12), 100.0 + 15.0 * F64(i % 12)))
+
+const all_over = List.filled_by(96, i => vec2(80.0 + 160.0 * F64(i / 8), 50.0 + 140.0 * F64(i % 8)))
+
+fn rounded(tracks: [Track]) -> List<Track> {
+  tracks.map(track => Track { ..track, after: track.after.map(x => x.round()) })
+}
+
+fn status_of(tracks: [Track], seed: Int) -> steady.Status {
+  var clip = Clip.new(1920, 1080, u64(seed))
+  clip.add_frame(tracks)
+  clip.steady(0.08, 90).frames[1].status
+}
+
+test "tracks that agree all over the frame aren't clustered, though most are on one patch" {
+  (center, turn) = (ordinary.center(), vec2(0.002.cos(), 0.002.sin()))
+  tracks = rounded((all_over + on_patch).map(before => {
+    Track { before, after: center + (before - center).rotate(turn) + vec2(3.0, 2.0) }
+  }))
+
+  seed = each(1..=100)
+  expect status_of(tracks, seed) == :tracked
+  expect status_of(tracks[96..], seed) == :too_clustered
+}
+
+test "a shaky walk with those starts has no frame flagged, and loses its shake" {
+  var rng = random.new(1)
+  walk = Scene { path: wobbling(pan(300, 0.0, 0.0), 4.0) }
+  is_rounded = each(false, true)
+  clip = walk.film_with(1, frame => {
+    tracks = walk.tracks_into(frame, all_over + on_patch, edit rng)
+    if is_rounded { rounded(tracks) } else { tracks }
+  })
+
+  expect walk.shake(plan_of(clip)) <= if is_rounded { 0.8 } else { 0.1 }
+}
