@@ -301,3 +301,57 @@ test "one house against the sky is enough to go on" (seed: u32) {
   tracks = invent(any_camera_move(edit rng), house, 200, 0.3, edit rng)
   expect camera_motion(tracks, diagonal, edit rng) succeeds
 }
+
+// It's up to 150 pixels each way.
+fn any_patch(edit rng: random.Rng) -> Area {
+  size = vec2(0.1 + 0.9 * rng.float(), 0.1 + 0.9 * rng.float()) * 150.0
+  Area { corner: whole.corner + (whole.size - size) * vec2(rng.float(), rng.float()), size }
+}
+
+type Tracker = exact | noisy | whole_pixels
+
+fn Tracker.film(self, swing: Swing, area: Area, count: Size, edit rng: random.Rng) -> List<Track> {
+  film(swing, area, count, if self == :noisy { 0.3 } else { 0.0 }, edit rng).map(track => {
+    if self != :whole_pixels { return track }
+
+    before = track.before.map(x => x.round())
+    Track { before, after: swing.follow(before).map(x => x.round()) }
+  })
+}
+
+// As in a walker's shake, the swing may be so slight that a whole patch is rounded alike.
+fn any_slight_swing(edit rng: random.Rng) -> Swing {
+  (swing, share) = (any_swing(edit rng), 0.01.pow(rng.float()))
+  Swing { ..swing, roll: swing.roll * share.sqrt(), angle: swing.angle * share }
+}
+
+test "however many tracks are on one patch, a few all over the frame will do" (seed: u32) {
+  var rng = random.new(seed)
+  (truth, tracker) = (any_slight_swing(edit rng), each(Tracker.all))
+  var tracks = tracker.film(truth, any_patch(edit rng), rng.between(100, 600), edit rng)
+  tracks += tracker.film(truth, whole, rng.between(8, 90), edit rng)
+  rng.shuffle(edit tracks)
+
+  found = camera_motion(tracks, diagonal, edit rng)
+  allowed = match tracker {
+    :exact => 0.5
+    :noisy => 3.0
+    :whole_pixels => 5.0
+  }
+
+  expect swing_error(found, truth) < allowed
+}
+
+test "a stray track or two doesn't make a patch enough to go on" (seed: u32) {
+  var rng = random.new(seed)
+  (truth, tracker) = (any_slight_swing(edit rng), each(Tracker.all))
+  patch = tracker.film(truth, any_patch(edit rng), 100, edit rng)
+  strays = tracker.film(truth, whole, each(1, 2), edit rng).map(track => {
+    Track {
+      ..track,
+      after: track.after + vec2(rng.normal(), rng.normal()).normalize_or_zero() * 60.0,
+    }
+  })
+
+  expect camera_motion(patch + strays, diagonal, edit rng) fails :too_clustered
+}
