@@ -26,7 +26,8 @@
 - A frame that's steadied is turned by at most 30 degrees, and the plan's crop stays at least 0.01 pixels inside the original. A shot's crop may go right up to the original's edge.
 - A track is left out as lost if an end isn't finite, or is more than a whole frame outside the frame.
 - `no_consensus` means that the best motion found doesn't have a majority of the tracks within 3 pixels, or 1/400 of the diagonal if that's more, or that it more than halves or doubles the picture. A bare majority that's close to that distance may be missed. The motion may be a flat slide, a swing through any lens up to the widest, or flat ground going by.
-- `too_clustered` means that the tracks that agree are in one small patch, however many there are. In a frame of 1920 by 1080, that's about 190 pixels square at the center, and 330 in a corner.
+- `too_clustered` means that the tracks that agree are in one small patch, however many there are. In a frame of 1920 by 1080, that's about 190 pixels square at the center, and 330 in a corner. It takes three agreeing tracks outside the patch to lift the flag, or one or two if there are no others outside it.
+- If every track in a frame moves by whole pixels, that rounding is taken for the tracker's noise.
 - A pan is eased in and out, so it starts a little early and ends a little late. Beside a flagged frame that isn't bridged, it's eased less or not at all. Near a shot's start or end, one that's too fast for the crop to ease may be lengthened by up to the crop's margin, and a slow one that's lost in its shake by about that shake.
 - If one side of a flagged frame has to stay as it was filmed, both sides do. So after an unmarked cut from a pan, even a level shot keeps its shake for a moment.
 - The correction doesn't jump at a flagged frame. So after an unmarked cut, a shot may start slightly off center, and drift back over about a second.

@@ -79,7 +79,7 @@ An hour at 30 frames a second with 200 tracks a frame takes about 15 seconds to 
 - **A bus with most of the points is taken for the background,** and the picture follows it.
 - **A bus too slow to tell from the tracker's noise may pull the picture a little,** by part of its own speed. In trials with points all over the frame, it had to move about 5 times the noise each frame when it had 30% of them, and 10 times when it had 49%. With the background in just a patch or two, that's 15 and 30 times. Parallax counts as noise, and so do tracks that are only a few pixels wrong. One with 45% of the points, at 4 pixels a frame, moved the picture by 14 pixels when the background was just two trees.
 - **Mismatched tracks count against the background's majority.** If they and a bus come to half of the tracks, the frame is usually flagged, even if the background is the largest group. With under about 60 tracks, the bus may pull it instead.
-- **Tracks in one part of the frame are a noisier guide to the rest,** above all if there are only a dozen. The lens is judged afresh in each frame, so a pan may also flicker by about the tracker's noise, or by up to 7 times that if the tracks are all in one corner.
+- **Tracks in one part of the frame are a noisier guide to the rest,** above all if there are only a dozen. The lens is judged afresh in each frame, so a pan may also flicker by about the tracker's noise, or by up to 7 times that if the tracks are all in one corner. With whole-pixel tracks that are mostly on one patch, about 15% of a walk's shake stays.
 - **A walk over ground is only as smooth as the ground is flat, and its tracks are many and spread out.** With under about 40 tracks, or with noisy ones in a strip or 70% of them on one patch, a tilted walk may still judder by several pixels. Rough ground leaves jolts of 1 or 2 pixels, and a horizon near the frame's center about 1.
 - **On a walk over ground, a bus has to be faster to be told apart.** At under about 12 pixels a frame it may pull the picture by part of its speed, and more so with the sky in view. In trials, a faster one did so in about one frame in 70,000.
 - **A level pan during which the camera also keeps rolling is a curve in the picture,** and is eased as one. At 1 degree a frame, with a roll of 0.3 degrees a frame, it was about 20 pixels off center.
@@ -95,6 +95,7 @@ An hour at 30 frames a second with 200 tracks a frame takes about 15 seconds to 
 | steady.stet | The calls that C++ sees, which hosts/cpp/steady.hpp wraps. It takes each shot through the files below by itself |
 | consensus.stet, motion.stet, lens.stet | Find each frame's turn, zoom and shift, and how the lens bends that shift, by random sample consensus. The winner is the motion that a majority of the tracks agree with most closely, once the mismatched ones are set aside |
 | depth.stet, ground.stet | Look for flat ground going by, as on a walk with the camera tilted down, and take its motion if it fits plainly better |
+| patch.stet | When the closest tracks crowd into one patch, looks for a motion that it shares with tracks outside it |
 | gaps.stet, pace.stet | Bridge flagged frames if the camera keeps to one pace on both sides, or if a pan goes on across them. Otherwise the path starts afresh, as after an unmarked cut |
 | smoothing.stet, solver/ | Find the smoothest path that stays within the crop, over a whole shot at once, and say which frames the crop held back. Where it starts afresh near a pan, the correction fades out |
 | crop.stet | Makes the transforms, rounds a crop up to whole blocks, and finds a shot's crop |
@@ -134,5 +135,6 @@ All the tests use invented tracks, and none uses real footage.
 | A shot's crop is the largest with no blank pixel | Drawn shots in frames of any shape, with any block size, against a slow model that tries every crop (shots.tests) |
 | The right frames are held back, and a needed edge is the smallest | Fixed jumps, drawn ones against a plan with a wider edge, and drawn shots against a plan at each edge, with any block size (shots.tests) |
 | Different builds give the same bits | One clip's plans are pinned, in Stet (pinned.tests) and from C++ (test/builds.sh). That tries four kinds of build, each rounding mode and a caller with `-ffast-math`. It has only been run on x86-64, so run it on any other machine that you ship to |
+| Tracks that agree are `too_clustered` only if they're all in one patch | Drawn patches with 8 to 90 tracks elsewhere, whether exact, noisy or in whole pixels (consensus.tests), and a fixed frame and walk (scenes.tests) |
 | A turn through a wide lens is tracked, and the other two flags | Drawn and fixed frames (consensus.tests) |
 | A zoom survives, and the C++ wrapper works, on several threads too, and leaks nothing when memory runs out. Asking for the needed edges keeps the clip even then | Fixed clips (hosts/cpp/tests.cpp) |

@@ -8,7 +8,7 @@
 // Mismatched tracks can leave the background short of a majority, and such a halfway motion would
 // then win after all. So there's a second vote without them.
 
-part depth
+part depth, patch
 
 import arrays
 import random
@@ -16,7 +16,7 @@ import sorted
 import vectors { vec2 }
 import ./ground
 import ./lens
-import ./motion { Motion, Track }
+import ./motion { Motion, Point, Track }
 
 // Why some tracks are too little to go on.
 pub type Doubt = too_few_points | no_consensus | too_clustered
@@ -55,7 +55,7 @@ pub fn camera_motion(tracks: [Track], diagonal: F64, edit rng: random.Rng) -> Mo
 
   guesses = sample_motions(tracks, diagonal, edit rng)
   winner = elect(guesses, tracks, diagonal) else fail :too_clustered
-  distant = through_lens(winner, tracks, diagonal)
+  distant = through_lens(winner, tracks, diagonal, edit rng)
   best = over_ground(distant, tracks, diagonal, edit rng) else distant
   if best.winner.squared_radius.sqrt() > tolerance(diagonal) { fail :no_consensus }
 
@@ -64,14 +64,42 @@ pub fn camera_motion(tracks: [Track], diagonal: F64, edit rng: random.Rng) -> Mo
     else fail :no_consensus
 
   if not is_plausible(found) { fail :no_consensus }
-  if is_clustered(best.background, diagonal) { fail :too_clustered }
+  if Patch.around(best.background, diagonal) is some(patch)
+      and not patch.is_borne_out(found, tracks, diagonal) {
+    fail :too_clustered
+  }
+
   found
 }
 
 // Returns the winner's motion, refined by all the tracks that follow it.
-fn through_lens(winner: Candidate, tracks: [Track], diagonal: F64) -> Finding {
-  background = inliers(winner, tracks)
-  Finding { winner, background, refined: lens.fit(background, diagonal, fine) else winner.motion }
+fn through_lens(
+  winner: Candidate,
+  tracks: [Track],
+  diagonal: F64,
+  edit rng: random.Rng,
+) -> Finding {
+  // Neighbors that were rounded alike agree exactly, and the rest may be a pixel off each way.
+  least = 4.0 * rounding(tracks)
+  background =
+    inliers(Candidate { ..winner, squared_radius: max(winner.squared_radius, least) }, tracks)
+  refined = match Patch.around(background, diagonal) {
+    some(patch) => patch.fit_outward(winner, background, tracks, diagonal, edit rng)
+    none => lens.fit(background, diagonal, fine)
+  }
+
+  Finding { winner, background, refined: refined else winner.motion }
+}
+
+// Returns the greatest squared miss that comes of rounding, if the tracks all move by whole pixels,
+// as a block matcher's do.
+fn rounding(tracks: [Track]) -> F64 {
+  are_whole = tracks.all(track => {
+    move = track.after - track.before
+    move == move.map(x => x.round())
+  })
+
+  if are_whole { 0.5 } else { 0.0 }
 }
 
 // A sample whose tracks all start in the same place gives no motion.
@@ -202,16 +230,6 @@ fn tolerance(diagonal: F64) -> F64 { max(3.0, diagonal / 400.0) }
 // No lens halves or doubles the picture in one frame, but a tracker that has failed can seem to,
 // as when it puts every point at the origin.
 fn is_plausible(found: Motion) -> Bool { 0.5 <= found.zoom() <= 2.0 }
-
-// A turn that's measured in one small patch is mostly noise by the time it reaches the corners. The
-// error there is about a track's own, times half the diagonal, over the root of the spread, and
-// this allows it to be four times a track's own. Neighboring tracks can't show the lens, so a patch
-// also has to be wide enough for its place in the frame, however many of them it has.
-fn is_clustered(tracks: [Track], diagonal: F64) -> Bool {
-  spread = motion.spread(tracks)
-  reach = diagonal / 2.0 + motion.mean(tracks).before.length()
-  spread.sqrt() < diagonal / 8.0 or (spread / F64(tracks.size)).sqrt() < reach / 14.0
-}
 
 // Whether a track ends within 3 pixels of where a motion takes it, or within 1/400 of the diagonal
 // if that's more.

@@ -18,9 +18,11 @@ const least_core = 6
 
 // Returns the ground's motion, if a majority agree with it more closely than with `distant`.
 fn over_ground(distant: Finding, tracks: [Track], diagonal: F64, edit rng: random.Rng) -> Finding? {
-  // Within a twentieth of a pixel, there's nothing to gain.
+  // Within a twentieth of a pixel, or the tracks' own rounding, there's nothing to gain.
   rival = candidate(distant.refined, tracks)
-  if tracks.size < min_ground_tracks or rival.squared_radius < 0.0025 { return none }
+  if tracks.size < min_ground_tracks or rival.squared_radius < max(0.0025, rounding(tracks)) {
+    return none
+  }
 
   best = closest_surface(rival, tracks, diagonal, edit rng)
 
