@@ -266,3 +266,29 @@ test "a shaky walk with those starts has no frame flagged, and loses its shake" 
 
   expect walk.shake(plan_of(clip)) <= if is_rounded { 0.8 } else { 0.1 }
 }
+
+test "a swing through a wide lens is tracked by the trees at its two sides" {
+  var rng = random.new(1)
+  camera = Camera { ..ordinary, focal_length: 806.0 }
+  starts = [30.0, 90.0, 150.0, 1769.0, 1829.0, 1889.0].flat_map(x => {
+    List.filled_by(15, i => vec2(x, 120.0 + 60.0 * F64(i)))
+  })
+
+  swing = Scene { camera, path: [facing(0.0, 0.0, camera), facing(0.0, 2.0, camera)] }
+  expect status_of(swing.tracks_into(1, starts, edit rng), each(1..=100)) == :tracked
+}
+
+test "an upright pan is steadied by tracks along its top and bottom" {
+  var rng = random.new(1)
+  camera = Camera { width: 1080, height: 1920, focal_length: 540.0 / 32.5.to_radians().tan() }
+  scene = Scene { camera, path: wobbling(pan(180, 1.0, 0.0, camera), 2.5, camera), noise: 0.3 }
+  clip = scene.film_with(1, frame => {
+    starts = List.filled_by(200, _ => {
+      vec2(1079.0 * rng.float(), 191.0 * rng.float() + if rng.chance(0.5) { 1728.0 } else { 0.0 })
+    })
+
+    scene.tracks_into(frame, starts, edit rng)
+  })
+
+  expect scene.shake(plan_of(clip)) <= 2.5 / 10.0
+}
