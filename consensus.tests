@@ -355,3 +355,35 @@ test "a stray track or two doesn't make a patch enough to go on" (seed: u32) {
 
   expect camera_motion(patch + strays, diagonal, edit rng) fails :too_clustered
 }
+
+// It may be a thin strip or a small square, and is often against an edge or in a corner.
+fn any_outer_area(frame: Point, edit rng: random.Rng) -> Area {
+  size = frame * vec2(0.05.pow(rng.float()), 0.05.pow(rng.float()))
+  place = vec2(rng.float(), rng.float()).map(x => (3.0 * x - 1.0).clamp(0.0, 1.0))
+  Area { corner: (frame - size).times(place) - frame * 0.5, size }
+}
+
+// Two areas are opposite each other, or each is anywhere. Half of the lenses are the widest.
+test "wherever its tracks are, a swing through any lens is found, or they're in a patch" (
+  seed: u32,
+) {
+  var rng = random.new(seed), truth = any_swing(edit rng)
+  if rng.chance(0.5) {
+    truth.focal_length = diagonal / 2.0 / 55.0.to_radians().tan()
+  }
+
+  frame = each(whole.size, vec2(1080.0, 1920.0))
+  first = any_outer_area(frame, edit rng)
+  opposite = Area { ..first, corner: -(first.corner + first.size) }
+  second = if rng.chance(0.5) { opposite } else { any_outer_area(frame, edit rng) }
+  var tracks = film(truth, first, rng.between(15, 100), 0.0, edit rng)
+  tracks += film(truth, second, rng.between(15, 100), 0.0, edit rng)
+
+  found = camera_motion(tracks, diagonal, edit rng) catch doubt {
+    expect doubt == :too_clustered
+    expect tracks.all(track => (track.before - tracks[0].before).length() < 550.0)
+    return
+  }
+
+  expect swing_error(found, truth) < 1.0
+}
