@@ -13,6 +13,7 @@
 10. In every plan that I get, each crop's width and height are multiples of my block size.
 11. A block size of 1, or none, rounds nothing. No block size changes a status or a shot's frames.
 12. A smooth walk or an even pan stays smooth and centered, however I tilt the camera.
+13. Tracks that agree, and that aren't all in one small patch, are tracked through any lens within the limits.
 
 ## Other rules
 - Only a marked cut begins a shot. The mark is itself a frame, whose status is `first`, so marks in a row make shots of one frame.

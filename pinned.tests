@@ -84,7 +84,7 @@ test "a clip and a seed give the same bits as in every other build" {
     digest(pinned_clip(0xfedc_ba98_7654_3210).steady(0.2, 1000)),
   ]
 
-  expect digests == ["d8795f6871f2890e", "839b17425904459f", "eda8e5c00423be70"]
+  expect digests == ["081d2d94aff5f49a", "6e99e1353c98ccc2", "dcb7456a9847e408"]
 }
 
 fn shots_digest(plan: Plan, edges: [F64?]) -> Text {
@@ -103,5 +103,5 @@ test "so do its shots, once its cut is marked" {
   plan = clip.steady(0.02, 90)
   expect plan.frames.any(frame => frame.is_held_back) and plan.shots[1].crop != plan.crop
   expect [digest(plan), shots_digest(plan, clip.needed_edges(90))]
-    == ["2f2e1b9e83fa6032", "24f5b459d6c370ef"]
+    == ["a1d34cea6aa9d35b", "e23a764ba3fe802e"]
 }

@@ -1,12 +1,15 @@
 // Least squares for a handful of unknowns. It allocates nothing, since each frame solves hundreds.
 
-// Row i of `curvature`, times the unknowns, is `pull[i]` at the best answer.
-pub type Equations<n> { curvature: [[F64; n]; n], pull: [F64; n] }
+// Row i of `curvature`, times the unknowns, is `pull[i]` at the best answer. `missed` is the sum of
+// squares when they're all zero.
+pub type Equations<n> { curvature: [[F64; n]; n], pull: [F64; n], missed: F64 }
 
 // The same, once each unknown has been eliminated from the rows after its own.
-pub type Reduced<n> { rows: [[F64; n]; n], pull: [F64; n] }
+pub type Reduced<n> { rows: [[F64; n]; n], pull: [F64; n], missed: F64 }
 
-pub fn Equations.new() -> Equations<n> { Equations { curvature: [[0.0; n]; n], pull: [0.0; n] } }
+pub fn Equations.new() -> Equations<n> {
+  Equations { curvature: [[0.0; n]; n], pull: [0.0; n], missed: 0.0 }
+}
 
 // Adds (factors . unknowns - target)^2 to the sum.
 pub inline fn Equations.add(edit self, factors: [F64; n], target: F64) {
@@ -14,6 +17,8 @@ pub inline fn Equations.add(edit self, factors: [F64; n], target: F64) {
     for k in 0..n { @curvature[i][k] += factors[i] * factors[k] }
     @pull[i] += factors[i] * target
   }
+
+  @missed += target * target
 }
 
 // Returns none if the squares leave some unknown open, to within rounding.
@@ -30,18 +35,26 @@ pub inline fn Equations.reduce(self) -> Reduced<n>? {
     }
   }
 
-  Reduced { rows, pull }
+  Reduced { rows, pull, missed: @missed }
 }
 
-// Returns the unknowns that make the sum least.
-pub fn Reduced.solve(self) -> [F64; n] {
+// Returns the best unknowns, given that the last has to be from `low` to `high`.
+pub fn Reduced.solve(self, low: F64 = -F64.infinity(), high: F64 = F64.infinity()) -> [F64; n] {
   var unknowns = @pull
   for i in reverse 0..n {
     for k in i + 1..n { unknowns[i] -= @rows[i][k] * unknowns[k] }
     unknowns[i] /= @rows[i][i]
+    if i == n - 1 { unknowns[i] = unknowns[i].clamp(low, high) }
   }
 
   unknowns
+}
+
+// Returns the sum of squares that's left at best, given the last unknown.
+pub fn Reduced.left_with(self, last: F64) -> F64 {
+  var left = @missed - last * (2.0 * @pull[n - 1] - last * @rows[n - 1][n - 1])
+  for i in 0..n - 1 { left -= @pull[i] * @pull[i] / @rows[i][i] }
+  left
 }
 
 // Returns how fast the sum grows as one unknown strays from its best, with those before it free to

@@ -28,3 +28,13 @@ test "an unknown weighs less if one before it can make up for it" {
   for _ in 0..4 { squares.add([1.0, 1.0], 7.0) }
   expect squares.reduce()?.weight_of(1) == 4.0
 }
+
+test "if the last unknown is out of range, it stops there, and the others make up for it" {
+  var squares = Equations<2>.new()
+  squares.add([0.0, 1.0], 7.0)
+  squares.add([1.0, 1.0], 10.0)
+  reduced = squares.reduce() else panic("two rows settle two unknowns")
+
+  expect reduced.solve(0.0, 9.0) == [3.0, 7.0] and reduced.left_with(7.0) == 0.0
+  expect reduced.solve(0.0, 5.0) == [5.0, 5.0] and reduced.left_with(5.0) == 4.0
+}

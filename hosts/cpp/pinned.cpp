@@ -102,14 +102,14 @@ int main() {
   for (int mode : {FE_TONEAREST, FE_UPWARD, FE_DOWNWARD, FE_TOWARDZERO}) {
     std::fesetround(mode);
     steady::Clip clip = pinned_clip(7);
-    expect_digest(digest(clip.steady(0.08, 90)), 0xd8795f6871f2890e);
-    expect_digest(digest(clip.steady(0.005, 20)), 0x839b17425904459f);
-    expect_digest(digest(pinned_clip(0xfedcba9876543210).steady(0.2, 1000)), 0xeda8e5c00423be70);
+    expect_digest(digest(clip.steady(0.08, 90)), 0x081d2d94aff5f49a);
+    expect_digest(digest(clip.steady(0.005, 20)), 0x6e99e1353c98ccc2);
+    expect_digest(digest(pinned_clip(0xfedcba9876543210).steady(0.2, 1000)), 0xdcb7456a9847e408);
 
     steady::Clip marked = pinned_clip(7, /*marks_cut=*/true);
     steady::Plan plan = marked.steady(0.02, 90);
-    expect_digest(digest(plan), 0x2f2e1b9e83fa6032);
-    expect_digest(shots_digest(plan, marked.needed_edges(90)), 0x24f5b459d6c370ef);
+    expect_digest(digest(plan), 0xa1d34cea6aa9d35b);
+    expect_digest(shots_digest(plan, marked.needed_edges(90)), 0xe23a764ba3fe802e);
   }
 
   return failures != 0;
