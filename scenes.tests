@@ -292,3 +292,31 @@ test "an upright pan is steadied by tracks along its top and bottom" {
 
   expect scene.shake(plan_of(clip)) <= 2.5 / 10.0
 }
+
+test "a shot that goes nowhere doesn't glide around a long flagged stretch" {
+  (first, count) = each((116, 60), (each(100..140), each(30, 60, 90)))
+  left = List.filled_by(301, i => {
+    12.0 * (tau * F64(i) / 16.0).sin() + 2.0 * (tau * F64(i) / 5.0).sin()
+  })
+
+  // These few exact tracks give the same moves as the whole grid, and sooner.
+  starts = grid().chunks(16).map(chunk => chunk[chunk.size / 3])
+  var clip = Clip.new(1920, 1080, 1)
+  for i in 1..=300 {
+    shift = vec2(left[i - 1] - left[i], 0.0)
+    is_lost = first <= i < first + count
+    clip.add_frame(
+      if is_lost {
+        []
+      } else {
+        starts.map(before => Track { before, after: before + shift })
+      }
+    )
+  }
+
+  plan = clip.steady(0.08, 90)
+  for i, offset in offsets(plan) {
+    expect plan.frames[i].status.is_flagged() == (first <= i < first + count)
+    expect (vec2(left[i], 0.0) + offset).length() <= 30.0
+  }
+}
