@@ -411,3 +411,39 @@ fn drift_in_any_cuts(seed: u32, smoothing: Int) -> F64 {
 test "among shots as short as half a second, no still one takes on a pan" (seed: u32) {
   expect drift_in_any_cuts(seed, each(90, 180, 400)) < 30.0
 }
+
+// Steadies an even pan, which is often at rest, with a sway of up to two seconds and a tremor.
+// Returns how far the picture then gets from that pan, as a multiple of how far it was filmed.
+fn glide(seed: u32, stretches: Int, smoothing: Int) -> F64 {
+  var rng = random.new(seed), is_lost = List.filled(240, false)
+  (size, period) = (3.0 + 30.0 * rng.float(), 6.0 + 50.0 * rng.float())
+  (tremor, tremor_period) = (0.3 * size * rng.float(), 3.0 + 7.0 * rng.float())
+  (heading, phase) = (any_heading(0.0, edit rng), tau * rng.float())
+  sway = List.filled_by(241, i => {
+    at = tau * F64(i)
+    heading * (size * (phase + at / period).sin() + tremor * (at / tremor_period).sin())
+  })
+
+  for _ in 0..stretches {
+    first = rng.below(240)
+    for edit frame in is_lost[first..min(first + rng.between(1, 100), 240)] { frame = true }
+  }
+
+  // A sway that's slower than this isn't known to be shake on top of a pan.
+  pan = any_heading(0.0, edit rng) * if period < 30.0 and rng.chance(0.3) { 10.0 } else { 0.0 }
+  filmed = List.filled_by(240, i => pan + sway[i + 1] - sway[i])
+
+  // Where the steadied picture begins isn't known here, so this measures the whole width.
+  var seen: List<Pose> = [Vec3.zero()]
+  for i, pace in steadied(filmed, is_lost, 0.08, smoothing) { seen.push(seen[i] + pace - pan) }
+  width(seen, heading) / width(sway, heading)
+}
+
+fn width(places: [Pose], heading: Pose) -> F64 {
+  along = places.map(place => place.dot(heading)).sorted_by(x => x)
+  along[along.size - 1] - along[0]
+}
+
+test "whichever stretches are lost, a sway isn't drawn out into a pan" (seed: u32) {
+  expect glide(seed, each(1, 3), each(90, 180)) <= 2.0
+}
