@@ -14,6 +14,7 @@
 11. A block size of 1, or none, rounds nothing. No block size changes a status or a shot's frames.
 12. A smooth walk or an even pan stays smooth and centered, however I tilt the camera.
 13. Tracks that agree, and that aren't all in one small patch, are tracked through any lens within the limits.
+14. Flagged frames never turn a shot that goes nowhere into a pan.
 
 ## Other rules
 - Only a marked cut begins a shot. The mark is itself a frame, whose status is `first`, so marks in a row make shots of one frame.
@@ -30,6 +31,7 @@
 - `too_clustered` means that the tracks that agree are in one small patch, however many there are. In a frame of 1920 by 1080, that's about 190 pixels square at the center, and 330 in a corner. It takes three agreeing tracks outside the patch to lift the flag, or one or two if there are no others outside it.
 - If every track in a frame moves by whole pixels, that rounding is taken for the tracker's noise.
 - A pan is eased in and out, so it starts a little early and ends a little late. Beside a flagged frame that isn't bridged, it's eased less or not at all. Near a shot's start or end, one that's too fast for the crop to ease may be lengthened by up to the crop's margin, and a slow one that's lost in its shake by about that shake.
+- If the camera is within its shake of being at rest on both sides of a flagged stretch, it isn't taken to have traveled during it. Likewise, one that keeps to an even pan is taken to have kept to it. A short stretch is bridged if that takes the camera no further than it sways, and otherwise the path starts afresh.
 - If one side of a flagged frame has to stay as it was filmed, both sides do. So after an unmarked cut from a pan, even a level shot keeps its shake for a moment.
 - The correction doesn't jump at a flagged frame. So after an unmarked cut, a shot may start slightly off center, and drift back over about a second.
 - An unmarked cut is smoothed over as if the two shots were one when their even paces differ by under half their shake, or when both are mid-pan at about the same pace. A pan that's within its shake of being at rest doesn't count as mid-pan.

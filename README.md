@@ -75,6 +75,7 @@ An hour at 30 frames a second with 200 tracks a frame takes about 15 seconds to 
 - **The lens may see up to 110 degrees from corner to corner, and turn up to 5 degrees a frame** in any direction. That's 100 degrees across a 16:9 frame, or 70 across an upright one. You don't give the focal length, but the lens's axis has to be at the frame's center, and a fisheye's distortion isn't allowed for. Beyond that, frames may be flagged.
 - **Where too little is known to tell a pan from shake, the move stays about as it was filmed,** shake included. That's so beside flagged frames where a pan starts, stops or changes its pace unseen, and where too few frames are tracked to show the pace. The steadying fades back in over about a third of `smoothing`, in frames.
 - **A change of pace that's no larger than the shake around it is taken for shake.** A flagged frame there keeps it, as it keeps its own shake. The step to its steadied neighbors is usually no worse than the jolts that were filmed within five frames, and at worst is a little over twice those, plus a pixel or so. With 2% of a walk's frames flagged, 15% to 45% of its shake stays, against under 10% with none.
+- **A camera that's at rest on both sides of a flagged stretch, to within its shake, isn't taken to have traveled during it.** The stretch keeps its own sway, and it isn't known where in that sway it ends. So the picture may get about twice as far from where it began as the filmed one did, or up to three times with several stretches and a `smoothing` of 180 or more. A sway that takes longer than about `smoothing` counts as a pan, and may be carried on across the stretch.
 - **An unmarked cut and lost tracking are flagged alike,** since points alone can't tell them apart, and neither begins a shot. If you know your cuts, mark them, and the shots will be fully independent. Otherwise two shots that are both mid-pan, at paces within about three frames' jolts of each other, are smoothed as one. So may shots that are shorter than half of `smoothing`, if their paces differ by under 1.5 times their shake. With a `smoothing` of 180, a still shot between slow pans glided by up to 130 pixels.
 - **A bus with most of the points is taken for the background,** and the picture follows it.
 - **A bus too slow to tell from the tracker's noise may pull the picture a little,** by part of its own speed. In trials with points all over the frame, it had to move about 5 times the noise each frame when it had 30% of them, and 10 times when it had 49%. With the background in just a patch or two, that's 15 and 30 times. Parallax counts as noise, and so do tracks that are only a few pixels wrong. One with 45% of the points, at 4 pixels a frame, moved the picture by 14 pixels when the background was just two trees.
@@ -96,7 +97,7 @@ An hour at 30 frames a second with 200 tracks a frame takes about 15 seconds to 
 | consensus.stet, motion.stet, lens.stet | Find each frame's turn, zoom and shift, and how the lens bends that shift, by random sample consensus. The winner is the motion that a majority of the tracks agree with most closely, once the mismatched ones are set aside |
 | depth.stet, ground.stet | Look for flat ground going by, as on a walk with the camera tilted down, and take its motion if it fits plainly better |
 | patch.stet | When the closest tracks crowd into one patch, looks for a motion that it shares with tracks outside it |
-| gaps.stet, pace.stet | Bridge flagged frames if the camera keeps to one pace on both sides, or if a pan goes on across them. Otherwise the path starts afresh, as after an unmarked cut |
+| gaps.stet, pace.stet | Bridge flagged frames if the camera keeps to one pace on both sides, or if a pan goes on across them, but never draw a sway out into a pan. Otherwise the path starts afresh, as after an unmarked cut |
 | smoothing.stet, solver/ | Find the smoothest path that stays within the crop, over a whole shot at once, and say which frames the crop held back. Where it starts afresh near a pan, the correction fades out |
 | crop.stet | Makes the transforms, rounds a crop up to whole blocks, and finds a shot's crop |
 
@@ -131,6 +132,7 @@ All the tests use invented tracks, and none uses real footage.
 | An even pan stays where it was filmed at any tilt, and an uneven one doesn't dip | Fixed pans and drawn ones with any tilt and lens (scenes.tests), and any repeated move, given exactly (smoothing.tests) |
 | A pan near a clip's end goes no further than it did, and `smoothing` halves its sway | Drawn pans that the crop has room to ease, and drawn settings, as exact moves (smoothing.tests) |
 | Flagged frames add no lurch | Drawn pans, shakes and losses, given as exact moves. Each jolt is compared with those filmed within five frames (steady.tests) |
+| Flagged frames don't turn a sway into a pan | Drawn sways and lost stretches, as exact moves (steady.tests), and one sway with 120 different stretches (scenes.tests) |
 | An unmarked cut doesn't carry a pan into the next shot | Drawn cuts, also as exact moves: between a pan and an even shot, between two shaky pans that differ by 30 pixels a frame or more, between two that are at rest there, and among many short shots (steady.tests) |
 | A shot's crop is the largest with no blank pixel | Drawn shots in frames of any shape, with any block size, against a slow model that tries every crop (shots.tests) |
 | The right frames are held back, and a needed edge is the smallest | Fixed jumps, drawn ones against a plan with a wider edge, and drawn shots against a plan at each edge, with any block size (shots.tests) |

@@ -5,8 +5,11 @@
 // leak into the next. If it doesn't, the gap is bridged, since short pieces can't be smoothed well.
 // Whatever a bridge misses the filmed move by shows in the picture, so a doubtful one isn't built.
 
+import vectors { vec2 }
 import ./motion { Motion, trend }
 import ./pace { Side }
+
+const at_rest = Motion { spin: vec2(1.0, 0.0), shift: vec2(0.0, 0.0) }
 
 // Returns the moves, with each gap filled if the camera's pace carries on across it. Each side is
 // judged by up to `window` of its nearest known moves. `radius` is the frame's.
@@ -50,23 +53,33 @@ fn fill(edit gap: [Motion?], before: Side, after: Side) {
       if before.ends_near(pace) and after.ends_near(pace) {
         for edit move in gap { move = pace }
       } else {
-        join(edit gap, before, after)
+        join(edit gap, before, after, pace)
       }
     }
     // A pan that doesn't go on across the gap may belong to another shot, and a bridge would ease
     // it into this one.
     (false, false) => if not (before.ends_at_rest() or after.ends_at_rest()) {
-      join(edit gap, before, after)
+      is_sway = before.turns_back() and after.turns_back()
+      join(edit gap, before, after, if is_sway { at_rest } else { none })
     }
     (true, false) | (false, true) => {}
   }
 }
 
-fn join(edit gap: [Motion?], before: Side, after: Side) {
+// If the moves beside the gap are only shake, `under_shake` is the pace that they sway about. A
+// sway that was drawn out over a long gap would become a pan, so the camera is never taken further
+// from that pace than its shake took it.
+fn join(edit gap: [Motion?], before: Side, after: Side, under_shake: Motion?) {
   if not (before.leads_to(after.edge()) and after.leads_to(before.edge())) { return }
 
   steps = F64(gap.size + 1)
-  for i in 0..gap.size { gap[i] = before.edge().mix(after.edge(), F64(i + 1) / steps) }
+  guesses = List.filled_by(gap.size, i => before.edge().mix(after.edge(), F64(i + 1) / steps))
+  if under_shake is some(pace)
+      and not [before, after].any(side => side.sways_as_far_as(guesses, pace)) {
+    return
+  }
+
+  for i, guess in guesses { gap[i] = guess }
 }
 
 // Whether no move is known between two frames.

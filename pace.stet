@@ -48,6 +48,24 @@ pub fn Side.ends_at_rest(self) -> Bool {
   @edge().in_pixels(@radius).length() <= 2.0 * @mean_jolt() + @leeway()
 }
 
+// Whether the camera has also gone the opposite way to the nearest move, at half its speed or more.
+// A sway that's too slow to count as even still does, and a pan doesn't.
+pub fn Side.turns_back(self) -> Bool {
+  heading = @edge().in_pixels(@radius)
+  @known.any(move => move.in_pixels(@radius).dot(heading) <= -0.5 * heading.length_squared())
+}
+
+// Whether the camera sways as far from its middle as some moves would stray from a pace.
+pub fn Side.sways_as_far_as(self, moves: [Motion], pace: Motion) -> Bool {
+  sway = path(@strays())
+  var middle: Vec3<F64> = Vec3.zero()
+  for place in sway { middle += place / F64(sway.size) }
+
+  reach = sway.map(place => (place - middle).length()).max() else panic("a side has a move")
+  path(moves.map(move => move.in_pixels(@radius) - pace.in_pixels(@radius)))
+    .all(place => place.length() <= reach)
+}
+
 // A slow sway strays this far with hardly a jolt. It's 3 pixels in a frame of 1920 by 1080.
 fn Side.leeway(self) -> F64 { @radius / 200.0 }
 
@@ -120,4 +138,10 @@ fn is_shake(strays: [F64]) -> Bool {
   }
 
   size <= negligible or swings > 2
+}
+
+// Returns where each step ends.
+fn path(take steps: List<Vec3<F64>>) -> List<Vec3<F64>> {
+  for i in 1..steps.size { steps[i] += steps[i - 1] }
+  steps
 }
