@@ -10,7 +10,6 @@
 
 part depth, patch
 
-import arrays
 import random
 import sorted
 import vectors { vec2 }

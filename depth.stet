@@ -92,13 +92,19 @@ fn sample_ground(
   columns = Columns(tracks)
   var best: Candidate? = none
   for _ in 0..ground_sample_count {
-    sample = arrays.map([0; 4], _ => tracks[rng.below(tracks.size)])
-    guess = ground.fit(sample, diagonal) else continue
+    guess = ground.fit(four_of(tracks, edit rng), diagonal) else continue
     to_beat = best?.squared_radius else squared_radius
     if columns.count_within(guess, to_beat) >= third(tracks.size) { best = core(guess, tracks) }
   }
 
   best?.motion
+}
+
+// A track may be drawn twice, which only wastes that sample.
+fn four_of(tracks: [Track], edit rng: random.Rng) -> [Track; 4] {
+  var sample = [tracks[0]; 4]
+  for edit track in sample { track = tracks[rng.below(tracks.size)] }
+  sample
 }
 
 // Refits a guess to the voters that are closest to it, and then to all the tracks that are nearly
