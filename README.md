@@ -69,7 +69,7 @@ hosts/cpp/demo.cpp builds the same way, and steadies an invented film of three s
 - **A flagged frame** still has a safe transform, but may keep the shake of the move into it. Its `status` says why: `too_few_points`, `no_consensus` or `too_clustered`. If every other frame is flagged, next to nothing is steadied.
 - **Errors.** Bad settings throw `std::invalid_argument`, which says what was wrong and leaves the clip as it was. A lack of memory throws `std::bad_alloc`.
 
-An hour at 30 frames a second with 200 tracks a frame takes about 15 seconds to add, or 25 if each frame has mismatched tracks, and 1 to 7 seconds and under 100 MB to plan, on one core. Marked cuts and a block size make it no slower. `needed_edges` plans a shot at each edge until one is enough, so that hour takes about 10 seconds for a walk, 45 for a run, and two minutes if none is.
+An hour at 30 frames a second with 200 tracks a frame takes about 25 seconds to add, or 35 if each frame has mismatched tracks, and 1 to 7 seconds and under 100 MB to plan, on one core. Marked cuts and a block size make it no slower. `needed_edges` plans a shot at each edge until one is enough, so that hour takes about 10 seconds for a walk, 45 for a run, and two minutes if none is.
 
 ## Limits
 - **The lens may see up to 110 degrees from corner to corner, and turn up to 5 degrees a frame** in any direction. That's 100 degrees across a 16:9 frame, or 70 across an upright one. You don't give the focal length, but the lens's axis has to be at the frame's center, and a fisheye's distortion isn't allowed for. Beyond that, frames may be flagged.

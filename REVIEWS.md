@@ -1,4 +1,5 @@
 # Reviews
+Bugs 1 to 4 are fixed, and scenes.tests has their cases. The owner has decided that none of the nine gaps needs a change.
 
 ## 2027-01-07, at 5941ad1
 Two bugs were found, both through a C++ caller of the release build. Unless it says otherwise, frames are 1920 by 1080, the seed is 1, the edge is 0.08, the smoothing is 90 and the block size is 1. The center is c = (959.5, 539.5).
