@@ -136,7 +136,7 @@ All the tests use invented tracks, and none uses real footage.
 | An unmarked cut doesn't carry a pan into the next shot | Drawn cuts, also as exact moves: between a pan and an even shot, between two shaky pans that differ by 30 pixels a frame or more, between two that are at rest there, and among many short shots (steady.tests) |
 | A shot's crop is the largest with no blank pixel | Drawn shots in frames of any shape, with any block size, against a slow model that tries every crop (shots.tests) |
 | The right frames are held back, and a needed edge is the smallest | Fixed jumps, drawn ones against a plan with a wider edge, and drawn shots against a plan at each edge, with any block size (shots.tests) |
-| Different builds give the same bits | One clip's plans are pinned, in Stet (pinned.tests) and from C++ (test/builds.sh). That tries four kinds of build, each rounding mode and a caller with `-ffast-math`. It has only been run on x86-64, so run it on any other machine that you ship to |
+| Different builds give the same bits | Two clips' plans are pinned, in Stet (pinned.tests) and from C++ (test/builds.sh). That tries four kinds of build, each rounding mode and a caller with `-ffast-math`. It has only been run on x86-64, so run it on any other machine that you ship to |
 | Tracks that agree are `too_clustered` only if they're all in one patch | Drawn patches with 8 to 90 tracks elsewhere, whether exact, noisy or in whole pixels (consensus.tests), and a fixed frame and walk (scenes.tests) |
 | A turn through a wide lens is tracked, and the other two flags | Drawn and fixed frames, with tracks all over or in any two strips or patches (consensus.tests), and at two opposite edges (scenes.tests) |
 | A zoom survives, and the C++ wrapper works, on several threads too, and leaks nothing when memory runs out. Asking for the needed edges keeps the clip even then | Fixed clips (hosts/cpp/tests.cpp) |

@@ -1,5 +1,5 @@
-// Pins every bit of one clip's plans, since a preview and its export may come from different
-// builds. hosts/cpp/pinned.cpp makes the same clip, and expects the same digests of each kind of
+// Pins every bit of two clips' plans, since a preview and its export may come from different
+// builds. hosts/cpp/pinned.cpp makes the same clips, and expects the same digests of each kind of
 // build.
 //
 // If a change is meant to give other plans, put the new digests in both files, and say in its
@@ -10,7 +10,7 @@ import vectors { vec2 }
 import ./motion { Track }
 import ./steady { Clip, Plan }
 
-// The clip is invented in whole 64ths of a pixel, so that no language or compiler rounds it.
+// The clips are invented in whole 64ths of a pixel, so that no language or compiler rounds it.
 fn track(x: Int, y: Int, dx: Int, dy: Int) -> Track {
   before = vec2(F64(960 + x), F64(540 + y))
   Track { before, after: before + vec2(F64(dx), F64(dy)) / 64.0 }
@@ -104,4 +104,53 @@ test "so do its shots, once its cut is marked" {
   expect plan.frames.any(frame => frame.is_held_back) and plan.shots[1].crop != plan.crop
   expect [digest(plan), shots_digest(plan, clip.needed_edges(90))]
     == ["a1d34cea6aa9d35b", "e23a764ba3fe802e"]
+}
+
+// Rounds a move, which is still in 64ths afterward.
+fn in_whole_pixels(move: Int) -> Int { ((move + 32) >> 6) * 64 }
+
+// A shaky shot in whole pixels, with 85 of its 100 tracks on one patch and the rest all over the
+// frame. From frame 40 on, a third of those are on a bus.
+fn crowded_tracks_into(frame: Int, edit state: Int) -> List<Track> {
+  across = draw(edit state, 300)
+  down = draw(edit state, 200)
+  roll = draw(edit state, 600)
+  List.filled_by(100, i => {
+    x = if i < 85 { 620 + draw(edit state, 30) } else { draw(edit state, 960) }
+    y = if i < 85 { -360 + draw(edit state, 30) } else { draw(edit state, 540) }
+    bus = if frame >= 40 and i >= 95 { 400 } else { 0 }
+    track(
+      x,
+      y,
+      in_whole_pixels(across + bus - roll * y / 1400),
+      in_whole_pixels(down + roll * x / 1400),
+    )
+  })
+}
+
+// A shaky walk over ground, with the camera tilted down by 25 degrees. From frame 80 on there's a
+// bus at the left, and from frame 100 on some tracks are mismatched.
+fn ground_tracks_into(frame: Int, edit state: Int) -> List<Track> {
+  across = draw(edit state, 300)
+  down = draw(edit state, 200)
+  List.filled_by(100, i => {
+    x = draw(edit state, 960)
+    y = draw(edit state, 540)
+    below_horizon = y + 640
+    bus = if frame >= 80 and x < -400 { 1600 } else { 0 }
+    dx = across + bus + x * below_horizon / 840 + draw(edit state, 20)
+    dy = down + below_horizon * below_horizon / 840 + draw(edit state, 20)
+    track(x, y, dx, dy + if frame >= 100 and i % 8 == 0 { 200 * (i - 50) } else { 0 })
+  })
+}
+
+test "a crowded patch and a tilted walk give the same bits as in every other build" {
+  var clip = Clip.new(1920, 1080, 1), state = 1
+  for frame in 1..60 { clip.add_frame(crowded_tracks_into(frame, edit state)) }
+  for frame in 60..120 { clip.add_frame(ground_tracks_into(frame, edit state)) }
+
+  // In frame 104, the bus and the mismatches have exactly half of the tracks.
+  plan = clip.steady(0.08, 90)
+  for i, frame in plan.frames { expect frame.status.is_flagged() == (i == 104) }
+  expect digest(plan) == "63c202eb39507cd9"
 }

@@ -1,5 +1,5 @@
 // Expects the plans that pinned.tests does, bit for bit, whatever the caller's floating-point mode.
-// That file describes the clip. test/builds.sh runs this against each kind of build.
+// That file describes the clips. test/builds.sh runs this against each kind of build.
 #include <algorithm>
 #include <cfenv>
 #include <cstdio>
@@ -7,6 +7,11 @@
 #include <cstring>
 
 #include "steady.hpp"
+
+static steady::Track track(std::int64_t x, std::int64_t y, std::int64_t dx, std::int64_t dy) {
+  steady::Point before{double(960 + x), double(540 + y)};
+  return {before, {before.x + dx / 64.0, before.y + dy / 64.0}};
+}
 
 static std::int64_t draw(std::int64_t &state, int reach) {
   state = state * 48271 % 2147483647;
@@ -31,8 +36,7 @@ static std::vector<steady::Track> tracks_into(int frame, std::int64_t &state) {
     auto dx = across + bus + (40 * x - roll * y + bend * x) / 1400 + draw(state, noise);
     auto dy = down + (40 * y + roll * x + bend * y) / 1400 + draw(state, noise);
     if (frame >= 80 && i % 8 == 0) dy += 500 * (i - 20);
-    steady::Point before{double(960 + x), double(540 + y)};
-    tracks.push_back({before, {before.x + dx / 64.0, before.y + dy / 64.0}});
+    tracks.push_back(track(x, y, dx, dy));
   }
 
   return tracks;
@@ -50,6 +54,51 @@ static steady::Clip pinned_clip(std::uint64_t seed, bool marks_cut = false) {
     }
   }
 
+  return clip;
+}
+
+static std::int64_t in_whole_pixels(std::int64_t move) { return ((move + 32) >> 6) * 64; }
+
+static std::vector<steady::Track> crowded_tracks_into(int frame, std::int64_t &state) {
+  auto across = draw(state, 300);
+  auto down = draw(state, 200);
+  auto roll = draw(state, 600);
+  std::vector<steady::Track> tracks;
+  for (int i = 0; i < 100; i++) {
+    auto x = i < 85 ? 620 + draw(state, 30) : draw(state, 960);
+    auto y = i < 85 ? -360 + draw(state, 30) : draw(state, 540);
+    int bus = frame >= 40 && i >= 95 ? 400 : 0;
+    auto dx = in_whole_pixels(across + bus - roll * y / 1400);
+    auto dy = in_whole_pixels(down + roll * x / 1400);
+    tracks.push_back(track(x, y, dx, dy));
+  }
+
+  return tracks;
+}
+
+static std::vector<steady::Track> ground_tracks_into(int frame, std::int64_t &state) {
+  auto across = draw(state, 300);
+  auto down = draw(state, 200);
+  std::vector<steady::Track> tracks;
+  for (int i = 0; i < 100; i++) {
+    auto x = draw(state, 960);
+    auto y = draw(state, 540);
+    auto below_horizon = y + 640;
+    int bus = frame >= 80 && x < -400 ? 1600 : 0;
+    auto dx = across + bus + x * below_horizon / 840 + draw(state, 20);
+    auto dy = down + below_horizon * below_horizon / 840 + draw(state, 20);
+    if (frame >= 100 && i % 8 == 0) dy += 200 * (i - 50);
+    tracks.push_back(track(x, y, dx, dy));
+  }
+
+  return tracks;
+}
+
+static steady::Clip patch_and_ground_clip() {
+  steady::Clip clip(1920, 1080, 1);
+  std::int64_t state = 1;
+  for (int frame = 1; frame < 60; frame++) clip.add_frame(crowded_tracks_into(frame, state));
+  for (int frame = 60; frame < 120; frame++) clip.add_frame(ground_tracks_into(frame, state));
   return clip;
 }
 
@@ -110,6 +159,8 @@ int main() {
     steady::Plan plan = marked.steady(0.02, 90);
     expect_digest(digest(plan), 0xa1d34cea6aa9d35b);
     expect_digest(shots_digest(plan, marked.needed_edges(90)), 0xe23a764ba3fe802e);
+
+    expect_digest(digest(patch_and_ground_clip().steady(0.08, 90)), 0x63c202eb39507cd9);
   }
 
   return failures != 0;
