@@ -363,6 +363,16 @@ fn any_outer_area(frame: Point, edit rng: random.Rng) -> Area {
   Area { corner: (frame - size).times(place) - frame * 0.5, size }
 }
 
+fn expect_found_or_in_a_patch(tracks: [Track], truth: Swing, edit rng: random.Rng) {
+  found = camera_motion(tracks, diagonal, edit rng) catch doubt {
+    expect doubt == :too_clustered
+    expect tracks.all(track => (track.before - tracks[0].before).length() < 550.0)
+    return
+  }
+
+  expect swing_error(found, truth) < 1.0
+}
+
 // Two areas are opposite each other, or each is anywhere. Half of the lenses are the widest.
 test "wherever its tracks are, a swing through any lens is found, or they're in a patch" (
   seed: u32,
@@ -379,11 +389,13 @@ test "wherever its tracks are, a swing through any lens is found, or they're in 
   var tracks = film(truth, first, rng.between(15, 100), 0.0, edit rng)
   tracks += film(truth, second, rng.between(15, 100), 0.0, edit rng)
 
-  found = camera_motion(tracks, diagonal, edit rng) catch doubt {
-    expect doubt == :too_clustered
-    expect tracks.all(track => (track.before - tracks[0].before).length() < 550.0)
-    return
-  }
+  expect_found_or_in_a_patch(tracks, truth, edit rng)
+}
 
-  expect swing_error(found, truth) < 1.0
+// A draw only rarely puts all of its tracks in one patch.
+test "a swing that's only tracked in one corner is found, or its tracks are in a patch" {
+  var rng = random.new(1)
+  truth = Swing { focal_length: 806.0, roll: 0.0, heading: vec2(0.0, 1.0), angle: 2.0.to_radians() }
+  corner = Area { corner: vec2(-940.0, -520.0), size: vec2(135.0, 135.0) }
+  expect_found_or_in_a_patch(film(truth, corner, 100, 0.0, edit rng), truth, edit rng)
 }

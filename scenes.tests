@@ -160,6 +160,29 @@ fn drag_on_a_walk(seed: u32) -> F64 {
 
 test "no bus drags a tilted walk" (seed: u32) { expect drag_on_a_walk(seed) < 1.0 }
 
+fn expect_walk_left_as_filmed(clip: Clip) {
+  plan = plan_of(clip)
+  expect largest(offsets(plan)) <= 0.1 and not plan.frames.any(frame => frame.is_held_back)
+  expect clip.needed_edges(90) == [some(0.01)]
+}
+
+fn is_on_child(start: Pair) -> Bool { 780.0 <= start.x <= 1140.0 and start.y >= 420.0 }
+
+test "a child who rides ahead at the walker's own speed doesn't move the picture" {
+  var rng = random.new(1)
+  walk = Scene { path: List.filled(90, facing(0.0, 25.0)), speed: 1.4 }
+  tracks = walk.tracks_into(1, grid(), edit rng).map(track => {
+    if is_on_child(track.before) { Track { ..track, after: track.before } } else { track }
+  })
+
+  expect grid().count(is_on_child) == 24
+  expect_walk_left_as_filmed(walk.film_with(1, _ => tracks))
+}
+
+test "a smooth walk backward stays where it was filmed" {
+  expect_walk_left_as_filmed(Scene { path: List.filled(90, facing(0.0, 25.0)), speed: -1.4 }.film())
+}
+
 fn pan(frames: Int, degrees_a_frame: F64, tilt: F64, camera: Camera = ordinary) -> List<Pose> {
   List.filled_by(frames, i => facing(degrees_a_frame * F64(i), tilt, camera))
 }
@@ -253,6 +276,45 @@ test "tracks that agree all over the frame aren't clustered, though most are on 
   seed = each(1..=100)
   expect status_of(tracks, seed) == :tracked
   expect status_of(tracks[96..], seed) == :too_clustered
+}
+
+// The patch and some other tracks move alike, and a stray one doesn't.
+fn status_beside_patch(others: [Pair], has_stray: Bool, seed: Int) -> steady.Status {
+  var tracks = (on_patch + others).map(before => Track { before, after: before + vec2(3.0, 2.0) })
+  if has_stray {
+    tracks.push(Track { before: vec2(900.0, 600.0), after: vec2(960.0, 600.0) })
+  }
+
+  status_of(tracks, seed)
+}
+
+test "it takes three tracks near a patch to lift its flag, or two if there's no stray" {
+  (near, seed) = ([vec2(1200.0, 200.0), vec2(1600.0, 600.0), vec2(1300.0, 500.0)], each(1..=20))
+  expect status_beside_patch(near[..2], has_stray: true, seed: seed) == :too_clustered
+  expect status_beside_patch(near, has_stray: true, seed: seed) == :tracked
+  expect status_beside_patch(near[..2], has_stray: false, seed: seed) == :tracked
+}
+
+test "one track that's far enough from a patch lifts its flag, even beside a stray" {
+  expect status_beside_patch([vec2(200.0, 200.0)], has_stray: true, seed: each(1..=20)) == :tracked
+}
+
+test "a zoom that doesn't quite halve or double the picture is tracked" {
+  (center, zoom) = (ordinary.center(), each(0.51, 1.99))
+  tracks = grid().map(before => Track { before, after: center + (before - center) * zoom })
+  expect status_of(tracks, 1) == :tracked
+}
+
+test "a swing through a wide lens is clustered in one corner, and tracked in two" {
+  var rng = random.new(1)
+  camera = Camera { ..ordinary, focal_length: 806.0 }
+  swing = Scene { camera, path: [facing(0.0, 0.0, camera), facing(0.0, 2.0, camera)] }
+  corner = List.filled_by(100, i => vec2(20.0 + 15.0 * F64(i / 10), 20.0 + 15.0 * F64(i % 10)))
+  opposite = corner.map(start => vec2(1919.0, 1079.0) - start)
+
+  seed = each(1..=20)
+  expect status_of(swing.tracks_into(1, corner, edit rng), seed) == :too_clustered
+  expect status_of(swing.tracks_into(1, corner + opposite, edit rng), seed) == :tracked
 }
 
 test "a shaky walk with those starts has no frame flagged, and loses its shake" {

@@ -200,6 +200,18 @@ test "if rounding up leaves no room, or none across, nothing is steadied" {
   expect plan.frames.all(frame => frame.transform == as_filmed)
 }
 
+test "an edge of 0.005 leaves room to steady in blocks of 16" {
+  starts = List.filled_by(144, i => vec2(F64(i / 9) + 0.5, F64(i % 9) + 0.5) * 120.0)
+  shot = List.filled_by(60, i => {
+    shift = vec2(if i == 29 { 3.0 } else if i == 30 { -3.0 } else { 0.0 }, 0.0)
+    starts.map(before => Track { before, after: before + shift })
+  })
+
+  plan = clip_of([shot]).steady(0.005, 90, 16)
+  expect plan.crop == rect(8, 4, 1904, 1072) and held_back(plan) == []
+  expect (plan.frames[30].transform.source(center) - center - vec2(2.9, 0.0)).length() <= 0.1
+}
+
 test "the needed edges are those of plans with the block size" {
   clip = clip_of([jump(40.0, 0.0), jump(0.0, 40.0), jump(200.0, 0.0), jump(0.0, 87.0)])
   expect clip.needed_edges(90, 16) == [some(0.03), some(0.05), some(0.11), some(0.09)]
