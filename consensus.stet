@@ -37,7 +37,8 @@ const min_voters = 16
 const rough = 1.0
 const fine = 0.001
 
-// A motion, and the squared distance within which a majority of the tracks agree with it.
+// A motion, and the squared distance within which a quorum of the tracks agree with it. Unless it
+// says otherwise, that's a majority.
 data Candidate { motion: Motion, squared_radius: F64 }
 
 // An election's winner, the tracks that are taken for the background, and their closest fit.
@@ -59,8 +60,9 @@ pub fn camera_motion(tracks: [Track], diagonal: F64, edit rng: random.Rng) -> Mo
   if best.winner.squared_radius.sqrt() > tolerance(diagonal) { fail :no_consensus }
 
   // With a poor tracker, the inliers may take in some of a bus, and their fit lose the majority.
-  found = [best.refined, best.winner.motion].first_where(fit => has_majority(fit, tracks, diagonal))
-    else fail :no_consensus
+  found = [best.refined, best.winner.motion].first_where(
+    fit => agreeing(fit, tracks, diagonal).size >= majority(tracks.size)
+  ) else fail :no_consensus
 
   if not is_plausible(found) { fail :no_consensus }
   if Patch.around(best.background, diagonal) is some(patch)
@@ -80,8 +82,7 @@ fn through_lens(
 ) -> Finding {
   // Neighbors that were rounded alike agree exactly, and the rest may be a pixel off each way.
   least = 4.0 * rounding(tracks)
-  background =
-    inliers(Candidate { ..winner, squared_radius: max(winner.squared_radius, least) }, tracks)
+  background = inliers(winner.motion, max(winner.squared_radius, least), tracks)
   refined = match Patch.around(background, diagonal) {
     some(patch) => patch.fit_outward(winner, background, tracks, diagonal, edit rng)
     none => lens.fit(background, diagonal, fine)
@@ -119,16 +120,20 @@ fn elect(guesses: [Motion], tracks: [Track], diagonal: F64) -> Candidate? {
 }
 
 fn vote(guesses: [Motion], tracks: [Track], diagonal: F64) -> Candidate? {
+  refit(try closest(guesses, tracks, majority(tracks.size), F64.infinity()), tracks, diagonal)
+}
+
+// Returns the guess that `quorum` of the tracks agree with most closely, or none if no guess has
+// that many closer than `squared_limit`. Of two that tie, the first wins.
+fn closest(guesses: [Motion], tracks: [Track], quorum: Size, squared_limit: F64) -> Candidate? {
   columns = Columns(tracks)
   var best: Candidate? = none
   for guess in guesses {
-    to_beat = best?.squared_radius else F64.infinity()
-    if columns.count_within(guess, to_beat) >= majority(tracks.size) {
-      best = candidate(guess, tracks)
-    }
+    to_beat = best?.squared_radius else squared_limit
+    if columns.count_closer(guess, to_beat) >= quorum { best = Candidate(guess, tracks, quorum) }
   }
 
-  refit(try best, tracks, diagonal)
+  best
 }
 
 // Returns the tracks that are near the leader, or agree with its strongest rival among the rest.
@@ -141,9 +146,9 @@ fn well_matched(
   diagonal: F64,
 ) -> List<Track> {
   allowed = tolerance(diagonal).powi(2)
-  near = max(allowed, 4.0 * leader.squared_radius)
+  near = max(allowed, leader.squared_reach(2.0))
   rest = Columns(tracks.filter(track => leader.motion.squared_miss(track) > near))
-  rival = guesses.max_by(guess => rest.count_within(guess, allowed)) else leader.motion
+  rival = guesses.max_by(guess => rest.count_closer(guess, allowed)) else leader.motion
   tracks.filter(track => {
     leader.motion.squared_miss(track) <= near or rival.squared_miss(track) < allowed
   })
@@ -170,7 +175,8 @@ fn Columns.new(tracks: [Track]) -> Columns {
   }
 }
 
-simd fn Columns.count_within(self, guess: Motion, squared_radius: F64) -> Int {
+// Unlike `within`, this leaves out a track that's exactly that far, since a tie beats nothing.
+simd fn Columns.count_closer(self, guess: Motion, squared_radius: F64) -> Int {
   var count = 0
   for i in 0..@x0.size {
     track = Track { before: vec2(@x0[i], @y0[i]), after: vec2(@x1[i], @y1[i]) }
@@ -185,27 +191,35 @@ simd fn Columns.count_within(self, guess: Motion, squared_radius: F64) -> Int {
 fn refit(sample: Candidate, tracks: [Track], diagonal: F64) -> Candidate {
   var best = sample
   for _ in 0..refit_count {
-    better = lens.fit(supporters(best, tracks), diagonal, rough) else break
-    best = candidate(better, tracks)
+    better = lens.fit(within(best.motion, best.squared_radius, tracks), diagonal, rough) else break
+    best = Candidate(better, tracks, majority(tracks.size))
   }
 
   best
 }
 
-fn candidate(guess: Motion, tracks: [Track]) -> Candidate {
-  Candidate { motion: guess, squared_radius: nth_miss(guess, tracks, majority(tracks.size) - 1) }
+fn Candidate.new(guess: Motion, tracks: [Track], quorum: Size) -> Candidate {
+  Candidate { motion: guess, squared_radius: nth_miss(guess, tracks, quorum - 1) }
 }
+
+// Returns the square of some times the radius.
+fn Candidate.squared_reach(self, times: F64) -> F64 { times * times * @squared_radius }
 
 // A bare majority leaves out good tracks, and makes a noisy fit. This adds all that miss by no more
 // than the tracker's noise explains. That's judged from the closest quarter, which is well within
 // the background even when a bus has nearly half.
-fn inliers(best: Candidate, tracks: [Track]) -> List<Track> {
-  noise = 9.0 * nth_miss(best.motion, tracks, tracks.size / 4)
-  supporters(Candidate { ..best, squared_radius: max(best.squared_radius, noise) }, tracks)
+fn inliers(guess: Motion, squared_radius: F64, tracks: [Track]) -> List<Track> {
+  noise = 9.0 * nth_miss(guess, tracks, tracks.size / 4)
+  within(guess, max(squared_radius, noise), tracks)
 }
 
-fn supporters(best: Candidate, tracks: [Track]) -> List<Track> {
-  tracks.filter(track => best.motion.squared_miss(track) <= best.squared_radius)
+// Returns the tracks that end within a squared distance of where a motion takes them.
+fn within(guess: Motion, squared_radius: F64, tracks: [Track]) -> List<Track> {
+  tracks.filter(track => guess.squared_miss(track) <= squared_radius)
+}
+
+fn agreeing(guess: Motion, tracks: [Track], diagonal: F64) -> List<Track> {
+  within(guess, tolerance(diagonal) * tolerance(diagonal), tracks)
 }
 
 // Returns the squared miss that n others are less than.
@@ -216,11 +230,6 @@ fn nth_miss(guess: Motion, tracks: [Track], n: Size) -> F64 {
 }
 
 fn majority(count: Size) -> Size { count / 2 + 1 }
-
-fn has_majority(guess: Motion, tracks: [Track], diagonal: F64) -> Bool {
-  squared_radius = tolerance(diagonal) * tolerance(diagonal)
-  tracks.count(track => guess.squared_miss(track) <= squared_radius) >= majority(tracks.size)
-}
 
 // How far, in pixels, a track may be from a motion that it agrees with. This allows for a tracker's
 // noise, and in a large frame for parallax and a lens's distortion.

@@ -19,7 +19,7 @@ const least_core = 6
 // Returns the ground's motion, if a majority agree with it more closely than with `distant`.
 fn over_ground(distant: Finding, tracks: [Track], diagonal: F64, edit rng: random.Rng) -> Finding? {
   // Within a twentieth of a pixel, or the tracks' own rounding, there's nothing to gain.
-  rival = candidate(distant.refined, tracks)
+  rival = Candidate(distant.refined, tracks, majority(tracks.size))
   if tracks.size < min_ground_tracks or rival.squared_radius < max(0.0025, rounding(tracks)) {
     return none
   }
@@ -40,7 +40,7 @@ fn over_ground(distant: Finding, tracks: [Track], diagonal: F64, edit rng: rando
   by_chance = 2.5 / F64(tracks.size).sqrt()
   if not best.squared_radius < (1.0 - by_chance) * to_beat { return none }
 
-  background = within(2.0, best, tracks)
+  background = on_surface(best, tracks)
   if not ground.shows_center(background) { return none }
   refined = try ground.fit(background, diagonal)
   if not refined.missed(background) < (1.0 - by_chance) * rival.motion.missed(background) {
@@ -57,11 +57,12 @@ fn closest_surface(
   diagonal: F64,
   edit rng: random.Rng,
 ) -> Candidate {
-  start = ground.fit(inliers(rival, tracks), diagonal) else rival.motion
+  start =
+    ground.fit(inliers(rival.motion, rival.squared_radius, tracks), diagonal) else rival.motion
   var best = grown(start, tracks, tracks, diagonal), last = best
 
   // With a majority within half a pixel and few tracks far off, there's no other surface to find.
-  if best.squared_radius < 0.25 and 4 * within(2.0, best, tracks).size >= 3 * tracks.size {
+  if best.squared_radius < 0.25 and 4 * on_surface(best, tracks).size >= 3 * tracks.size {
     return best
   }
 
@@ -89,15 +90,12 @@ fn sample_ground(
 ) -> Motion? {
   if tracks.size < least_core { return none }
 
-  columns = Columns(tracks)
-  var best: Candidate? = none
+  var guesses = List<Motion>()
   for _ in 0..ground_sample_count {
-    guess = ground.fit(four_of(tracks, edit rng), diagonal) else continue
-    to_beat = best?.squared_radius else squared_radius
-    if columns.count_within(guess, to_beat) >= third(tracks.size) { best = core(guess, tracks) }
+    guesses.push(ground.fit(four_of(tracks, edit rng), diagonal) else continue)
   }
 
-  best?.motion
+  closest(guesses, tracks, third(tracks.size), squared_radius)?.motion
 }
 
 // A track may be drawn twice, which only wastes that sample.
@@ -110,18 +108,16 @@ fn four_of(tracks: [Track], edit rng: random.Rng) -> [Track; 4] {
 // Refits a guess to the voters that are closest to it, and then to all the tracks that are nearly
 // as close.
 fn grown(guess: Motion, voters: [Track], tracks: [Track], diagonal: F64) -> Candidate {
-  found = ground.fit(within(1.4, core(guess, voters), voters), diagonal) else guess
-  candidate(ground.fit(within(2.5, core(found, voters), tracks), diagonal) else found, tracks)
-}
+  core = Candidate(guess, voters, third(voters.size))
+  first = ground.fit(within(guess, core.squared_reach(1.4), voters), diagonal) else guess
 
-// This is like `candidate`, but for the closest third.
-fn core(guess: Motion, tracks: [Track]) -> Candidate {
-  Candidate { motion: guess, squared_radius: nth_miss(guess, tracks, third(tracks.size) - 1) }
+  closer = Candidate(first, voters, third(voters.size))
+  second = ground.fit(within(first, closer.squared_reach(2.5), tracks), diagonal) else first
+  Candidate(second, tracks, majority(tracks.size))
 }
 
 fn third(count: Size) -> Size { max(count / 3, least_core) }
 
-// Returns the tracks that are within some times a candidate's radius.
-fn within(times: F64, best: Candidate, tracks: [Track]) -> List<Track> {
-  supporters(Candidate { ..best, squared_radius: times * times * best.squared_radius }, tracks)
+fn on_surface(surface: Candidate, tracks: [Track]) -> List<Track> {
+  within(surface.motion, surface.squared_reach(2.0), tracks)
 }

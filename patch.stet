@@ -38,7 +38,7 @@ fn Patch.has(self, track: Track) -> Bool { (track.before - @center).length() <= 
 // that there are, since a motion is never fitted to so few.
 fn Patch.is_borne_out(self, found: Motion, tracks: [Track], diagonal: F64) -> Bool {
   outside = tracks.filter(track => not @has(track))
-  count_agreeing(found, outside, diagonal) >= outside.size.clamp(1, min_witnesses)
+  agreeing(found, outside, diagonal).size >= outside.size.clamp(1, min_witnesses)
 }
 
 // Returns the motion that the patch shares with tracks outside it, or else the patch's own.
@@ -53,7 +53,7 @@ fn Patch.fit_outward(
   inside = background.filter(track => @has(track))
   outside = tracks.filter(track => not @has(track))
   own = lens.fit(inside, diagonal, fine)
-  near = max(2.0, 4.0 * winner.squared_radius)
+  near = max(2.0, winner.squared_reach(2.0))
   shared = shared_motion(inside, outside, near, diagonal, edit rng) else return own
 
   // A slight turn about the patch can follow a part of a bus, but then fits the patch worse than
@@ -80,20 +80,16 @@ fn shared_motion(
     var sample = three_of(outside, edit rng)
     sample[0] = inside[rng.below(inside.size)]
     guess = lens.fit(sample, diagonal, rough) else continue
-    if patch.count_within(guess, near) >= majority(inside.size) { guesses.push(guess) }
+    if patch.count_closer(guess, near) >= majority(inside.size) { guesses.push(guess) }
   }
 
-  var shared = try guesses.max_by(guess => rest.count_within(guess, near))
+  var shared = try guesses.max_by(guess => rest.count_closer(guess, near))
   for _ in 0..2 {
-    var both = supporters(Candidate { motion: shared, squared_radius: near }, outside)
+    var both = within(shared, near, outside)
     for i in 0..inside.size by inside.size.ceil_div(most_neighbors) { both.push(inside[i]) }
     shared = try lens.fit(both, diagonal, fine)
   }
 
-  needed = max(min_witnesses, majority(count_agreeing(shared, outside, diagonal)))
-  if rest.count_within(shared, near) >= needed { shared } else { none }
-}
-
-fn count_agreeing(guess: Motion, tracks: [Track], diagonal: F64) -> Int {
-  tracks.count(track => guess.squared_miss(track) <= tolerance(diagonal).powi(2))
+  needed = max(min_witnesses, majority(agreeing(shared, outside, diagonal).size))
+  if rest.count_closer(shared, near) >= needed { shared } else { none }
 }
