@@ -94,8 +94,8 @@ An hour at 30 frames a second with 200 tracks a frame takes about 25 seconds to 
 | File | Its job |
 |-|-|
 | steady.stet | The calls that C++ sees, which hosts/cpp/steady.hpp wraps. It takes each shot through the files below by itself |
-| consensus.stet, motion.stet, lens.stet | Find each frame's turn, zoom and shift, and how the lens bends that shift, by random sample consensus. The winner is the motion that a majority of the tracks agree with most closely, once the mismatched ones are set aside |
-| depth.stet, ground.stet | Look for flat ground going by, as on a walk with the camera tilted down, and take its motion if it fits plainly better |
+| consensus.stet, election.stet, motion.stet, lens.stet | Find each frame's turn, zoom and shift, and how the lens bends that shift, by random sample consensus. The winner is the motion that a majority of the tracks agree with most closely, once the mismatched ones are set aside |
+| ground_search.stet, ground.stet | Look for flat ground going by, as on a walk with the camera tilted down, and take its motion if it fits plainly better |
 | patch.stet | When the closest tracks crowd into one patch, looks for a motion that it shares with tracks outside it |
 | gaps.stet, pace.stet | Bridge flagged frames if the camera keeps to one pace on both sides, or if a pan goes on across them, but never draw a sway out into a pan. Otherwise the path starts afresh, as after an unmarked cut |
 | smoothing.stet, solver/ | Find the smoothest path that stays within the crop, over a whole shot at once, and say which frames the crop held back. Where it starts afresh near a pan, the correction fades out |

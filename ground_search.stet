@@ -1,4 +1,5 @@
-// Looks for the ground going by, as it does on a walk with the camera tilted down.
+// Looks for the ground going by, as it does on a walk with the camera tilted down. This chooses
+// which tracks are on it, and ground.stet fits a motion to those.
 //
 // A motion through the lens fits only a band of the ground, and which band wins is chance. The
 // ground's own motion fits it all, but is free enough to lean between the background and a bus. So
