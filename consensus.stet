@@ -24,6 +24,9 @@ import ./motion { Motion, Point, Track }
 // Why some tracks are too little to go on.
 pub type Doubt = too_few_points | no_consensus | too_clustered
 
+// Distances are compared as their squares, which saves a root for each track.
+type SquaredPixels = F64
+
 // Any two tracks fit some motion, and a third may nearly, so a majority has to be more than that.
 const min_tracks = 8
 
@@ -31,6 +34,12 @@ const min_tracks = 8
 // has to be fine.
 const rough = 1.0
 const fine = 0.001
+
+// The tracker's noise explains a miss of this many times what the closest quarter are within.
+const noise_reach = 3.0
+
+// Rounding to whole pixels moves a track's end by up to half a pixel each way.
+const whole_pixel_miss: SquaredPixels = 0.5
 
 // An election's winner, the tracks that are taken for the background, and their closest fit.
 data Finding { winner: Candidate, background: List<Track>, refined: Motion }
@@ -51,9 +60,9 @@ pub fn camera_motion(tracks: [Track], diagonal: F64, edit rng: random.Rng) -> Mo
   if best.winner.squared_radius.sqrt() > tolerance(diagonal) { fail :no_consensus }
 
   // With a poor tracker, the inliers may take in some of a bus, and their fit lose the majority.
-  found = [best.refined, best.winner.motion].first_where(
-    fit => agreeing(fit, tracks, diagonal).size >= majority(tracks.size)
-  ) else fail :no_consensus
+  fits = [best.refined, best.winner.motion]
+  found = fits.first_where(fit => agreeing(fit, tracks, diagonal).size >= majority(tracks.size))
+    else fail :no_consensus
 
   if not is_plausible(found) { fail :no_consensus }
   if Patch.around(best.background, diagonal) is some(patch)
@@ -76,32 +85,32 @@ fn refine(winner: Candidate, tracks: [Track], diagonal: F64, edit rng: random.Rn
 }
 
 // With whole-pixel tracks, neighbors that were rounded alike agree exactly, so the winner's radius
-// may be nothing. The rest of the background may then be a pixel off each way.
+// may be nothing. The rest of the background may then be off by twice the rounding.
 fn background_of(winner: Candidate, tracks: [Track]) -> List<Track> {
-  inliers(winner.motion, max(winner.squared_radius, 4.0 * rounding(tracks)), tracks)
+  inliers(winner.motion, max(winner.squared_radius, 2.0.powi(2) * rounding(tracks)), tracks)
 }
 
 // A bare majority leaves out good tracks, and makes a noisy fit. This adds all that miss by no more
 // than the tracker's noise explains. That's judged from the closest quarter, which is well within
 // the background even when a bus has nearly half.
-fn inliers(guess: Motion, squared_radius: F64, tracks: [Track]) -> List<Track> {
-  noise = 9.0 * nth_miss(guess, tracks, tracks.size / 4)
+fn inliers(guess: Motion, squared_radius: SquaredPixels, tracks: [Track]) -> List<Track> {
+  noise = noise_reach * noise_reach * nth_miss(guess, tracks, tracks.size / 4)
   within(guess, max(squared_radius, noise), tracks)
 }
 
 // Returns the greatest squared miss that comes of rounding, if the tracks all move by whole pixels,
 // as a block matcher's do.
-fn rounding(tracks: [Track]) -> F64 {
+fn rounding(tracks: [Track]) -> SquaredPixels {
   are_whole = tracks.all(track => {
     move = track.after - track.before
     move == move.map(x => x.round())
   })
 
-  if are_whole { 0.5 } else { 0.0 }
+  if are_whole { whole_pixel_miss } else { 0.0 }
 }
 
 // Returns the tracks that end within a squared distance of where a motion takes them.
-fn within(guess: Motion, squared_radius: F64, tracks: [Track]) -> List<Track> {
+fn within(guess: Motion, squared_radius: SquaredPixels, tracks: [Track]) -> List<Track> {
   tracks.filter(track => guess.squared_miss(track) <= squared_radius)
 }
 
@@ -110,7 +119,7 @@ fn agreeing(guess: Motion, tracks: [Track], diagonal: F64) -> List<Track> {
 }
 
 // Returns the squared miss that n others are less than.
-fn nth_miss(guess: Motion, tracks: [Track], n: Size) -> F64 {
+fn nth_miss(guess: Motion, tracks: [Track], n: Size) -> SquaredPixels {
   var misses = tracks.map(track => guess.squared_miss(track))
   sorted.select_nth(edit misses, n, (a, b) => a < b)
   misses[n]

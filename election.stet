@@ -19,16 +19,19 @@ const refit_count = 4
 // A majority of fewer than this is so few tracks that a second vote would mostly fit their noise.
 const min_voters = 16
 
+// A track within this many times a candidate's radius is near enough to be on the same surface.
+const near_reach = 2.0
+
 // A motion, and the squared distance within which a quorum of the tracks agree with it. An
 // election's quorum is a majority.
-data Candidate { motion: Motion, squared_radius: F64 }
+data Candidate { motion: Motion, squared_radius: SquaredPixels }
 
 fn Candidate.new(guess: Motion, tracks: [Track], quorum: Size) -> Candidate {
   Candidate { motion: guess, squared_radius: nth_miss(guess, tracks, quorum - 1) }
 }
 
 // Returns the square of some times the radius.
-fn Candidate.squared_reach(self, times: F64) -> F64 { times * times * @squared_radius }
+fn Candidate.squared_reach(self, times: F64) -> SquaredPixels { times * times * @squared_radius }
 
 // Returns the winner among the tracks that aren't mismatched, or none if no sample gives a motion.
 fn elect(tracks: [Track], diagonal: F64, edit rng: random.Rng) -> Candidate? {
@@ -62,7 +65,12 @@ fn vote(guesses: [Motion], tracks: [Track], diagonal: F64) -> Candidate? {
 
 // Returns the guess that `quorum` of the tracks agree with most closely, or none if no guess has
 // that many closer than `squared_limit`. Of two that tie, the first wins.
-fn closest(guesses: [Motion], tracks: [Track], quorum: Size, squared_limit: F64) -> Candidate? {
+fn closest(
+  guesses: [Motion],
+  tracks: [Track],
+  quorum: Size,
+  squared_limit: SquaredPixels,
+) -> Candidate? {
   columns = Columns(tracks)
   var best: Candidate? = none
   for guess in guesses {
@@ -95,7 +103,7 @@ fn well_matched(
   diagonal: F64,
 ) -> List<Track> {
   allowed = tolerance(diagonal).powi(2)
-  near = max(allowed, leader.squared_reach(2.0))
+  near = max(allowed, leader.squared_reach(near_reach))
   rest = Columns(tracks.filter(track => leader.motion.squared_miss(track) > near))
   rival = guesses.max_by(guess => rest.count_closer(guess, allowed)) else leader.motion
   tracks.filter(track => {
@@ -117,7 +125,7 @@ fn Columns.new(tracks: [Track]) -> Columns {
 }
 
 // Unlike `within`, this leaves out a track that's exactly that far, since a tie beats nothing.
-simd fn Columns.count_closer(self, guess: Motion, squared_radius: F64) -> Int {
+simd fn Columns.count_closer(self, guess: Motion, squared_radius: SquaredPixels) -> Int {
   var count = 0
   for i in 0..@x0.size {
     track = Track { before: vec2(@x0[i], @y0[i]), after: vec2(@x1[i], @y1[i]) }

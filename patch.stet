@@ -14,6 +14,12 @@ const witness_sample_count = 32
 // Neighbors share their errors, so more of a patch's tracks than this would only outweigh the rest.
 const most_neighbors = 64
 
+// However closely a patch agrees with itself, a track that's within a pixel each way is near.
+const least_near: SquaredPixels = 2.0
+
+// A motion that's shared may have this many times the squared misses of the patch's own.
+const shared_miss_ratio = 2.0
+
 data Patch { center: Point, radius: F64 }
 
 // Returns the patch that some tracks crowd into, or none if they're spread widely enough. A few of
@@ -53,13 +59,13 @@ fn Patch.fit_outward(
   inside = background.filter(track => @has(track))
   outside = tracks.filter(track => not @has(track))
   own = lens.fit(inside, diagonal, fine)
-  near = max(2.0, winner.squared_reach(2.0))
+  near = max(least_near, winner.squared_reach(near_reach))
   shared = shared_motion(inside, outside, near, diagonal, edit rng) else return own
 
   // A slight turn about the patch can follow a part of a bus, but then fits the patch worse than
   // its noise and its rounding explain.
-  allowed =
-    2.0 * (own else winner.motion).missed(inside) + rounding(tracks) * F64(inside.size) + near
+  noise = (own else winner.motion).missed(inside)
+  allowed = shared_miss_ratio * noise + rounding(tracks) * F64(inside.size) + near
   if shared.missed(inside) <= allowed { shared } else { own }
 }
 
@@ -68,7 +74,7 @@ fn Patch.fit_outward(
 fn shared_motion(
   inside: [Track],
   outside: [Track],
-  near: F64,
+  near: SquaredPixels,
   diagonal: F64,
   edit rng: random.Rng,
 ) -> Motion? {
