@@ -1,9 +1,12 @@
 // Decides how the camera's path continues over frames that had too little to go on.
 //
-// Points alone can't tell a cut from a blurred frame. But it only matters if the camera's pace
-// differs on the two sides. If it does, the path is left broken, so that one shot's pan doesn't
-// leak into the next. If it doesn't, the gap is bridged, since short pieces can't be smoothed well.
+// Points alone can't tell a cut from a blurred frame, so the moves on a gap's two sides decide. The
+// gap is bridged if the camera keeps to one pace on both, or if a pan or a sway goes on across it,
+// since short pieces can't be smoothed well. Otherwise the path is left broken, so that one shot's
+// pan doesn't leak into the next.
+//
 // Whatever a bridge misses the filmed move by shows in the picture, so a doubtful one isn't built.
+// Nor is one that would draw a sway out into a pan.
 
 import vectors { vec2 }
 import ./motion { Motion, trend }
@@ -42,44 +45,54 @@ pub fn bridge(moves: [Motion?], window: Size, radius: F64) -> List<Motion?> {
   bridged
 }
 
-// Fills a gap with the pace that both sides keep to, or else with an even change from the move
-// before it to the move after it, or else leaves it a break.
+// Fills a gap with a guess at its moves, or leaves it a break if there's no good one.
 fn fill(edit gap: [Motion?], before: Side, after: Side) {
-  match (before.is_even(), after.is_even()) {
-    (true, true) => {
-      if not before.has_pace_of(after) or before.begins_other_shot_than(after) { return }
+  guesses = guess_across(gap.size, before, after) else return
+  for i, guess in guesses { gap[i] = guess }
+}
 
-      pace = trend(before.known.reversed() + after.known)
-      if before.ends_near(pace) and after.ends_near(pace) {
-        for edit move in gap { move = pace }
-      } else {
-        join(edit gap, before, after, pace)
-      }
-    }
-    // A pan that doesn't go on across the gap may belong to another shot, and a bridge would ease
-    // it into this one.
-    (false, false) => if not (before.ends_at_rest() or after.ends_at_rest()) {
-      is_sway = before.turns_back() and after.turns_back()
-      join(edit gap, before, after, if is_sway { at_rest } else { none })
-    }
-    (true, false) | (false, true) => {}
+// A camera that's even on just one side has changed its pace in the gap, and nothing shows when.
+fn guess_across(frames: Size, before: Side, after: Side) -> List<Motion>? {
+  match (before.is_even(), after.is_even()) {
+    (true, true) => across_even_pace(frames, before, after)
+    (false, false) => across_changing_pace(frames, before, after)
+    (true, false) | (false, true) => none
   }
 }
 
-// If the moves beside the gap are only shake, `under_shake` is the pace that they sway about. A
-// sway that was drawn out over a long gap would become a pan, so the camera is never taken further
-// from that pace than its shake took it.
-fn join(edit gap: [Motion?], before: Side, after: Side, under_shake: Motion?) {
-  if not (before.leads_to(after.edge()) and after.leads_to(before.edge())) { return }
+// If both sides have the same pace, the camera is taken to have kept to it. Where going straight to
+// that pace would be a lurch, the sway about it goes on instead.
+fn across_even_pace(frames: Size, before: Side, after: Side) -> List<Motion>? {
+  if not before.has_pace_of(after) or before.begins_other_shot_than(after) { return none }
 
-  steps = F64(gap.size + 1)
-  guesses = List.filled_by(gap.size, i => before.edge().mix(after.edge(), F64(i + 1) / steps))
-  if under_shake is some(pace)
-      and not [before, after].any(side => side.sways_as_far_as(guesses, pace)) {
-    return
-  }
+  pace = trend(before.known.reversed() + after.known)
+  if before.ends_near(pace) and after.ends_near(pace) { return List.filled(frames, pace) }
+  sway_about(pace, frames, before, after)
+}
 
-  for i, guess in guesses { gap[i] = guess }
+// Each side is a pan that's speeding up or slowing down, or else a slow sway. A pan that doesn't go
+// on across the gap may belong to another shot, and a bridge would ease it into this one.
+fn across_changing_pace(frames: Size, before: Side, after: Side) -> List<Motion>? {
+  if before.ends_at_rest() or after.ends_at_rest() { return none }
+
+  is_sway = before.turns_back() and after.turns_back()
+  if is_sway { sway_about(at_rest, frames, before, after) } else { blend(frames, before, after) }
+}
+
+// Blends two moves that are only a sway about a pace. Drawn out over a long gap, they would become
+// a pan, so this returns none if they'd take the camera further from that pace than it sways.
+fn sway_about(pace: Motion, frames: Size, before: Side, after: Side) -> List<Motion>? {
+  guesses = try blend(frames, before, after)
+  is_within_sway = before.sways_as_far_as(guesses, pace) or after.sways_as_far_as(guesses, pace)
+  if is_within_sway { guesses } else { none }
+}
+
+// Returns an even change from the move before the gap to the move after it, or none if they're too
+// far apart for one to have led to the other.
+fn blend(frames: Size, before: Side, after: Side) -> List<Motion>? {
+  if not (before.leads_to(after.edge()) and after.leads_to(before.edge())) { return none }
+
+  List.filled_by(frames, i => before.edge().mix(after.edge(), F64(i + 1) / F64(frames + 1)))
 }
 
 // Whether no move is known between two frames.
