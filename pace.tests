@@ -2,7 +2,7 @@ import math { tau }
 import vectors { vec2 }
 
 fn side_of(speeds: [F64]) -> Side {
-  Side(speeds.map(speed => some(Motion.of(0.0, 1.0, vec2(speed, 0.0)))), 636.0)
+  Side.of_run(speeds.map(speed => Motion.of(0.0, 1.0, vec2(speed, 0.0))), 636.0)
 }
 
 fn sway(size: F64, period: Int, phase: Int) -> List<F64> {

@@ -131,7 +131,7 @@ fn Cost.add_run(edit self, start: Size, run: [Motion]) {
 // the end there instead would make the path swing backward before a whip pan.
 fn Cost.end_pace(self, moves: [Motion]) -> Block {
   pace = @pace(moves)
-  if Side(moves.map(move => some(move)), @radius).is_even() { return pace }
+  if Side.of_run(moves, @radius).is_even() { return pace }
 
   // Each weight is the share of that move that an end would give up if no force held it out.
   var sum: Block = Vec3.zero(), total = 0.0
@@ -152,7 +152,7 @@ fn Cost.end_pace(self, moves: [Motion]) -> Block {
 // Easing a pan there would make a lurch, or after a cut would carry the pan into the next shot. So
 // unless the pace is even, the frame is anchored. If it is, just the shake comes off.
 fn Cost.add_break(edit self, frame: Size, nearest: Size, moves: [Motion]) {
-  side = Side(moves.map(move => some(move)), @radius)
+  side = Side.of_run(moves, @radius)
   if side.is_even() and side.ends_near(side.pace()) {
     @add_velocity(nearest, side.edge(), side.pace().in_pixels(@radius), @stiffness())
   } else {
