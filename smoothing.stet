@@ -9,10 +9,11 @@
 // whole path, whose zoom would grow without bound on a long walk.
 
 import math { pi }
-import vectors { Vec3, vec2, vec3 }
-import ./crop { Correction, Crop, Limit }
+import vectors { Vec3, vec2 }
+import ./crop { Correction, Crop }
 import ./motion { Motion }
 import ./pace { Side }
+import ./room
 import ./solver/least_squares { Block, Squares, Wall }
 
 // A sway that takes this many frames is halved. Faster ones are removed, and slower ones are kept.
@@ -23,17 +24,16 @@ pub type Period = Int where 2 <= it <= 1000
 pub fn corrections(moves: [Motion?], crop: Crop, period: Period) -> List<Correction> {
   claim result.size == moves.size + 1
 
-  (across, down) = crop.limits()
+  walls = room.walls(crop)
     else return List.filled(moves.size + 1, Correction { shift: vec2(0.0, 0.0), sin: 0.0 })
 
   radius = crop.frame.radius()
-  limits = walls(across, down, radius)
-  rough = cost_of(moves, radius, limits, period).minimize_roughly(limits)
+  rough = cost_of(moves, radius, walls, period).minimize_roughly(walls)
   seen = List.filled_by(
     moves.size,
     i => moves[i].map(move => as_seen(move, rough[i], rough[i + 1], radius)),
   )
-  blocks = cost_of(seen, radius, limits, period).minimize(limits)
+  blocks = cost_of(seen, radius, walls, period).minimize(walls)
   blocks.map(block => Correction { shift: block.xy(), sin: (block.z / radius).sin() })
 }
 
@@ -65,20 +65,6 @@ fn cost_of(moves: [Motion?], radius: F64, walls: [Wall], period: Period) -> Squa
   cost.add_run(moves.size - run.size, run)
   cost.add_anchors(moves)
   cost.squares
-}
-
-// Whether a correction has used up the room that a crop gives, to within half a pixel.
-pub fn is_held_back(fix: Correction, crop: Crop) -> Bool {
-  claim if crop.left == 0 or crop.top == 0 { result }
-
-  (across, down) = crop.limits() else return true
-
-  // The walls stop a turn by its angle, which is a little more than its sine. By its sine, a large
-  // turn that's against one would seem to have pixels to spare.
-  turn = fix.sin.asin().abs()
-  spare_across = across.room - fix.shift.x.abs() - across.lever * turn
-  spare_down = down.room - fix.shift.y.abs() - down.lever * turn
-  min(spare_across, spare_down) <= 0.5
 }
 
 // A frame's three unknowns are its shift in x and y, and its angle times `radius`, which is how far
@@ -228,17 +214,4 @@ fn Cost.add_hold(edit self, frame: Size) {
   for unknown in 3 * frame..3 * frame + 3 {
     @squares.add(unknown, [-1.0, 0.0, 0.0, 1.0], 0.0, 10.0 * (@tension() + @stiffness()))
   }
-}
-
-// Each limit, with its two absolute values, makes four walls.
-fn walls(across: Limit, down: Limit, radius: F64) -> List<Wall> {
-  var all = List<Wall>()
-  for side in [-1.0, 1.0] {
-    for turn in [-1.0, 1.0] {
-      all.push(vec3(side, 0.0, turn * across.lever / radius) / across.room)
-      all.push(vec3(0.0, side, turn * down.lever / radius) / down.room)
-    }
-  }
-
-  all
 }

@@ -6,7 +6,8 @@ import ./consensus { Doubt }
 import ./crop { BlockSize, Crop, FrameSize, Length, Rect, Transform, is_rigid }
 import ./gaps
 import ./motion { Motion, Point, Track }
-import ./smoothing { Period, corrections, is_held_back }
+import ./room { is_held_back }
+import ./smoothing { Period, corrections }
 
 // At 30 frames a second, this removes a walker's bob and nearly all of their sway.
 export const default_smoothing = 90
