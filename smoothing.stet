@@ -11,6 +11,7 @@
 import math { pi }
 import vectors { Vec3, vec2 }
 import ./crop { Correction, Crop }
+import ./ends
 import ./motion { Motion }
 import ./pace { Side }
 import ./room
@@ -63,7 +64,7 @@ fn cost_of(moves: [Motion?], radius: F64, walls: [Wall], period: Period) -> Squa
   }
 
   cost.add_run(moves.size - run.size, run)
-  cost.add_anchors(moves)
+  for frame, distance in ends.distances_from(cost.anchors, moves) { cost.add_fade(frame, distance) }
   cost.squares
 }
 
@@ -103,66 +104,25 @@ fn Cost.add_run(edit self, start: Size, run: [Motion]) {
   // Tension would shorten a pan by drawing its ends in. These forces hold them out, as if the
   // camera had gone on as it was going.
   end = start + run.size
-  (opening, closing) = (run.first_items(@period / 2), run.last_items(@period / 2).reversed())
-  @squares.pull_on(start, @end_pace(opening) * @tension())
-  @squares.pull_on(end, -@end_pace(closing) * @tension())
+  opening = Side.of_run(run.first_items(@period / 2), @radius)
+  closing = Side.of_run(run.last_items(@period / 2).reversed(), @radius)
+  @squares.pull_on(start, ends.pace_beyond(opening, @lag, @radius) * @tension())
+  @squares.pull_on(end, -ends.pace_beyond(closing, @lag, @radius) * @tension())
 
   if start > 0 { @add_break(start, start, opening) }
   if end < @frames - 1 { @add_break(end, end - 1, closing) }
 }
 
-// Returns the pace at which the camera would go on past a run's end, given its moves there, nearest
-// first. If a pan starts or stops among them, their trend can be faster than the end itself, and
-// would draw the pan out. So it's at most the pace that leaves the end where it was filmed. Fixing
-// the end there instead would make the path swing backward before a whip pan.
-fn Cost.end_pace(self, moves: [Motion]) -> Block {
-  pace = @pace(moves)
-  if Side.of_run(moves, @radius).is_even() { return pace }
-
-  // Each weight is the share of that move that an end would give up if no force held it out.
-  var sum: Block = Vec3.zero(), total = 0.0
-  for i, move in moves {
-    lags = (F64(i) + 0.5) / @lag
-    weight = (1.0 + lags / 3.0) * (-lags).exp()
-    sum += move.in_pixels(@radius) * weight
-    total += weight
-  }
-
-  most = sum / total
-  pace.max(most.min(Vec3.zero())).min(most.max(Vec3.zero()))
-}
-
-// Ends a run at a break, whose move is shown as it was filmed. `moves` are those beside it, nearest
-// first, and the nearest begins at frame `nearest`.
-//
-// Easing a pan there would make a lurch, or after a cut would carry the pan into the next shot. So
-// unless the pace is even, the frame is anchored. If it is, just the shake comes off.
-fn Cost.add_break(edit self, frame: Size, nearest: Size, moves: [Motion]) {
-  side = Side.of_run(moves, @radius)
-  if side.is_even() and side.ends_near(side.pace()) {
-    @add_velocity(nearest, side.edge(), side.pace().in_pixels(@radius), @stiffness())
-  } else {
-    @anchors.push(frame)
+// Ends a run at a break. The nearest of the moves beside it begins at frame `nearest`.
+fn Cost.add_break(edit self, frame: Size, nearest: Size, side: Side) {
+  match ends.pace_at_break(side) {
+    some(pace) => @add_velocity(nearest, side.edge(), pace.in_pixels(@radius), @stiffness())
+    none => @anchors.push(frame)
   }
 }
 
-// Fades the correction out toward each anchor, from both sides. The fade goes on across breaks,
-// where the correction is held, since a path that was free beyond one would be jerked back.
-fn Cost.add_anchors(edit self, moves: [Motion?]) {
-  var distances = List.filled(@frames, F64.infinity())
-  for frame in @anchors { distances[frame] = 0.0 }
-
-  steps = moves.map(move => if move is none { 0.0 } else { 1.0 })
-  for i, step in steps {
-    distances[i + 1] = min(distances[i + 1], distances[i] + step)
-  }
-
-  for i, step in reverse steps { distances[i] = min(distances[i], distances[i + 1] + step) }
-  for frame, distance in distances { @add_fade(frame, distance) }
-}
-
-// Weighs a correction that's `distance` known moves from an anchor as if the lag were only a third
-// of that.
+// Fades the correction out toward an anchor. One that's `distance` known moves from it is weighed
+// as if the lag were only a third of that.
 fn Cost.add_fade(edit self, frame: Size, distance: F64) {
   lag = (distance + 0.5) / 3.0
   if lag >= @lag { return }
