@@ -2,7 +2,8 @@
 //
 // Over a whole shot at once, this minimizes the sum of three squares for each frame: its
 // correction, the steadied picture's velocity, and that picture's acceleration. The crop's limits
-// are part of the problem, so the path eases up to them and doesn't hit them.
+// are part of the problem, so the path eases up to them and doesn't hit them. room.stet has
+// those limits, and ends.stet decides what happens where a run of known moves ends.
 //
 // Velocity is measured in the steadied picture's own directions, so a move that's the same in every
 // frame is left alone. Each term compares neighboring frames only. Nothing adds up the camera's
@@ -22,6 +23,12 @@ pub type Period = Int where 2 <= it <= 1000
 
 // Returns a correction for each frame. `moves[i]` is the motion from frame i to the next, about the
 // frame's center, or none where the path is broken.
+//
+// This solves twice. A shaky roll makes a straight pan look crooked, and a turn or a zoom moves a
+// crop that's off center, so how a move looks depends on the corrections. If the sum itself allowed
+// for that, it could slow a pan that also turns, as a tilted camera's does, by pushing the crop
+// toward the center of the turn. So a rough answer shows how each move will look, and the real one
+// is found for those moves.
 pub fn corrections(moves: [Motion?], crop: Crop, period: Period) -> List<Correction> {
   claim result.size == moves.size + 1
 
@@ -40,10 +47,6 @@ pub fn corrections(moves: [Motion?], crop: Crop, period: Period) -> List<Correct
 
 // Returns a move with the shift that it seems to have in the steadied picture, between two frames
 // with roughly these corrections.
-//
-// A shaky roll makes a straight pan look crooked, and a turn or a zoom moves a crop that's off
-// center. If the sum itself allowed for that, it could slow a pan that also turns, as a tilted
-// camera's does, by pushing the crop toward the center of the turn. So it's only told the result.
 fn as_seen(move: Motion, from: Block, to: Block, radius: F64) -> Motion {
   velocity = move.shift + from.xy().rotate(move.spin) - to.xy()
   upright = velocity.rotate(vec2((to.z / radius).cos(), -(to.z / radius).sin()))
@@ -81,13 +84,17 @@ type Cost {
 }
 
 fn Cost.new(frames: Size, radius: F64, take walls: List<Wall>, period: Period) -> Cost {
-  lag = (2.0.sqrt() - 1.0).sqrt() / (2.0 * (pi / F64(period)).sin())
-  Cost { squares: Squares.new(frames), frames, radius, walls, period, lag }
+  Cost { squares: Squares.new(frames), frames, radius, walls, period, lag: lag_for(period) }
 }
 
-// The weights of velocity and of acceleration. Away from the limits, they keep
-// 1 / (1 + (lag * w)^2)^2 of a sway of n frames, where w is 2 * sin(pi / n). That's critically
-// damped. With less tension, the picture would swing backward before a pan and overshoot after it.
+// Returns the lag, which is about how many frames the steadied picture takes to follow the camera.
+//
+// Away from the limits, the sum keeps 1 / (1 + (lag * w)^2)^2 of a sway of n frames, where w is
+// 2 * sin(pi / n). For that to be a half when n is the period, (lag * w)^2 has to be sqrt(2) - 1.
+fn lag_for(period: Period) -> F64 { (2.0.sqrt() - 1.0).sqrt() / (2.0 * (pi / F64(period)).sin()) }
+
+// The weights of velocity and of acceleration, which make the path critically damped. With less
+// tension, the picture would swing backward before a pan and overshoot after it.
 fn Cost.tension(self) -> F64 { 2.0 * @lag.powi(2) }
 fn Cost.stiffness(self) -> F64 { @lag.powi(4) }
 
@@ -127,9 +134,7 @@ fn Cost.add_fade(edit self, frame: Size, distance: F64) {
   lag = (distance + 0.5) / 3.0
   if lag >= @lag { return }
 
-  for unknown in 3 * frame..3 * frame + 3 {
-    @squares.add(unknown, [1.0], 0.0, (@lag / lag).powi(4) - 1.0)
-  }
+  @squares.add_blocks(frame, [1.0], Vec3.zero(), (@lag / lag).powi(4) - 1.0)
 }
 
 // Returns how many times the crop's room it would take to round off the change of pace between two
@@ -149,29 +154,17 @@ fn Cost.pace(self, moves: [Motion]) -> Block { motion.trend(moves).in_pixels(@ra
 // The steadied picture's velocity is `move + c0 - c1`, where c0 and c1 are the corrections of this
 // frame and the next. This term draws it toward a pace.
 fn Cost.add_velocity(edit self, frame: Size, move: Motion, pace: Block, weight: F64) {
-  excess = move.in_pixels(@radius) - pace
-  for axis in 0..3 {
-    @squares.add(3 * frame + axis, [-1.0, 0.0, 0.0, 1.0], excess.component(axis), weight)
-  }
+  @squares.add_blocks(frame, [-1.0, 1.0], move.in_pixels(@radius) - pace, weight)
 }
 
 // The acceleration over this frame and the next two is `jolt - c0 + 2 * c1 - c2`.
 fn Cost.add_acceleration(edit self, frame: Size, first: Motion, second: Motion, weight: F64) {
   jolt = second.in_pixels(@radius) - first.in_pixels(@radius)
-  for axis in 0..3 {
-    @squares.add(
-      3 * frame + axis,
-      [1.0, 0.0, 0.0, -2.0, 0.0, 0.0, 1.0],
-      jolt.component(axis),
-      weight,
-    )
-  }
+  @squares.add_blocks(frame, [1.0, -2.0, 1.0], jolt, weight)
 }
 
 // Keeps the correction nearly the same across a break. If the break is only lost tracking and not a
 // cut, a jump there would show. This has to outweigh the terms beside it, or it would give way.
 fn Cost.add_hold(edit self, frame: Size) {
-  for unknown in 3 * frame..3 * frame + 3 {
-    @squares.add(unknown, [-1.0, 0.0, 0.0, 1.0], 0.0, 10.0 * (@tension() + @stiffness()))
-  }
+  @squares.add_blocks(frame, [-1.0, 1.0], Vec3.zero(), 10.0 * (@tension() + @stiffness()))
 }

@@ -27,6 +27,18 @@ pub fn Squares.add(edit self, first: Size, factors: [F64], target: F64, weight: 
   for i, factor in factors { @pull[first + i] += weight * target * factor }
 }
 
+// Adds the same square for each of a block's three unknowns. Here there's one factor for each of up
+// to three blocks, from number `first` on.
+pub fn Squares.add_blocks(edit self, first: Size, factors: [F64], target: Block, weight: F64) {
+  require 1 <= factors.size <= 3
+
+  var row = [0.0; 7]
+  for i, factor in factors { row[3 * i] = factor }
+  for axis in 0..3 {
+    @add(3 * first + axis, row[..3 * factors.size - 2], target.component(axis), weight)
+  }
+}
+
 // Subtracts 2 * (force . block) from the sum, which pulls that block in the force's direction.
 pub fn Squares.pull_on(edit self, block: Size, force: Block) {
   @pull[3 * block] += force.x

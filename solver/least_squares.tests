@@ -18,6 +18,16 @@ test "an unknown settles between zero and its target, unless a wall is in the wa
   expect (squares.minimize(cube(10.0))[0] - vec3(3.0, -10.0, 0.0)).length() < 1e-6
 }
 
+test "a term over blocks is that term over each of their three unknowns" {
+  var by_block = Squares.new(4), by_unknown = Squares.new(4)
+  by_block.add_blocks(1, [1.0, -2.0, 3.0], vec3(4.0, 5.0, 6.0), 7.0)
+  for axis, target in [4.0, 5.0, 6.0] {
+    by_unknown.add(3 + axis, [1.0, 0.0, 0.0, -2.0, 0.0, 0.0, 3.0], target, 7.0)
+  }
+
+  expect by_block.minimize(cube(10.0)) == by_unknown.minimize(cube(10.0))
+}
+
 test "a force moves its own block by as much" {
   var squares = Squares.new(2)
   squares.pull_on(1, vec3(1.0, -2.0, 3.0))
