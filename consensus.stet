@@ -61,7 +61,7 @@ pub fn camera_motion(tracks: [Track], diagonal: F64, edit rng: random.Rng) -> Mo
 
   // With a poor tracker, the inliers may take in some of a bus, and their fit lose the majority.
   fits = [best.refined, best.winner.motion]
-  found = fits.first_where(fit => agreeing(fit, tracks, diagonal).size >= majority(tracks.size))
+  found = fits.first_where(fit => count_agreeing(fit, tracks, diagonal) >= majority(tracks.size))
     else fail :no_consensus
 
   if not is_plausible(found) { fail :no_consensus }
@@ -109,13 +109,18 @@ fn rounding(tracks: [Track]) -> SquaredPixels {
   if are_whole { whole_pixel_miss } else { 0.0 }
 }
 
-// Returns the tracks that end within a squared distance of where a motion takes them.
-fn within(guess: Motion, squared_radius: SquaredPixels, tracks: [Track]) -> List<Track> {
-  tracks.filter(track => guess.squared_miss(track) <= squared_radius)
+// Whether a track ends within a squared distance of where a motion takes it.
+fn is_within(guess: Motion, squared_radius: SquaredPixels, track: Track) -> Bool {
+  guess.squared_miss(track) <= squared_radius
 }
 
-fn agreeing(guess: Motion, tracks: [Track], diagonal: F64) -> List<Track> {
-  within(guess, tolerance(diagonal) * tolerance(diagonal), tracks)
+fn within(guess: Motion, squared_radius: SquaredPixels, tracks: [Track]) -> List<Track> {
+  tracks.filter(track => is_within(guess, squared_radius, track))
+}
+
+fn count_agreeing(guess: Motion, tracks: [Track], diagonal: F64) -> Int {
+  allowed = tolerance(diagonal) * tolerance(diagonal)
+  tracks.count(track => is_within(guess, allowed, track))
 }
 
 // Returns the squared miss that n others are less than.

@@ -107,7 +107,7 @@ fn well_matched(
   rest = Columns(tracks.filter(track => leader.motion.squared_miss(track) > near))
   rival = guesses.max_by(guess => rest.count_closer(guess, allowed)) else leader.motion
   tracks.filter(track => {
-    leader.motion.squared_miss(track) <= near or rival.squared_miss(track) < allowed
+    is_within(leader.motion, near, track) or rival.squared_miss(track) < allowed
   })
 }
 
@@ -124,7 +124,7 @@ fn Columns.new(tracks: [Track]) -> Columns {
   }
 }
 
-// Unlike `within`, this leaves out a track that's exactly that far, since a tie beats nothing.
+// Unlike `is_within`, this leaves out a track that's exactly that far, since a tie beats nothing.
 simd fn Columns.count_closer(self, guess: Motion, squared_radius: SquaredPixels) -> Int {
   var count = 0
   for i in 0..@x0.size {

@@ -44,7 +44,7 @@ fn Patch.has(self, track: Track) -> Bool { (track.before - @center).length() <= 
 // that there are, since a motion is never fitted to so few.
 fn Patch.is_borne_out(self, found: Motion, tracks: [Track], diagonal: F64) -> Bool {
   outside = tracks.filter(track => not @has(track))
-  agreeing(found, outside, diagonal).size >= outside.size.clamp(1, min_witnesses)
+  count_agreeing(found, outside, diagonal) >= outside.size.clamp(1, min_witnesses)
 }
 
 // Returns the motion that the patch shares with tracks outside it, or else the patch's own.
@@ -96,6 +96,6 @@ fn shared_motion(
     shared = try lens.fit(both, diagonal, fine)
   }
 
-  needed = max(min_witnesses, majority(agreeing(shared, outside, diagonal).size))
+  needed = max(min_witnesses, majority(count_agreeing(shared, outside, diagonal)))
   if rest.count_closer(shared, near) >= needed { shared } else { none }
 }

@@ -11,18 +11,19 @@ import ./solver/least_squares { Wall }
 data Bound { toward: Point, lever: F64, room: F64 }
 
 // Each of a crop's two limits, with its two absolute values, makes four bounds. Returns none if the
-// crop leaves no room to move in.
-fn bounds(crop: Crop) -> List<Bound>? {
+// crop leaves no room to move in. It allocates nothing, since it's asked for every frame.
+fn bounds(crop: Crop) -> [Bound; 8]? {
   (across, down) = try crop.limits()
-  var all = List<Bound>()
-  for side in [-1.0, 1.0] {
-    for turn in [-1.0, 1.0] {
-      all.push(Bound { toward: vec2(side, 0.0), lever: turn * across.lever, room: across.room })
-      all.push(Bound { toward: vec2(0.0, side), lever: turn * down.lever, room: down.room })
-    }
-  }
-
-  all
+  [
+    Bound { toward: vec2(-1.0, 0.0), lever: -across.lever, room: across.room },
+    Bound { toward: vec2(0.0, -1.0), lever: -down.lever, room: down.room },
+    Bound { toward: vec2(-1.0, 0.0), lever: across.lever, room: across.room },
+    Bound { toward: vec2(0.0, -1.0), lever: down.lever, room: down.room },
+    Bound { toward: vec2(1.0, 0.0), lever: -across.lever, room: across.room },
+    Bound { toward: vec2(0.0, 1.0), lever: -down.lever, room: down.room },
+    Bound { toward: vec2(1.0, 0.0), lever: across.lever, room: across.room },
+    Bound { toward: vec2(0.0, 1.0), lever: down.lever, room: down.room },
+  ]
 }
 
 // Returns the bounds as the solver takes them, with an angle measured by how far it moves a point

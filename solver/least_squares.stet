@@ -29,7 +29,13 @@ pub fn Squares.add(edit self, first: Size, factors: [F64], target: F64, weight: 
 
 // Adds the same square for each of a block's three unknowns. Here there's one factor for each of up
 // to three blocks, from number `first` on.
-pub fn Squares.add_blocks(edit self, first: Size, factors: [F64], target: Block, weight: F64) {
+pub inline fn Squares.add_blocks(
+  edit self,
+  first: Size,
+  factors: [F64],
+  target: Block,
+  weight: F64,
+) {
   require 1 <= factors.size <= 3
 
   var row = [0.0; 7]
