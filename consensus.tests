@@ -1,7 +1,6 @@
 import vectors { vec2 }
 import ./motion { Point }
-
-const diagonal = 2203.0  // 1920 by 1080, with the origin at the center.
+import ./tests/helpers/geometry { diagonal }
 
 // A part of the frame, by its top left corner and its size.
 data Area { corner: Point, size: Point }

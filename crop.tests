@@ -1,8 +1,4 @@
-const hd = FrameSize { width: 1920, height: 1080 }
-
-fn Transform.source(self, x: F64, y: F64) -> Point {
-  vec2(@xx * x + @xy * y + @x0, @yx * x + @yy * y + @y0)
-}
+import ./tests/helpers/geometry { hd, source }
 
 test "a crop is rounded down to whole pixels" {
   expect Crop.of(hd, 0.1) == Crop { frame: hd, left: 192, top: 108 }
@@ -28,13 +24,13 @@ test "a crop can be rounded up as far as the frame, and no further" {
 
 test "a correction that fits is made in full, about the frame's center" {
   t = Crop.of(hd, 0.1).transform(Correction { shift: vec2(30.0, -20.0), sin: 0.02 })
-  expect (t.source(959.5, 539.5) - vec2(989.5, 519.5)).length() < 1e-9
+  expect (source(t, vec2(959.5, 539.5)) - vec2(989.5, 519.5)).length() < 1e-9
   expect t.yx == 0.02 and t.xy == -0.02
 }
 
 test "a shift that's too large stops at the frame's edge" {
   t = Crop.of(hd, 0.1).transform(Correction { shift: vec2(-5000.0, 5000.0), sin: 0.0 })
-  expect (t.source(192.0, 971.0) - vec2(0.01, 1078.99)).length() < 1e-9
+  expect (source(t, vec2(192.0, 971.0)) - vec2(0.01, 1078.99)).length() < 1e-9
 }
 
 test "a correction right at the limits is made in full" {
@@ -42,7 +38,7 @@ test "a correction right at the limits is made in full" {
   (across, down) = crop.limits() else panic("no room")
   shift = vec2(across.room - across.lever * 0.005, down.room - down.lever * 0.005)
   t = crop.transform(Correction { shift, sin: -0.005 })
-  expect (t.source(959.5, 539.5) - hd.center() - shift).length() < 1e-9 and t.yx == -0.005
+  expect (source(t, vec2(959.5, 539.5)) - hd.center() - shift).length() < 1e-9 and t.yx == -0.005
 }
 
 test "with nothing cropped, nothing moves" {

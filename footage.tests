@@ -4,10 +4,9 @@
 import math { tau }
 import random
 import vectors { Vec2, Vec3, vec2, vec3 }
-import ./motion { Track }
+import ./motion { Point, Track }
 import ./steady { Clip, Plan }
-
-pub type Pair = Vec2<F64>
+import ./tests/helpers/geometry { source, turned }
 
 const frame_count = 120
 
@@ -15,28 +14,26 @@ const frame_count = 120
 pub data Camera { width: Int, height: Int, focal_length: F64 }
 
 // Where the camera points, as its two angles times its focal length, and its roll in radians.
-pub data Pose { aim: Pair, roll: F64 = 0.0 }
+pub data Pose { aim: Point, roll: F64 = 0.0 }
 
-fn turned(pair: Pair, angle: F64) -> Pair { pair.rotate(vec2(angle.cos(), angle.sin())) }
-
-pub fn Camera.center(self) -> Pair { vec2(F64(@width - 1), F64(@height - 1)) / 2.0 }
+pub fn Camera.center(self) -> Point { vec2(F64(@width - 1), F64(@height - 1)) / 2.0 }
 
 // Returns the direction in the scene that a pixel shows.
-pub fn Camera.ray(self, pose: Pose, pixel: Pair) -> Vec3<F64> {
+pub fn Camera.ray(self, pose: Pose, pixel: Point) -> Vec3<F64> {
   level = turned(pixel - @center(), pose.roll)
   tilted = turned(vec2(@focal_length, level.y), pose.aim.y / @focal_length)
   panned = turned(vec2(tilted.x, level.x), pose.aim.x / @focal_length)
   vec3(panned.y, tilted.y, panned.x)
 }
 
-pub fn Camera.pixel(self, pose: Pose, ray: Vec3<F64>) -> Pair {
+pub fn Camera.pixel(self, pose: Pose, ray: Vec3<F64>) -> Point {
   unpanned = turned(vec2(ray.z, ray.x), -pose.aim.x / @focal_length)
   untilted = turned(vec2(unpanned.x, ray.y), -pose.aim.y / @focal_length)
   @center() + turned(vec2(unpanned.y, untilted.y) * (@focal_length / untilted.x), -pose.roll)
 }
 
 // A camera, and the pace of a pan with it, in pixels a frame. Through a lens, the pan is sideways.
-fn any_setup(edit rng: random.Rng) -> (Camera, Pair) {
+fn any_setup(edit rng: random.Rng) -> (Camera, Point) {
   (width, height) = [(1920, 1080), (1080, 1920), (1280, 720), (3840, 2160)][rng.below(4)]
   speed = 40.0 * rng.float()
   if rng.chance(0.5) {
@@ -50,7 +47,7 @@ fn any_setup(edit rng: random.Rng) -> (Camera, Pair) {
   (Camera { width, height, focal_length }, vec2(if rng.chance(0.5) { speed } else { -speed }, 0.0))
 }
 
-fn even_pan(pace: Pair) -> List<Pose> {
+fn even_pan(pace: Point) -> List<Pose> {
   List.filled_by(frame_count, i => Pose { aim: pace * F64(i) })
 }
 
@@ -65,7 +62,7 @@ pub fn shaken(path: [Pose], edit rng: random.Rng) -> List<Pose> {
 }
 
 // It has `points` of a frame's tracks, in the part of the frame from `top` of its height down.
-data Bus { points: Size = 0, top: F64 = 0.0, pace: Pair = vec2(0.0, 0.0) }
+data Bus { points: Size = 0, top: F64 = 0.0, pace: Point = vec2(0.0, 0.0) }
 
 // Tracks 60 points into each frame, with 0.3 pixels of noise, and plans the clip.
 fn plan_of(camera: Camera, path: [Pose], seed: u32, bus_in: fn(Int) -> Bus) -> Plan {
@@ -90,9 +87,7 @@ fn as_seen(camera: Camera, path: [Pose], plan: Plan) -> List<Pose> {
   center = camera.center()
   List.filled_by(path.size, i => {
     t = plan.frames[i].transform
-    source =
-      vec2(t.xx * center.x + t.xy * center.y + t.x0, t.yx * center.x + t.yy * center.y + t.y0)
-    ray = camera.ray(Pose { ..path[i], aim: vec2(0.0, path[i].aim.y) }, source)
+    ray = camera.ray(Pose { ..path[i], aim: vec2(0.0, path[i].aim.y) }, source(t, center))
     angles = vec2(ray.x.atan2(ray.z), ray.y.atan2(vec2(ray.x, ray.z).length()))
     Pose {
       aim: vec2(path[i].aim.x, 0.0) + angles * camera.focal_length,

@@ -1,7 +1,6 @@
 import random
 import ./motion { Point }
-
-const diagonal = 2203.0
+import ./tests/helpers/geometry { diagonal }
 
 fn starts_in(corner: Point, size: Point, edit rng: random.Rng) -> List<Point> {
   List.filled_by(100, _ => corner + size * vec2(rng.float(), rng.float()))

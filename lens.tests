@@ -1,7 +1,6 @@
 import random
 import vectors { vec2 }
-
-const diagonal = 2203.0
+import ./tests/helpers/geometry { diagonal }
 
 fn tracks_of(truth: Motion, noise: F64, edit rng: random.Rng) -> List<Track> {
   List.filled_by(200, _ => {

@@ -4,10 +4,10 @@
 import math { tau }
 import random
 import vectors { vec2, vec3 }
-import ./crop { Transform }
-import ./footage { Camera, Pair, Pose, shaken }
-import ./motion { Track }
+import ./footage { Camera, Pose, shaken }
+import ./motion { Point, Track }
 import ./steady { Clip, Plan }
+import ./tests/helpers/geometry { source }
 
 // It sees 70 degrees across.
 const ordinary = Camera { width: 1920, height: 1080, focal_length: 1371.0 }
@@ -21,16 +21,16 @@ fn facing(right: F64, down: F64, camera: Camera = ordinary) -> Pose {
   Pose { aim: vec2(right.to_radians(), down.to_radians()) * camera.focal_length }
 }
 
-fn grid(camera: Camera = ordinary) -> List<Pair> {
+fn grid(camera: Camera = ordinary) -> List<Point> {
   (across, down) = ((camera.width + 59) / 120, (camera.height + 59) / 120)
   List.filled_by(across * down, i => vec2(F64(i / down) + 0.5, F64(i % down) + 0.5) * 120.0)
 }
 
-fn scattered(edit rng: random.Rng) -> List<Pair> {
+fn scattered(edit rng: random.Rng) -> List<Point> {
   List.filled_by(200, _ => vec2(1919.0 * rng.float(), 1079.0 * rng.float()))
 }
 
-fn Scene.tracks_into(self, frame: Int, starts: [Pair], edit rng: random.Rng) -> List<Track> {
+fn Scene.tracks_into(self, frame: Int, starts: [Point], edit rng: random.Rng) -> List<Track> {
   starts.map(before => {
     ray = @camera.ray(@path[frame - 1], before)
     nearer = ray - vec3(0.0, 0.0, @speed / 30.0 * max(ray.y, 0.0) / 1.5)
@@ -56,29 +56,25 @@ fn plan_of(clip: Clip) -> Plan {
   plan
 }
 
-fn Transform.source(self, pixel: Pair) -> Pair {
-  vec2(@xx * pixel.x + @xy * pixel.y + @x0, @yx * pixel.x + @yy * pixel.y + @y0)
-}
-
 // Returns how far each frame's center is moved.
-fn offsets(plan: Plan, camera: Camera = ordinary) -> List<Pair> {
-  plan.frames.map(frame => frame.transform.source(camera.center()) - camera.center())
+fn offsets(plan: Plan, camera: Camera = ordinary) -> List<Point> {
+  plan.frames.map(frame => source(frame.transform, camera.center()) - camera.center())
 }
 
 // Returns each change in the pace of the steadied picture's center. An even walk adds the same to
 // every pace, so this leaves it out.
-fn Scene.jolts(self, plan: Plan) -> List<Pair> {
+fn Scene.jolts(self, plan: Plan) -> List<Point> {
   center = @camera.center()
   paces = List.filled_by(@path.size - 1, i => {
     (from, to) = (plan.frames[i].transform, plan.frames[i + 1].transform)
-    moved = @camera.pixel(@path[i + 1], @camera.ray(@path[i], from.source(center)))
-    (moved - to.source(center)).rotate(vec2(to.xx, to.xy))
+    moved = @camera.pixel(@path[i + 1], @camera.ray(@path[i], source(from, center)))
+    (moved - source(to, center)).rotate(vec2(to.xx, to.xy))
   })
 
   List.filled_by(paces.size - 1, i => paces[i + 1] - paces[i])
 }
 
-fn largest(pairs: [Pair]) -> F64 {
+fn largest(pairs: [Point]) -> F64 {
   pairs.map(pair => pair.length()).max() else panic("no frames")
 }
 
@@ -166,7 +162,7 @@ fn expect_walk_left_as_filmed(clip: Clip) {
   expect clip.needed_edges(90) == [some(0.01)]
 }
 
-fn is_on_child(start: Pair) -> Bool { 780.0 <= start.x <= 1140.0 and start.y >= 420.0 }
+fn is_on_child(start: Point) -> Bool { 780.0 <= start.x <= 1140.0 and start.y >= 420.0 }
 
 test "a child who rides ahead at the walker's own speed doesn't move the picture" {
   var rng = random.new(1)
@@ -216,7 +212,7 @@ test "a tilted pan's wobble needs hardly more edge than a level one's" {
   expect clip.needed_edges(90)[0] is some(edge) and edge <= 0.03
 }
 
-fn quarter_turn(tilt: F64) -> List<Pair> {
+fn quarter_turn(tilt: F64) -> List<Point> {
   path = List.filled_by(210, i => {
     facing(45.0 * (1.0 - (tau * F64((i - 60).clamp(0, 90)) / 180.0).cos()), tilt)
   })
@@ -279,7 +275,7 @@ test "tracks that agree all over the frame aren't clustered, though most are on 
 }
 
 // The patch and some other tracks move alike, and a stray one doesn't.
-fn status_beside_patch(others: [Pair], has_stray: Bool, seed: Int) -> steady.Status {
+fn status_beside_patch(others: [Point], has_stray: Bool, seed: Int) -> steady.Status {
   var tracks = (on_patch + others).map(before => Track { before, after: before + vec2(3.0, 2.0) })
   if has_stray {
     tracks.push(Track { before: vec2(900.0, 600.0), after: vec2(960.0, 600.0) })

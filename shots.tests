@@ -3,15 +3,13 @@
 import math { tau }
 import random
 import vectors { vec2 }
-import ./crop { Rect, Transform }
+import ./crop { Rect }
 import ./motion { Point, Track }
 import ./steady { Clip, Frame, Plan }
+import ./tests/helpers/geometry { as_filmed, hd_center, source }
 
 // The tracks into each frame of a shot but its first.
 type Footage = List<List<Track>>
-
-const center: Point = vec2(959.5, 539.5)
-const as_filmed = Transform { xx: 1.0, xy: 0.0, x0: 0.0, yx: 0.0, yy: 1.0, y0: 0.0 }
 
 fn clip_of(shots: [Footage], seed: u64 = 1, width: Int = 1920, height: Int = 1080) -> Clip {
   var clip = Clip.new(width, height, seed)
@@ -24,7 +22,7 @@ fn clip_of(shots: [Footage], seed: u64 = 1, width: Int = 1920, height: Int = 108
 }
 
 // Exact tracks on a grid over the frame with that middle, which turns about it and then shifts.
-fn grid(shift: Point, degrees: F64 = 0.0, middle: Point = center) -> List<Track> {
+fn grid(shift: Point, degrees: F64 = 0.0, middle: Point = hd_center) -> List<Track> {
   turn = vec2(degrees.to_radians().cos(), degrees.to_radians().sin())
   List.filled_by(25, i => {
     out = middle * vec2(F64(i % 5 - 2), F64(i / 5 - 2)) * 0.4375
@@ -33,15 +31,11 @@ fn grid(shift: Point, degrees: F64 = 0.0, middle: Point = center) -> List<Track>
 }
 
 // A still shot of 61 frames, whose picture moves in frame 30 and back in 31.
-fn jump(x: F64, y: F64, degrees: F64 = 0.0, middle: Point = center) -> Footage {
+fn jump(x: F64, y: F64, degrees: F64 = 0.0, middle: Point = hd_center) -> Footage {
   var shot = List.filled(60, grid(vec2(0.0, 0.0), 0.0, middle))
   shot[29] = grid(vec2(x, y), degrees, middle)
   shot[30] = shot[29].map(track => Track { before: track.after, after: track.before })
   shot
-}
-
-fn Transform.source(self, pixel: Point) -> Point {
-  vec2(@xx * pixel.x + @xy * pixel.y + @x0, @yx * pixel.x + @yy * pixel.y + @y0)
 }
 
 fn extents(plan: Plan) -> List<(Int, Int)> {
@@ -209,7 +203,7 @@ test "an edge of 0.005 leaves room to steady in blocks of 16" {
 
   plan = clip_of([shot]).steady(0.005, 90, 16)
   expect plan.crop == rect(8, 4, 1904, 1072) and held_back(plan) == []
-  expect (plan.frames[30].transform.source(center) - center - vec2(2.9, 0.0)).length() <= 0.1
+  expect (source(plan.frames[30].transform, hd_center) - hd_center - vec2(2.9, 0.0)).length() <= 0.1
 }
 
 test "the needed edges are those of plans with the block size" {
@@ -258,7 +252,7 @@ fn swaying(frames: Int, pan: F64) -> Footage {
 // Returns how far the steadied picture goes in a swaying shot of 45 frames, from frame 90 on.
 fn glide(clip: Clip) -> F64 {
   frames = clip.steady(0.08, 180).frames
-  followed = frames[134].transform.source(center) - frames[90].transform.source(center)
+  followed = source(frames[134].transform, hd_center) - source(frames[90].transform, hd_center)
   (vec2(20.0 * (tau * 44.0 / 30.0).sin(), 0.0) - followed).length()
 }
 
@@ -271,7 +265,7 @@ test "a still shot between slow pans only glides if its cuts aren't marked" {
 
 // A shaky pan with noisy tracks. In each frame two are mismatched, and the last `on_bus` are on a
 // bus.
-fn rough(frames: Int, on_bus: Int, edit rng: random.Rng, middle: Point = center) -> Footage {
+fn rough(frames: Int, on_bus: Int, edit rng: random.Rng, middle: Point = hd_center) -> Footage {
   (pan, shake) = (vec2(rng.normal(), rng.normal()) * 8.0, 40.0.pow(rng.float()))
   List.filled_by(frames - 1, _ => {
     shift = pan + vec2(rng.normal(), rng.normal()) * shake
@@ -371,7 +365,7 @@ fn largest_filled(frames: [Frame], width: Int, height: Int, edge: F64, block: In
 
 fn shows_blank(frame: Frame, kept: Rect, width: Int, height: Int) -> Bool {
   [kept.left, kept.left + kept.width - 1].any(x => [kept.top, kept.top + kept.height - 1].any(y => {
-    at = frame.transform.source(vec2(F64(x), F64(y)))
+    at = source(frame.transform, vec2(F64(x), F64(y)))
     at.x < 0.0 or at.y < 0.0 or at.x > F64(width - 1) or at.y > F64(height - 1)
   }))
 }

@@ -1,15 +1,12 @@
 import math { tau }
 import random
-import ./crop { FrameSize }
 import ./motion { Point }
+import ./tests/helpers/geometry { hd, turned }
 
-const hd = FrameSize { width: 1920, height: 1080 }
 const roomy = Crop.of(hd, 0.1)
 
 // Where the scene's origin is in a frame, and how far the scene is turned there.
 data Pose { at: Point, angle: F64 = 0.0 }
-
-fn turned(point: Point, angle: F64) -> Point { point.rotate(vec2(angle.cos(), angle.sin())) }
 
 fn moves_of(poses: [Pose]) -> List<Motion?> {
   List.filled_by(poses.size - 1, i => {

@@ -1,5 +1,6 @@
 import math { tau }
 import vectors { Vec3, vec2, vec3 }
+import ./tests/helpers/geometry { as_filmed, hd, hd_center, source, turned }
 
 // A grid of points over a 640 by 360 frame, which all move by `shift`.
 fn grid(shift: Point) -> List<Track> {
@@ -13,9 +14,8 @@ fn statuses(clip: Clip) -> List<Status> { clip.steady(0.1, 90).frames.map(frame 
 
 test "a clip of one frame is left as it is" {
   plan = Clip.new(640, 360, 1).steady(0.1, default_smoothing)
-  still = Transform { xx: 1.0, xy: 0.0, x0: 0.0, yx: 0.0, yy: 1.0, y0: 0.0 }
   expect plan.crop == Rect { left: 64, top: 36, width: 512, height: 288 }
-  expect plan.frames == [Frame { transform: still, status: :first, is_held_back: false }]
+  expect plan.frames == [Frame { transform: as_filmed, status: :first, is_held_back: false }]
 }
 
 test "when the picture jumps for one frame, the crop goes with it" {
@@ -101,30 +101,24 @@ test "the wildest moves give a plan" (size: FrameSize, seed: u64, percent: u8, p
 
 // The tests below give a clip its exact moves, since they're about what's made of the lost ones.
 
-const hd = FrameSize { width: 1920, height: 1080 }
-
 // A camera's shift across, its shift down, and its roll times the frame's radius. So all three are
 // in pixels.
 type Pose = Vec3<F64>
 
-fn turned(point: Point, roll: F64) -> Point {
-  point.rotate(vec2((roll / hd.radius()).cos(), (roll / hd.radius()).sin()))
-}
-
 // Returns the pace into each frame but the first, once a clip with the given ones is steadied.
 fn steadied(paces: [Pose], is_lost: [Bool], edge: F64, smoothing: Int) -> List<Pose> {
+  radius = hd.radius()
   var clip = Clip.new(hd.width, hd.height, 1), poses: List<Pose> = [Vec3.zero()]
   for i, pace in paces {
     poses.push(poses[i] + pace)
-    move = Motion.of(pace.z / hd.radius(), 1.0, turned(-pace.xy(), poses[i + 1].z))
+    move = Motion.of(pace.z / radius, 1.0, turned(-pace.xy(), poses[i + 1].z / radius))
     clip.shots[0].push(if is_lost[i] { :doubted(:too_few_points) } else { :found(move) })
   }
 
-  center = hd.center()
   for i, frame in clip.steady(edge, smoothing).frames {
     t = frame.transform
-    shift = center.rotate(vec2(t.xx, t.yx)) + vec2(t.x0, t.y0) - center
-    poses[i] = poses[i] + Vec3.of(turned(shift, -poses[i].z), -t.yx.asin() * hd.radius())
+    shift = source(t, hd_center) - hd_center
+    poses[i] = poses[i] + Vec3.of(turned(shift, -poses[i].z / radius), -t.yx.asin() * radius)
   }
 
   List.filled_by(paces.size, i => poses[i + 1] - poses[i])
