@@ -1,20 +1,7 @@
 import vectors { vec2 }
 import ./motion { Point }
 import ./tests/helpers/geometry { diagonal }
-
-// A part of the frame, by its top left corner and its size.
-data Area { corner: Point, size: Point }
-
-const whole = Area { corner: vec2(-960.0, -540.0), size: vec2(1920.0, 1080.0) }
-const upper = Area { corner: vec2(-960.0, -540.0), size: vec2(1920.0, 540.0) }
-const lower = Area { corner: vec2(-960.0, 0.0), size: vec2(1920.0, 540.0) }
-
-fn invent(truth: Motion, area: Area, count: Size, noise: F64, edit rng: random.Rng) -> List<Track> {
-  List.filled_by(count, _ => {
-    before = area.corner + area.size * vec2(rng.float(), rng.float())
-    Track { before, after: truth.apply(before) + vec2(rng.normal(), rng.normal()) * noise }
-  })
-}
+import ./tests/helpers/tracking { Area, Move, lower, scatter, upper, whole }
 
 fn any_camera_move(edit rng: random.Rng) -> Motion {
   Motion.of(rng.normal() * 0.01, 1.0 + rng.normal() * 0.005, vec2(rng.normal(), rng.normal()) * 9.0)
@@ -33,7 +20,7 @@ fn worst_error(found: Motion, truth: Motion) -> F64 {
 fn error_with_noise(seed: u32) -> F64 {
   var rng = random.new(seed)
   truth = any_camera_move(edit rng)
-  found = camera_motion(invent(truth, whole, 200, 0.3, edit rng), diagonal, edit rng)
+  found = camera_motion(scatter(truth, whole, 200, 0.3, edit rng), diagonal, edit rng)
   worst_error(found, truth)
 }
 
@@ -49,8 +36,8 @@ test "with exact tracks, a majority of one outvotes a bus at any speed" (seed: u
   var rng = random.new(seed)
   truth = any_camera_move(edit rng)
   on_bus = 4 + Int(size) / 4
-  var tracks = invent(truth, whole, on_bus + 1, 0.0, edit rng)
-  tracks += invent(bus_in(truth, each(0.1, 2.0, 80.0)), lower, on_bus, 0.0, edit rng)
+  var tracks = scatter(truth, whole, on_bus + 1, 0.0, edit rng)
+  tracks += scatter(bus_in(truth, each(0.1, 2.0, 80.0)), lower, on_bus, 0.0, edit rng)
   rng.shuffle(edit tracks)
 
   expect worst_error(camera_motion(tracks, diagonal, edit rng), truth) < 1e-6
@@ -60,8 +47,8 @@ test "with exact tracks, a majority of one outvotes a bus at any speed" (seed: u
 test "a bus that fills the lower half doesn't pull a noisy estimate" (seed: u32) {
   var rng = random.new(seed)
   truth = any_camera_move(edit rng)
-  var tracks = invent(truth, upper, 110, 0.3, edit rng)
-  tracks += invent(bus_in(truth, each(4.0, 30.0)), lower, 90, 0.05, edit rng)
+  var tracks = scatter(truth, upper, 110, 0.3, edit rng)
+  tracks += scatter(bus_in(truth, each(4.0, 30.0)), lower, 90, 0.05, edit rng)
 
   expect worst_error(camera_motion(tracks, diagonal, edit rng), truth) < 0.6
 }
@@ -69,7 +56,7 @@ test "a bus that fills the lower half doesn't pull a noisy estimate" (seed: u32)
 test "seven tracks are too few, and eight will do" {
   var rng = random.new(1)
   truth = any_camera_move(edit rng)
-  tracks = invent(truth, whole, 8, 0.0, edit rng)
+  tracks = scatter(truth, whole, 8, 0.0, edit rng)
 
   expect camera_motion(tracks[..each(0, 1, 7)], diagonal, edit rng) fails :too_few_points
   expect worst_error(camera_motion(tracks, diagonal, edit rng), truth) < 1e-6
@@ -77,15 +64,15 @@ test "seven tracks are too few, and eight will do" {
 
 test "tracks that wander at random, as across a cut, have no consensus" (seed: u32) {
   var rng = random.new(seed)
-  tracks = invent(any_camera_move(edit rng), whole, 100, each(10.0, 500.0), edit rng)
+  tracks = scatter(any_camera_move(edit rng), whole, 100, each(10.0, 500.0), edit rng)
   expect camera_motion(tracks, diagonal, edit rng) fails :no_consensus
 }
 
 test "a tie between the background and a fast bus is no consensus" (seed: u32) {
   var rng = random.new(seed)
   truth = any_camera_move(edit rng)
-  var tracks = invent(truth, whole, 50, 0.0, edit rng)
-  tracks += invent(bus_in(truth, 40.0), whole, 50, 0.0, edit rng)
+  var tracks = scatter(truth, whole, 50, 0.0, edit rng)
+  tracks += scatter(bus_in(truth, 40.0), whole, 50, 0.0, edit rng)
 
   expect camera_motion(tracks, diagonal, edit rng) fails :no_consensus
 }
@@ -93,26 +80,28 @@ test "a tie between the background and a fast bus is no consensus" (seed: u32) {
 test "a picture that collapses or explodes is no camera move" {
   var rng = random.new(1)
   truth = Motion.of(0.0, each(0.0, 0.49, 2.01), vec2(0.0, 0.0))
-  tracks = invent(truth, whole, 50, 0.0, edit rng)
+  tracks = scatter(truth, whole, 50, 0.0, edit rng)
   expect camera_motion(tracks, diagonal, edit rng) fails :no_consensus
 }
 
 test "tracks in one small patch, or at one point, are too clustered" {
   var rng = random.new(1)
   patch = Area { corner: vec2(300.0, 200.0), size: vec2(1.0, 1.0) * each(0.0, 40.0) }
-  tracks = invent(any_camera_move(edit rng), patch, 60, 0.3, edit rng)
+  tracks = scatter(any_camera_move(edit rng), patch, 60, 0.3, edit rng)
   expect camera_motion(tracks, diagonal, edit rng) fails :too_clustered
 }
 
 // A pinhole camera that rolls, and then swings on the spot toward `heading`. Angles are in radians.
 data Swing { focal_length: F64, roll: F64, heading: Point, angle: F64 }
 
-// Turns a point's ray in space, and projects it again.
-fn Swing.follow(self, point: Point) -> Point {
-  rolled = point.rotate(vec2(@roll.cos(), @roll.sin()))
-  (along, aside) = (rolled.dot(@heading), @heading.cross(rolled))
-  ray = vec2(@focal_length, along).rotate(vec2(@angle.cos(), -@angle.sin()))
-  (vec2(ray.y, aside) * (@focal_length / ray.x)).rotate(@heading)
+Swing is Move {
+  // Turns a point's ray in space, and projects it again.
+  fn follow(self, point: Point) -> Point {
+    rolled = point.rotate(vec2(@roll.cos(), @roll.sin()))
+    (along, aside) = (rolled.dot(@heading), @heading.cross(rolled))
+    ray = vec2(@focal_length, along).rotate(vec2(@angle.cos(), -@angle.sin()))
+    (vec2(ray.y, aside) * (@focal_length / ray.x)).rotate(@heading)
+  }
 }
 
 // Up to 5 degrees a frame, through a lens that sees 20 to 110 degrees from corner to corner.
@@ -126,13 +115,6 @@ fn any_swing(edit rng: random.Rng) -> Swing {
   }
 }
 
-fn film(swing: Swing, area: Area, count: Size, noise: F64, edit rng: random.Rng) -> List<Track> {
-  List.filled_by(count, _ => {
-    before = area.corner + area.size * vec2(rng.float(), rng.float())
-    Track { before, after: swing.follow(before) + vec2(rng.normal(), rng.normal()) * noise }
-  })
-}
-
 // How far a motion is from a swing, in what's steadied: the shift of the center, and the roll.
 fn swing_error(found: Motion, truth: Swing) -> F64 {
   shift = found.shift - truth.follow(vec2(0.0, 0.0))
@@ -144,7 +126,7 @@ test "a swing in any direction, through any lens, is found in a wide or upright 
   truth = any_swing(edit rng)
   upright = Area { corner: vec2(-540.0, -960.0), size: vec2(1080.0, 1920.0) }
   (noise, allowed) = each((0.0, 0.2), (0.3, 0.8))
-  tracks = film(truth, each(whole, upright), 150, noise, edit rng)
+  tracks = scatter(truth, each(whole, upright), 150, noise, edit rng)
   expect swing_error(camera_motion(tracks, diagonal, edit rng), truth) < allowed
 }
 
@@ -152,17 +134,14 @@ test "a bus with nearly half of the tracks doesn't pull any swing" (seed: u32) {
   var rng = random.new(seed)
   truth = any_swing(edit rng)
   speed = vec2(each(-8.0, 25.0, 80.0), 0.0)
-  bus = film(truth, lower, 90, 0.3, edit rng).map(t => Track { ..t, after: t.after + speed })
-  tracks = film(truth, each(whole, upper), 110, 0.3, edit rng) + bus
+  bus = scatter(truth, lower, 90, 0.3, edit rng).map(t => Track { ..t, after: t.after + speed })
+  tracks = scatter(truth, each(whole, upper), 110, 0.3, edit rng) + bus
   expect swing_error(camera_motion(tracks, diagonal, edit rng), truth) < 1.5
 }
 
 test "even a few tracks that match at random have no consensus" (seed: u32) {
   var rng = random.new(seed)
-  points = List.filled_by(2 * each(8, 9, 20), _ => {
-    whole.corner + whole.size * vec2(rng.float(), rng.float())
-  })
-
+  points = whole.any_points(2 * each(8, 9, 20), edit rng)
   tracks =
     List.filled_by(points.size / 2, i => Track { before: points[2 * i], after: points[2 * i + 1] })
   expect camera_motion(tracks, diagonal, edit rng) fails :no_consensus
@@ -171,7 +150,7 @@ test "even a few tracks that match at random have no consensus" (seed: u32) {
 test "a swing through a wide lens that a rough fit got wrong" {
   var rng = random.new(u32(845704424))
   truth = any_swing(edit rng)
-  found = camera_motion(film(truth, whole, 150, 0.0, edit rng), diagonal, edit rng)
+  found = camera_motion(scatter(truth, whole, 150, 0.0, edit rng), diagonal, edit rng)
   expect swing_error(found, truth) < 0.01
 }
 
@@ -180,8 +159,8 @@ fn follows_a_minority(seed: u32, count: Size, noise: F64) -> Bool {
   var rng = random.new(seed)
   truth = any_camera_move(edit rng)
   on_bus = count * 45 / 100
-  var tracks = invent(truth, whole, count - on_bus, noise, edit rng)
-  tracks += invent(bus_in(truth, 12.0), lower, on_bus, noise, edit rng)
+  var tracks = scatter(truth, whole, count - on_bus, noise, edit rng)
+  tracks += scatter(bus_in(truth, 12.0), lower, on_bus, noise, edit rng)
 
   found = camera_motion(tracks, diagonal, edit rng) catch _ { return false }
   2 * tracks.count(track => (found.apply(track.before) - track.after).length() <= 5.51) <= count
@@ -216,8 +195,8 @@ test "a bus doesn't drag the picture when a few of the background's points are m
   truth = any_camera_move(edit rng)
   trees = Area { corner: vec2(-800.0, -250.0), size: vec2(300.0, 300.0) }
   road = Area { corner: vec2(400.0, 50.0), size: vec2(400.0, 250.0) }
-  var tracks = invent(truth, trees, 110, 0.3, edit rng)
-  tracks += invent(bus_in(truth, each(12.0, 20.0, 40.0)), road, 90, 0.3, edit rng)
+  var tracks = scatter(truth, trees, 110, 0.3, edit rng)
+  tracks += scatter(bus_in(truth, each(12.0, 20.0, 40.0)), road, 90, 0.3, edit rng)
 
   expect drag(mismatched(tracks, 10, edit rng), truth, edit rng) < 1.0
 }
@@ -239,9 +218,10 @@ fn drag_with_mismatches(seed: u32) -> F64 {
   var total = 0.0
   for _ in 0..10 {
     truth = any_camera_move(edit rng)
-    var tracks = invent(truth, near, half, 0.3, edit rng) + invent(truth, far, half, 0.3, edit rng)
+    var tracks =
+      scatter(truth, near, half, 0.3, edit rng) + scatter(truth, far, half, 0.3, edit rng)
     bus = Motion { ..truth, shift: truth.shift + pace }
-    tracks += invent(bus, road, 200 - 2 * half, 0.3, edit rng)
+    tracks += scatter(bus, road, 200 - 2 * half, 0.3, edit rng)
     total += drag(mismatched(tracks, every_nth, edit rng), truth, edit rng)
   }
 
@@ -255,8 +235,8 @@ test "wherever a bus and the background are, mismatched points don't let it drag
 test "mismatched points don't get a frame flagged while the background has a majority" (seed: u32) {
   var rng = random.new(seed)
   truth = any_camera_move(edit rng)
-  var tracks = invent(truth, whole, 140, 0.3, edit rng)
-  tracks += invent(bus_in(truth, each(0.0, 12.0, 60.0)), any_area(edit rng), 60, 0.3, edit rng)
+  var tracks = scatter(truth, whole, 140, 0.3, edit rng)
+  tracks += scatter(bus_in(truth, each(0.0, 12.0, 60.0)), any_area(edit rng), 60, 0.3, edit rng)
   found = camera_motion(mismatched(tracks, each(4, 10), edit rng), diagonal, edit rng)
   expect worst_error(found, truth) < 1.0
 }
@@ -264,7 +244,7 @@ test "mismatched points don't get a frame flagged while the background has a maj
 test "a crowd of tracks in one small patch is as clustered as a few" {
   var rng = random.new(1)
   patch = Area { corner: vec2(-860.0, -440.0), size: vec2(1.0, 1.0) * each(60.0, 150.0) }
-  tracks = invent(any_camera_move(edit rng), patch, each(200, 2000), 0.3, edit rng)
+  tracks = scatter(any_camera_move(edit rng), patch, each(200, 2000), 0.3, edit rng)
   expect camera_motion(tracks, diagonal, edit rng) fails :too_clustered
 }
 
@@ -278,7 +258,7 @@ fn gain_in_noise(seed: u32) -> F64 {
   count = rng.between(50, 400)
   errors = List.filled_by(9, _ => {
     truth = any_camera_move(edit rng)
-    drag(invent(truth, area, count, 0.3, edit rng), truth, edit rng)
+    drag(scatter(truth, area, count, 0.3, edit rng), truth, edit rng)
   })
 
   errors.sorted_by(error => error)[4] / 0.3
@@ -297,7 +277,7 @@ test "some thin strips in which one frame's noise passed for a lens" {
 test "one house against the sky is enough to go on" (seed: u32) {
   var rng = random.new(seed)
   house = Area { corner: vec2(-760.0, -340.0), size: vec2(400.0, 300.0) }
-  tracks = invent(any_camera_move(edit rng), house, 200, 0.3, edit rng)
+  tracks = scatter(any_camera_move(edit rng), house, 200, 0.3, edit rng)
   expect camera_motion(tracks, diagonal, edit rng) succeeds
 }
 
@@ -310,7 +290,7 @@ fn any_patch(edit rng: random.Rng) -> Area {
 type Tracker = exact | noisy | whole_pixels
 
 fn Tracker.film(self, swing: Swing, area: Area, count: Size, edit rng: random.Rng) -> List<Track> {
-  film(swing, area, count, if self == :noisy { 0.3 } else { 0.0 }, edit rng).map(track => {
+  scatter(swing, area, count, if self == :noisy { 0.3 } else { 0.0 }, edit rng).map(track => {
     if self != :whole_pixels { return track }
 
     before = track.before.map(x => x.round())
@@ -385,8 +365,8 @@ test "wherever its tracks are, a swing through any lens is found, or they're in 
   first = any_outer_area(frame, edit rng)
   opposite = Area { ..first, corner: -(first.corner + first.size) }
   second = if rng.chance(0.5) { opposite } else { any_outer_area(frame, edit rng) }
-  var tracks = film(truth, first, rng.between(15, 100), 0.0, edit rng)
-  tracks += film(truth, second, rng.between(15, 100), 0.0, edit rng)
+  var tracks = scatter(truth, first, rng.between(15, 100), 0.0, edit rng)
+  tracks += scatter(truth, second, rng.between(15, 100), 0.0, edit rng)
 
   expect_found_or_in_a_patch(tracks, truth, edit rng)
 }
@@ -396,5 +376,5 @@ test "a swing that's only tracked in one corner is found, or its tracks are in a
   var rng = random.new(1)
   truth = Swing { focal_length: 806.0, roll: 0.0, heading: vec2(0.0, 1.0), angle: 2.0.to_radians() }
   corner = Area { corner: vec2(-940.0, -520.0), size: vec2(135.0, 135.0) }
-  expect_found_or_in_a_patch(film(truth, corner, 100, 0.0, edit rng), truth, edit rng)
+  expect_found_or_in_a_patch(scatter(truth, corner, 100, 0.0, edit rng), truth, edit rng)
 }

@@ -1,10 +1,7 @@
 import random
 import ./motion { Point }
 import ./tests/helpers/geometry { diagonal }
-
-fn starts_in(corner: Point, size: Point, edit rng: random.Rng) -> List<Point> {
-  List.filled_by(100, _ => corner + size * vec2(rng.float(), rng.float()))
-}
+import ./tests/helpers/tracking { Area, exact_tracks, whole }
 
 // A camera with a focal length of 1371 pixels steps over any plane, by a share of the way to it.
 fn stepped(starts: [Point], share: F64, edit rng: random.Rng) -> List<Track> {
@@ -17,7 +14,7 @@ fn stepped(starts: [Point], share: F64, edit rng: random.Rng) -> List<Track> {
 
 test "exact tracks on any plane are fitted exactly" (seed: u32) {
   var rng = random.new(seed)
-  tracks = stepped(starts_in(vec2(-960.0, -540.0), vec2(1920.0, 1080.0), edit rng), 0.03, edit rng)
+  tracks = stepped(whole.any_points(100, edit rng), 0.03, edit rng)
   found = fit(tracks, diagonal) else panic("no fit")
   expect found.missed(tracks) < 1e-9 and shows_center(tracks)
 }
@@ -25,9 +22,8 @@ test "exact tracks on any plane are fitted exactly" (seed: u32) {
 test "a turn, a zoom and a shift have no stretch and no lean" {
   var rng = random.new(1)
   truth = Motion.of(0.02, 1.01, vec2(30.0, -8.0))
-  starts = starts_in(vec2(-960.0, -540.0), vec2(1920.0, 1080.0), edit rng)
-  found = fit(starts.map(before => Track { before, after: truth.apply(before) }), diagonal)
-    else panic("no fit")
+  starts = whole.any_points(100, edit rng)
+  found = fit(exact_tracks(truth, starts), diagonal) else panic("no fit")
 
   expect (found.spin - truth.spin).length() < 1e-9 and (found.shift - truth.shift).length() < 1e-9
   expect found.stretch.length() < 1e-9 and found.lean.length() < 1e-12
@@ -35,15 +31,15 @@ test "a turn, a zoom and a shift have no stretch and no lean" {
 
 test "tracks on one line have no fit, and a thin strip doesn't show the center" {
   var rng = random.new(1)
-  (line, strip) = (vec2(1920.0, 0.0), vec2(1920.0, 20.0))
-  corner = vec2(-960.0, 300.0)
-  expect fit(stepped(starts_in(corner, line, edit rng), 0.03, edit rng), diagonal) is none
-  expect not shows_center(stepped(starts_in(corner, strip, edit rng), 0.03, edit rng))
+  line = Area { corner: vec2(-960.0, 300.0), size: vec2(1920.0, 0.0) }
+  strip = Area { ..line, size: vec2(1920.0, 20.0) }
+  expect fit(stepped(line.any_points(100, edit rng), 0.03, edit rng), diagonal) is none
+  expect not shows_center(stepped(strip.any_points(100, edit rng), 0.03, edit rng))
 }
 
 test "no ground leans so far that a usable track could be sent off to infinity" {
   var rng = random.new(1)
   steep = Motion { ..Motion.of(0.0, 1.0, vec2(0.0, 0.0)), lean: vec2(0.0, 0.6 / diagonal) }
-  starts = starts_in(vec2(-960.0, -540.0), vec2(1920.0, 1080.0), edit rng)
-  expect fit(starts.map(before => Track { before, after: steep.apply(before) }), diagonal) is none
+  starts = whole.any_points(100, edit rng)
+  expect fit(exact_tracks(steep, starts), diagonal) is none
 }

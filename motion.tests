@@ -1,8 +1,5 @@
 import random
-
-fn tracks_of(motion: Motion, starts: [Point]) -> List<Track> {
-  starts.map(before => Track { before, after: motion.apply(before) })
-}
+import ./tests/helpers/tracking { exact_tracks }
 
 test "a positive angle turns the x axis toward the y axis, before the zoom and the shift" {
   moved = Motion.of(90.0.to_radians(), 2.0, vec2(10.0, 20.0)).apply(vec2(1.0, 0.0))
@@ -12,7 +9,7 @@ test "a positive angle turns the x axis toward the y axis, before the zoom and t
 test "two exact tracks give their motion back" (turn: i8, zoom: i8, x: i8, y: i8) {
   (angle, scale) = (F64(turn) / 100.0, 1.0 + F64(zoom) / 1000.0)
   truth = Motion.of(angle, scale, vec2(F64(x), F64(y)))
-  found = fit(tracks_of(truth, [vec2(-300.0, 40.0), vec2(500.0, 250.0)])) else panic("no fit")
+  found = fit(exact_tracks(truth, [vec2(-300.0, 40.0), vec2(500.0, 250.0)])) else panic("no fit")
 
   expect found.angle().is_near(angle, 1e-9) and found.zoom().is_near(scale, 1e-9)
   expect (found.shift - truth.shift).length() < 1e-9
@@ -41,7 +38,7 @@ test "tracks that start in one place have no fit" {
 
 test "spread is measured from the tracks' own center" {
   still = Motion.of(0.0, 1.0, Vec2.zero())
-  expect spread(tracks_of(still, [vec2(100.0, 100.0), vec2(106.0, 108.0)])) == 50.0
+  expect spread(exact_tracks(still, [vec2(100.0, 100.0), vec2(106.0, 108.0)])) == 50.0
 }
 
 test "the trend of a pan is its speed, however it jitters" {

@@ -8,6 +8,7 @@ import ./footage { Camera, Pose, shaken }
 import ./motion { Point, Track }
 import ./steady { Clip, Plan }
 import ./tests/helpers/geometry { source }
+import ./tests/helpers/tracking { Area, Slide, exact_tracks, grid }
 
 // It sees 70 degrees across.
 const ordinary = Camera { width: 1920, height: 1080, focal_length: 1371.0 }
@@ -21,13 +22,13 @@ fn facing(right: F64, down: F64, camera: Camera = ordinary) -> Pose {
   Pose { aim: vec2(right.to_radians(), down.to_radians()) * camera.focal_length }
 }
 
-fn grid(camera: Camera = ordinary) -> List<Point> {
-  (across, down) = ((camera.width + 59) / 120, (camera.height + 59) / 120)
-  List.filled_by(across * down, i => vec2(F64(i / down) + 0.5, F64(i % down) + 0.5) * 120.0)
+// Returns a start every 120 pixels.
+fn starts_over(camera: Camera) -> List<Point> {
+  grid(vec2(60.0, 60.0), vec2(120.0, 120.0), (camera.width + 59) / 120, (camera.height + 59) / 120)
 }
 
-fn scattered(edit rng: random.Rng) -> List<Point> {
-  List.filled_by(200, _ => vec2(1919.0 * rng.float(), 1079.0 * rng.float()))
+fn any_starts(edit rng: random.Rng) -> List<Point> {
+  Area { corner: vec2(0.0, 0.0), size: vec2(1919.0, 1079.0) }.any_points(200, edit rng)
 }
 
 fn Scene.tracks_into(self, frame: Int, starts: [Point], edit rng: random.Rng) -> List<Track> {
@@ -47,7 +48,7 @@ fn Scene.film_with(self, seed: u64, tracks_into: fn(Int) -> List<Track>) -> Clip
 
 fn Scene.film(self, seed: u64 = 1) -> Clip {
   var rng = random.new(seed)
-  @film_with(seed, frame => @tracks_into(frame, grid(@camera), edit rng))
+  @film_with(seed, frame => @tracks_into(frame, starts_over(@camera), edit rng))
 }
 
 fn plan_of(clip: Clip) -> Plan {
@@ -105,7 +106,7 @@ test "a shaky one loses its shake" {
   var rng = random.new(1)
   path = wobbling(List.filled(300, facing(0.0, 25.0)), each(4.0, 1.2))
   walk = Scene { path, speed: 1.4, noise: 0.3 }
-  clip = walk.film_with(1, frame => walk.tracks_into(frame, scattered(edit rng), edit rng))
+  clip = walk.film_with(1, frame => walk.tracks_into(frame, any_starts(edit rng), edit rng))
   expect walk.shake(plan_of(clip)) <= 0.2
 }
 
@@ -142,7 +143,7 @@ fn drag_on_a_walk(seed: u32) -> F64 {
   on_bus = rng.between(40, 90)
 
   clip = walk.film_with(1, frame => {
-    starts = scattered(edit rng).sorted_by(start => start.dot(vec2(side.cos(), side.sin())))
+    starts = any_starts(edit rng).sorted_by(start => start.dot(vec2(side.cos(), side.sin())))
     var tracks = walk.tracks_into(frame, starts, edit rng)
     if frame >= 6 {
       for edit track in tracks[..on_bus] { track.after += pace }
@@ -167,11 +168,11 @@ fn is_on_child(start: Point) -> Bool { 780.0 <= start.x <= 1140.0 and start.y >=
 test "a child who rides ahead at the walker's own speed doesn't move the picture" {
   var rng = random.new(1)
   walk = Scene { path: List.filled(90, facing(0.0, 25.0)), speed: 1.4 }
-  tracks = walk.tracks_into(1, grid(), edit rng).map(track => {
+  tracks = walk.tracks_into(1, starts_over(ordinary), edit rng).map(track => {
     if is_on_child(track.before) { Track { ..track, after: track.before } } else { track }
   })
 
-  expect grid().count(is_on_child) == 24
+  expect starts_over(ordinary).count(is_on_child) == 24
   expect_walk_left_as_filmed(walk.film_with(1, _ => tracks))
 }
 
@@ -194,11 +195,7 @@ test "an even pan with the camera tilted stays where it was filmed" {
 }
 
 test "so does a flat picture that turns and slides alike in each frame" {
-  (center, turn) = (ordinary.center(), vec2(0.015.cos(), 0.015.sin()))
-  tracks = grid().map(before => {
-    Track { before, after: center + (before - center).rotate(turn) + vec2(43.0, 0.0) }
-  })
-
+  tracks = exact_tracks(Slide { shift: vec2(43.0, 0.0), angle: 0.015 }, starts_over(ordinary))
   expect_left_as_filmed(Scene { path: pan(90, 0.0, 0.0) }.film_with(1, _ => tracks))
 }
 
@@ -240,7 +237,7 @@ test "at any tilt, through any lens, a pan isn't moved up or down" (seed: u32) {
   })
 
   scene = Scene { camera, path }
-  starts = grid(camera).chunks(7).map(chunk => chunk[0])
+  starts = starts_over(camera).chunks(7).map(chunk => chunk[0])
   plan = plan_of(scene.film_with(1, frame => scene.tracks_into(frame, starts, edit rng)))
   for offset in offsets(plan, camera) {
     expect if first == second { offset.length() <= 0.1 } else { offset.y.abs() <= 10.0 }
@@ -248,10 +245,8 @@ test "at any tilt, through any lens, a pan isn't moved up or down" (seed: u32) {
 }
 
 // 144 starts on one detailed patch, and 96 all over the frame.
-const on_patch =
-  List.filled_by(144, i => vec2(1500.0 + 15.0 * F64(i / 12), 100.0 + 15.0 * F64(i % 12)))
-
-const all_over = List.filled_by(96, i => vec2(80.0 + 160.0 * F64(i / 8), 50.0 + 140.0 * F64(i % 8)))
+const on_patch = grid(vec2(1500.0, 100.0), vec2(15.0, 15.0), 12, 12)
+const all_over = grid(vec2(80.0, 50.0), vec2(160.0, 140.0), 12, 8)
 
 fn rounded(tracks: [Track]) -> List<Track> {
   tracks.map(track => Track { ..track, after: track.after.map(x => x.round()) })
@@ -264,11 +259,8 @@ fn status_of(tracks: [Track], seed: Int) -> steady.Status {
 }
 
 test "tracks that agree all over the frame aren't clustered, though most are on one patch" {
-  (center, turn) = (ordinary.center(), vec2(0.002.cos(), 0.002.sin()))
-  tracks = rounded((all_over + on_patch).map(before => {
-    Track { before, after: center + (before - center).rotate(turn) + vec2(3.0, 2.0) }
-  }))
-
+  slide = Slide { shift: vec2(3.0, 2.0), angle: 0.002 }
+  tracks = rounded(exact_tracks(slide, all_over + on_patch))
   seed = each(1..=100)
   expect status_of(tracks, seed) == :tracked
   expect status_of(tracks[96..], seed) == :too_clustered
@@ -276,7 +268,7 @@ test "tracks that agree all over the frame aren't clustered, though most are on 
 
 // The patch and some other tracks move alike, and a stray one doesn't.
 fn status_beside_patch(others: [Point], has_stray: Bool, seed: Int) -> steady.Status {
-  var tracks = (on_patch + others).map(before => Track { before, after: before + vec2(3.0, 2.0) })
+  var tracks = exact_tracks(Slide { shift: vec2(3.0, 2.0) }, on_patch + others)
   if has_stray {
     tracks.push(Track { before: vec2(900.0, 600.0), after: vec2(960.0, 600.0) })
   }
@@ -297,7 +289,8 @@ test "one track that's far enough from a patch lifts its flag, even beside a str
 
 test "a zoom that doesn't quite halve or double the picture is tracked" {
   (center, zoom) = (ordinary.center(), each(0.51, 1.99))
-  tracks = grid().map(before => Track { before, after: center + (before - center) * zoom })
+  tracks =
+    starts_over(ordinary).map(before => Track { before, after: center + (before - center) * zoom })
   expect status_of(tracks, 1) == :tracked
 }
 
@@ -305,7 +298,7 @@ test "a swing through a wide lens is clustered in one corner, and tracked in two
   var rng = random.new(1)
   camera = Camera { ..ordinary, focal_length: 806.0 }
   swing = Scene { camera, path: [facing(0.0, 0.0, camera), facing(0.0, 2.0, camera)] }
-  corner = List.filled_by(100, i => vec2(20.0 + 15.0 * F64(i / 10), 20.0 + 15.0 * F64(i % 10)))
+  corner = grid(vec2(20.0, 20.0), vec2(15.0, 15.0), 10, 10)
   opposite = corner.map(start => vec2(1919.0, 1079.0) - start)
 
   seed = each(1..=20)
@@ -328,10 +321,7 @@ test "a shaky walk with those starts has no frame flagged, and loses its shake" 
 test "a swing through a wide lens is tracked by the trees at its two sides" {
   var rng = random.new(1)
   camera = Camera { ..ordinary, focal_length: 806.0 }
-  starts = [30.0, 90.0, 150.0, 1769.0, 1829.0, 1889.0].flat_map(x => {
-    List.filled_by(15, i => vec2(x, 120.0 + 60.0 * F64(i)))
-  })
-
+  starts = [30.0, 1769.0].flat_map(x => grid(vec2(x, 120.0), vec2(60.0, 60.0), 3, 15))
   swing = Scene { camera, path: [facing(0.0, 0.0, camera), facing(0.0, 2.0, camera)] }
   expect status_of(swing.tracks_into(1, starts, edit rng), each(1..=100)) == :tracked
 }
@@ -358,18 +348,12 @@ test "a shot that goes nowhere doesn't glide around a long flagged stretch" {
   })
 
   // These few exact tracks give the same moves as the whole grid, and sooner.
-  starts = grid().chunks(16).map(chunk => chunk[chunk.size / 3])
+  starts = starts_over(ordinary).chunks(16).map(chunk => chunk[chunk.size / 3])
   var clip = Clip.new(1920, 1080, 1)
   for i in 1..=300 {
     shift = vec2(left[i - 1] - left[i], 0.0)
     is_lost = first <= i < first + count
-    clip.add_frame(
-      if is_lost {
-        []
-      } else {
-        starts.map(before => Track { before, after: before + shift })
-      }
-    )
+    clip.add_frame(if is_lost { [] } else { exact_tracks(Slide { shift }, starts) })
   }
 
   plan = clip.steady(0.08, 90)

@@ -7,6 +7,7 @@ import ./crop { Rect }
 import ./motion { Point, Track }
 import ./steady { Clip, Frame, Plan }
 import ./tests/helpers/geometry { as_filmed, hd_center, source }
+import ./tests/helpers/tracking { Slide, exact_tracks, grid }
 
 // The tracks into each frame of a shot but its first.
 type Footage = List<List<Track>>
@@ -21,19 +22,16 @@ fn clip_of(shots: [Footage], seed: u64 = 1, width: Int = 1920, height: Int = 108
   clip
 }
 
-// Exact tracks on a grid over the frame with that middle, which turns about it and then shifts.
-fn grid(shift: Point, degrees: F64 = 0.0, middle: Point = hd_center) -> List<Track> {
-  turn = vec2(degrees.to_radians().cos(), degrees.to_radians().sin())
-  List.filled_by(25, i => {
-    out = middle * vec2(F64(i % 5 - 2), F64(i / 5 - 2)) * 0.4375
-    Track { before: middle + out, after: middle + out.rotate(turn) + shift }
-  })
+// Returns 25 exact tracks over the frame with that middle, which turns about it and then shifts.
+fn sliding_tracks(shift: Point, degrees: F64 = 0.0, middle: Point = hd_center) -> List<Track> {
+  slide = Slide { shift, angle: degrees.to_radians(), center: middle }
+  exact_tracks(slide, grid(middle * 0.125, middle * 0.4375, 5, 5))
 }
 
 // A still shot of 61 frames, whose picture moves in frame 30 and back in 31.
 fn jump(x: F64, y: F64, degrees: F64 = 0.0, middle: Point = hd_center) -> Footage {
-  var shot = List.filled(60, grid(vec2(0.0, 0.0), 0.0, middle))
-  shot[29] = grid(vec2(x, y), degrees, middle)
+  var shot = List.filled(60, sliding_tracks(vec2(0.0, 0.0), 0.0, middle))
+  shot[29] = sliding_tracks(vec2(x, y), degrees, middle)
   shot[30] = shot[29].map(track => Track { before: track.after, after: track.before })
   shot
 }
@@ -195,10 +193,10 @@ test "if rounding up leaves no room, or none across, nothing is steadied" {
 }
 
 test "an edge of 0.005 leaves room to steady in blocks of 16" {
-  starts = List.filled_by(144, i => vec2(F64(i / 9) + 0.5, F64(i % 9) + 0.5) * 120.0)
+  starts = grid(vec2(60.0, 60.0), vec2(120.0, 120.0), 16, 9)
   shot = List.filled_by(60, i => {
     shift = vec2(if i == 29 { 3.0 } else if i == 30 { -3.0 } else { 0.0 }, 0.0)
-    starts.map(before => Track { before, after: before + shift })
+    exact_tracks(Slide { shift }, starts)
   })
 
   plan = clip_of([shot]).steady(0.005, 90, 16)
@@ -246,7 +244,7 @@ test "a still shot keeps the largest crop that's inside the frame" {
 
 fn swaying(frames: Int, pan: F64) -> Footage {
   path = List.filled_by(frames, i => 20.0 * (tau * F64(i) / 30.0).sin() + pan * F64(i))
-  List.filled_by(frames - 1, i => grid(vec2(path[i + 1] - path[i], 0.0)))
+  List.filled_by(frames - 1, i => sliding_tracks(vec2(path[i + 1] - path[i], 0.0)))
 }
 
 // Returns how far the steadied picture goes in a swaying shot of 45 frames, from frame 90 on.
@@ -269,7 +267,7 @@ fn rough(frames: Int, on_bus: Int, edit rng: random.Rng, middle: Point = hd_cent
   (pan, shake) = (vec2(rng.normal(), rng.normal()) * 8.0, 40.0.pow(rng.float()))
   List.filled_by(frames - 1, _ => {
     shift = pan + vec2(rng.normal(), rng.normal()) * shake
-    var tracks = grid(shift, 0.05 * shake * rng.normal(), middle)
+    var tracks = sliding_tracks(shift, 0.05 * shake * rng.normal(), middle)
     for i in 0..tracks.size {
       tracks[i].after += vec2(rng.normal(), rng.normal()) * if i < 2 { 80.0 } else { 0.3 }
       if i >= tracks.size - on_bus { tracks[i].after += vec2(25.0, 0.0) }

@@ -1,13 +1,11 @@
 import math { tau }
 import vectors { Vec3, vec2, vec3 }
 import ./tests/helpers/geometry { as_filmed, hd, hd_center, source, turned }
+import ./tests/helpers/tracking { Slide, exact_tracks, grid }
 
-// A grid of points over a 640 by 360 frame, which all move by `shift`.
-fn grid(shift: Point) -> List<Track> {
-  List.filled_by(12, i => {
-    before = vec2(80.0 + 160.0 * F64(i % 4), 60.0 + 120.0 * F64(i / 4))
-    Track { before, after: before + shift }
-  })
+// They're spread over a 640 by 360 frame, and all move by `shift`.
+fn twelve_tracks(shift: Point) -> List<Track> {
+  exact_tracks(Slide { shift }, grid(vec2(80.0, 60.0), vec2(160.0, 120.0), 4, 3))
 }
 
 fn statuses(clip: Clip) -> List<Status> { clip.steady(0.1, 90).frames.map(frame => frame.status) }
@@ -22,7 +20,7 @@ test "when the picture jumps for one frame, the crop goes with it" {
   var clip = Clip.new(640, 360, 1)
   for frame in 1..=60 {
     jump = if frame == 30 { 1.0 } else if frame == 31 { -1.0 } else { 0.0 }
-    clip.add_frame(grid(vec2(10.0, -5.0) * jump))
+    clip.add_frame(twelve_tracks(vec2(10.0, -5.0) * jump))
   }
 
   frames = clip.steady(0.1, 90).frames
@@ -31,7 +29,7 @@ test "when the picture jumps for one frame, the crop goes with it" {
 }
 
 test "each frame says why it had too little to go on" {
-  good = grid(vec2(1.0, 0.0))
+  good = twelve_tracks(vec2(1.0, 0.0))
   var clip = Clip.new(640, 360, 1)
   clip.add_frame(good)
   clip.add_frame([])
@@ -48,8 +46,8 @@ test "lost tracks neither outvote the good ones nor make up their number" {
   lost =
     List.filled(30, each(Track { before: here, after: away }, Track { before: away, after: here }))
   var clip = Clip.new(640, 360, 1)
-  clip.add_frame(lost + grid(vec2(1.0, 0.0)))
-  clip.add_frame(lost + grid(vec2(1.0, 0.0))[..7])
+  clip.add_frame(lost + twelve_tracks(vec2(1.0, 0.0)))
+  clip.add_frame(lost + twelve_tracks(vec2(1.0, 0.0))[..7])
 
   expect statuses(clip) == [:first, :tracked, :too_few_points]
 }
@@ -64,7 +62,7 @@ test "a track is usable up to a whole frame outside the frame, and no further" {
 
   var clip = Clip.new(640, 360, 1)
   for eighth in [inside, outside] {
-    clip.add_frame(grid(vec2(0.0, 0.0))[..7] + [Track { before: eighth, after: eighth }])
+    clip.add_frame(twelve_tracks(vec2(0.0, 0.0))[..7] + [Track { before: eighth, after: eighth }])
   }
 
   expect statuses(clip) == [:first, :tracked, :too_few_points]
