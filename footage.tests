@@ -65,7 +65,7 @@ pub fn shaken(path: [Pose], edit rng: random.Rng) -> List<Pose> {
 data Bus { points: Size = 0, top: F64 = 0.0, pace: Point = vec2(0.0, 0.0) }
 
 // Tracks 60 points into each frame, with 0.3 pixels of noise, and plans the clip.
-fn plan_of(camera: Camera, path: [Pose], seed: u32, bus_in: fn(Int) -> Bus) -> Plan {
+fn plan_with_bus(camera: Camera, path: [Pose], seed: u32, bus_in: fn(Int) -> Bus) -> Plan {
   var rng = random.new(seed), clip = Clip.new(camera.width, camera.height, u64(seed))
   for frame in 1..path.size {
     bus = bus_in(frame)
@@ -83,7 +83,7 @@ fn plan_of(camera: Camera, path: [Pose], seed: u32, bus_in: fn(Int) -> Bus) -> P
 }
 
 // Returns the poses that would have filmed the steadied clip.
-fn as_seen(camera: Camera, path: [Pose], plan: Plan) -> List<Pose> {
+fn path_seen(camera: Camera, path: [Pose], plan: Plan) -> List<Pose> {
   center = camera.center()
   List.filled_by(path.size, i => {
     t = plan.frames[i].transform
@@ -96,8 +96,8 @@ fn as_seen(camera: Camera, path: [Pose], plan: Plan) -> List<Pose> {
   })
 }
 
-fn steadied(camera: Camera, path: [Pose], seed: u32) -> List<Pose> {
-  as_seen(camera, path, plan_of(camera, path, seed, _ => Bus {}))
+fn steadied_path(camera: Camera, path: [Pose], seed: u32) -> List<Pose> {
+  path_seen(camera, path, plan_with_bus(camera, path, seed, _ => Bus {}))
 }
 
 // Returns each frame's difference in aim, and in how far the roll moves a point 600 pixels out.
@@ -118,7 +118,7 @@ test "any even pan keeps its pace in every frame, and loses a walker's shake" (s
   filmed = shaken(meant, edit rng)
 
   expect pace_errors(filmed, meant).any(error => error > 2.0)
-  for error in pace_errors(steadied(camera, filmed, seed), meant) { expect error < 1.0 }
+  for error in pace_errors(steadied_path(camera, filmed, seed), meant) { expect error < 1.0 }
 }
 
 test "any pan that starts and stops goes its whole way, and loses a walker's shake" (seed: u32) {
@@ -127,7 +127,7 @@ test "any pan that starts and stops goes its whole way, and loses a walker's sha
   (start, length) = (rng.between(35, 45), rng.between(10, 40))
   meant = List.filled_by(frame_count, i => Pose { aim: pace * F64((i - start).clamp(0, length)) })
   filmed = shaken(meant, edit rng)
-  seen = steadied(camera, filmed, seed)
+  seen = steadied_path(camera, filmed, seed)
 
   // The pace at each end of the clip is judged from 45 frames, which can take in some of the pan.
   // That lengthens it by a frame or two's worth.
@@ -138,7 +138,7 @@ test "any pan that starts and stops goes its whole way, and loses a walker's sha
   }
 
   // The easing isn't shake, so this compares with the same pan from a tripod.
-  shake_left = pace_errors(seen, steadied(camera, meant, seed)).sum()
+  shake_left = pace_errors(seen, steadied_path(camera, meant, seed)).sum()
   expect shake_left < pace_errors(filmed, meant).sum() / 4.0
 }
 
@@ -153,11 +153,11 @@ fn speed_and_drag(seed: u32) -> (F64, F64) {
   speed = vec2(4.0 * 30.0.pow(rng.float()), 0.0)
   bus = Bus { top: 0.6 * rng.float(), pace: turned(speed, tau * rng.float()) }
   middle = rng.below(frame_count)
-  plan = plan_of(camera, filmed, seed, frame => {
+  plan = plan_with_bus(camera, filmed, seed, frame => {
     Bus { ..bus, points: (70 - (frame - middle).abs()).clamp(0, 29) }
   })
 
-  drags = differences(as_seen(camera, filmed, plan), steadied(camera, filmed, seed))
+  drags = differences(path_seen(camera, filmed, plan), steadied_path(camera, filmed, seed))
   (speed.x, drags.map(drag => drag.length()).max() else panic("no frames"))
 }
 

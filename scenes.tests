@@ -51,7 +51,7 @@ fn Scene.film(self, seed: u64 = 1) -> Clip {
   @film_with(seed, frame => @tracks_into(frame, starts_over(@camera), edit rng))
 }
 
-fn plan_of(clip: Clip) -> Plan {
+fn unflagged_plan(clip: Clip) -> Plan {
   plan = clip.steady(0.08, 90)
   expect plan.frames.all(frame => not frame.status.is_flagged())
   plan
@@ -98,7 +98,7 @@ fn wobbling(path: [Pose], shake: F64, camera: Camera = ordinary) -> List<Pose> {
 test "a smooth walk with the camera tilted down stays smooth and centered" {
   (tilt, seed) = each((25.0, 1), (25.0, 2), (25.0, 3), (15.0, 1), (35.0, 1))
   walk = Scene { path: List.filled(300, facing(0.0, tilt)), speed: 1.4 }
-  plan = plan_of(walk.film(u64(seed)))
+  plan = unflagged_plan(walk.film(u64(seed)))
   expect largest(offsets(plan)) <= 1.0 and largest(walk.jolts(plan)) <= 0.5
 }
 
@@ -107,7 +107,7 @@ test "a shaky one loses its shake" {
   path = wobbling(List.filled(300, facing(0.0, 25.0)), each(4.0, 1.2))
   walk = Scene { path, speed: 1.4, noise: 0.3 }
   clip = walk.film_with(1, frame => walk.tracks_into(frame, any_starts(edit rng), edit rng))
-  expect walk.shake(plan_of(clip)) <= 0.2
+  expect walk.shake(unflagged_plan(clip)) <= 0.2
 }
 
 // A wide or an upright frame, through a lens that sees 45 to 110 degrees from corner to corner.
@@ -127,7 +127,7 @@ test "at any tilt and pace, through any lens, a smooth walk gains no jolt" (seed
   camera = any_camera(edit rng)
   pose = facing(0.0, any_tilt(edit rng), camera)
   walk = Scene { camera, path: List.filled(12, pose), speed: 0.3 + 2.0 * rng.float() }
-  plan = plan_of(walk.film(u64(seed)))
+  plan = unflagged_plan(walk.film(u64(seed)))
   expect largest(offsets(plan, camera)) <= 1.0 and largest(walk.jolts(plan)) <= 0.5
 }
 
@@ -152,13 +152,13 @@ fn drag_on_a_walk(seed: u32) -> F64 {
     tracks
   })
 
-  largest(offsets(plan_of(clip)))
+  largest(offsets(unflagged_plan(clip)))
 }
 
 test "no bus drags a tilted walk" (seed: u32) { expect drag_on_a_walk(seed) < 1.0 }
 
 fn expect_walk_left_as_filmed(clip: Clip) {
-  plan = plan_of(clip)
+  plan = unflagged_plan(clip)
   expect largest(offsets(plan)) <= 0.1 and not plan.frames.any(frame => frame.is_held_back)
   expect clip.needed_edges(90) == [some(0.01)]
 }
@@ -180,32 +180,37 @@ test "a smooth walk backward stays where it was filmed" {
   expect_walk_left_as_filmed(Scene { path: List.filled(90, facing(0.0, 25.0)), speed: -1.4 }.film())
 }
 
-fn pan(frames: Int, degrees_a_frame: F64, tilt: F64, camera: Camera = ordinary) -> List<Pose> {
+fn turning_path(
+  frames: Int,
+  degrees_a_frame: F64,
+  tilt: F64,
+  camera: Camera = ordinary,
+) -> List<Pose> {
   List.filled_by(frames, i => facing(degrees_a_frame * F64(i), tilt, camera))
 }
 
 fn expect_left_as_filmed(clip: Clip) {
-  plan = plan_of(clip)
+  plan = unflagged_plan(clip)
   expect largest(offsets(plan)) <= 1.0 and not plan.frames.any(frame => frame.is_held_back)
   expect clip.needed_edges(90) == [some(0.01)]
 }
 
 test "an even pan with the camera tilted stays where it was filmed" {
-  expect_left_as_filmed(Scene { path: pan(90, each(2.0, 3.0), each(25.0, -25.0)) }.film())
+  expect_left_as_filmed(Scene { path: turning_path(90, each(2.0, 3.0), each(25.0, -25.0)) }.film())
 }
 
 test "so does a flat picture that turns and slides alike in each frame" {
   tracks = exact_tracks(Slide { shift: vec2(43.0, 0.0), angle: 0.015 }, starts_over(ordinary))
-  expect_left_as_filmed(Scene { path: pan(90, 0.0, 0.0) }.film_with(1, _ => tracks))
+  expect_left_as_filmed(Scene { path: turning_path(90, 0.0, 0.0) }.film_with(1, _ => tracks))
 }
 
 test "a tilted pan's wobble needs hardly more edge than a level one's" {
-  level = Scene { path: wobbling(pan(180, 2.0, 0.0), 3.5) }
+  level = Scene { path: wobbling(turning_path(180, 2.0, 0.0), 3.5) }
   expect level.film().needed_edges(90) == [some(0.02)]
 
   path = level.path.map(pose => Pose { ..pose, aim: pose.aim + facing(0.0, 25.0).aim })
   clip = Scene { path }.film()
-  expect not plan_of(clip).frames.any(frame => frame.is_held_back)
+  expect not unflagged_plan(clip).frames.any(frame => frame.is_held_back)
   expect clip.needed_edges(90)[0] is some(edge) and edge <= 0.03
 }
 
@@ -214,7 +219,7 @@ fn quarter_turn(tilt: F64) -> List<Point> {
     facing(45.0 * (1.0 - (tau * F64((i - 60).clamp(0, 90)) / 180.0).cos()), tilt)
   })
 
-  offsets(plan_of(Scene { path }.film()))
+  offsets(unflagged_plan(Scene { path }.film()))
 }
 
 test "a tilted quarter turn is eased as a level one is, and doesn't dip" {
@@ -238,7 +243,7 @@ test "at any tilt, through any lens, a pan isn't moved up or down" (seed: u32) {
 
   scene = Scene { camera, path }
   starts = starts_over(camera).chunks(7).map(chunk => chunk[0])
-  plan = plan_of(scene.film_with(1, frame => scene.tracks_into(frame, starts, edit rng)))
+  plan = unflagged_plan(scene.film_with(1, frame => scene.tracks_into(frame, starts, edit rng)))
   for offset in offsets(plan, camera) {
     expect if first == second { offset.length() <= 0.1 } else { offset.y.abs() <= 10.0 }
   }
@@ -308,14 +313,14 @@ test "a swing through a wide lens is clustered in one corner, and tracked in two
 
 test "a shaky walk with those starts has no frame flagged, and loses its shake" {
   var rng = random.new(1)
-  walk = Scene { path: wobbling(pan(300, 0.0, 0.0), 4.0) }
+  walk = Scene { path: wobbling(turning_path(300, 0.0, 0.0), 4.0) }
   is_rounded = each(false, true)
   clip = walk.film_with(1, frame => {
     tracks = walk.tracks_into(frame, all_over + on_patch, edit rng)
     if is_rounded { rounded(tracks) } else { tracks }
   })
 
-  expect walk.shake(plan_of(clip)) <= if is_rounded { 0.8 } else { 0.1 }
+  expect walk.shake(unflagged_plan(clip)) <= if is_rounded { 0.8 } else { 0.1 }
 }
 
 test "a swing through a wide lens is tracked by the trees at its two sides" {
@@ -329,7 +334,12 @@ test "a swing through a wide lens is tracked by the trees at its two sides" {
 test "an upright pan is steadied by tracks along its top and bottom" {
   var rng = random.new(1)
   camera = Camera { width: 1080, height: 1920, focal_length: 540.0 / 32.5.to_radians().tan() }
-  scene = Scene { camera, path: wobbling(pan(180, 1.0, 0.0, camera), 2.5, camera), noise: 0.3 }
+  scene = Scene {
+    camera,
+    path: wobbling(turning_path(180, 1.0, 0.0, camera), 2.5, camera),
+    noise: 0.3,
+  }
+
   clip = scene.film_with(1, frame => {
     starts = List.filled_by(200, _ => {
       vec2(1079.0 * rng.float(), 191.0 * rng.float() + if rng.chance(0.5) { 1728.0 } else { 0.0 })
@@ -338,7 +348,7 @@ test "an upright pan is steadied by tracks along its top and bottom" {
     scene.tracks_into(frame, starts, edit rng)
   })
 
-  expect scene.shake(plan_of(clip)) <= 2.5 / 10.0
+  expect scene.shake(unflagged_plan(clip)) <= 2.5 / 10.0
 }
 
 test "a shot that goes nowhere doesn't glide around a long flagged stretch" {

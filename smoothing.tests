@@ -6,39 +6,39 @@ import ./tests/helpers/geometry { hd, turned }
 const roomy = Crop.of(hd, 0.1)
 
 // Where the scene's origin is in a frame, and how far the scene is turned there.
-data Pose { at: Point, angle: F64 = 0.0 }
+data Placement { at: Point, angle: F64 = 0.0 }
 
-fn moves_of(poses: [Pose]) -> List<Motion?> {
-  List.filled_by(poses.size - 1, i => {
-    angle = poses[i + 1].angle - poses[i].angle
-    some(Motion.of(angle, 1.0, poses[i + 1].at - turned(poses[i].at, angle)))
+fn moves_of(places: [Placement]) -> List<Motion?> {
+  List.filled_by(places.size - 1, i => {
+    angle = places[i + 1].angle - places[i].angle
+    some(Motion.of(angle, 1.0, places[i + 1].at - turned(places[i].at, angle)))
   })
 }
 
-// Returns the scene's pose in each steadied frame.
-fn steadied(poses: [Pose], crop: Crop, period: Period = 90) -> List<Pose> {
-  fixes = corrections(moves_of(poses), crop, period)
-  List.filled_by(poses.size, i => {
+// Returns the scene's placement in each steadied frame.
+fn corrected(places: [Placement], crop: Crop, period: Period = 90) -> List<Placement> {
+  fixes = corrections(moves_of(places), crop, period)
+  List.filled_by(places.size, i => {
     angle = fixes[i].sin.asin()
-    Pose { at: turned(poses[i].at - fixes[i].shift, -angle), angle: poses[i].angle - angle }
+    Placement { at: turned(places[i].at - fixes[i].shift, -angle), angle: places[i].angle - angle }
   })
 }
 
 // The largest change in velocity from one frame to the next, in pixels.
-fn worst_jolt(poses: [Pose]) -> F64 {
+fn sharpest_change(places: [Placement]) -> F64 {
   var worst = 0.0
-  for i in 2..poses.size {
-    worst = max(worst, (poses[i].at - poses[i - 1].at * 2.0 + poses[i - 2].at).length())
+  for i in 2..places.size {
+    worst = max(worst, (places[i].at - places[i - 1].at * 2.0 + places[i - 2].at).length())
     worst =
-      max(worst, (poses[i].angle - 2.0 * poses[i - 1].angle + poses[i - 2].angle).abs() * 600.0)
+      max(worst, (places[i].angle - 2.0 * places[i - 1].angle + places[i - 2].angle).abs() * 600.0)
   }
 
   worst
 }
 
-fn shaken(at: Point, edit rng: random.Rng) -> Pose {
+fn jarred(at: Point, edit rng: random.Rng) -> Placement {
   angle = rng.normal() * 0.005
-  Pose { at: turned(at, angle) + vec2(rng.normal(), rng.normal()) * 5.0, angle }
+  Placement { at: turned(at, angle) + vec2(rng.normal(), rng.normal()) * 5.0, angle }
 }
 
 fn wave(frame: Int, period: F64) -> F64 { (tau * F64(frame) / period).sin() }
@@ -54,20 +54,20 @@ test "an even pan, roll or zoom is left alone, from the first frame to the last"
 test "the shake comes off a pan, and the pan stays" (seed: u32) {
   var rng = random.new(seed)
   speed = each(0.0, 12.0)
-  poses = List.filled_by(90, i => shaken(vec2(speed * F64(i - 45), 0.0), edit rng))
-  after = steadied(poses, roomy)
+  places = List.filled_by(90, i => jarred(vec2(speed * F64(i - 45), 0.0), edit rng))
+  after = corrected(places, roomy)
 
-  expect worst_jolt(poses) > 15.0 and worst_jolt(after) < 0.1
+  expect sharpest_change(places) > 15.0 and sharpest_change(after) < 0.1
   expect (after[89].at.x - after[0].at.x).is_near(speed * 89.0, 15.0)
 }
 
 // Returns how far the steadied picture strays outside a pan that begins and ends at rest.
 fn overshoot(speed: F64, frames: Int) -> F64 {
-  poses = List.filled_by(200 + frames, i => {
-    Pose { at: vec2(speed * F64((i - 100).clamp(0, frames)), 0.0) }
+  places = List.filled_by(200 + frames, i => {
+    Placement { at: vec2(speed * F64((i - 100).clamp(0, frames)), 0.0) }
   })
 
-  strays = steadied(poses, roomy).map(pose => max(-pose.at.x, pose.at.x - speed * F64(frames)))
+  strays = corrected(places, roomy).map(place => max(-place.at.x, place.at.x - speed * F64(frames)))
   strays.max() else panic("no frames")
 }
 
@@ -78,33 +78,33 @@ test "even a whip pan doesn't swing backward before it starts, or overshoot its 
 
 test "a sway of the period is halved, a faster one nearly goes, and a slower one stays" {
   (period, share) = each((15.0, 0.004), (90.0, 0.5), (360.0, 0.95))
-  poses = List.filled_by(720, i => Pose { at: vec2(0.0, 20.0 * wave(i, period)) })
-  after = steadied(poses, roomy)
-  for i in 240..480 { expect after[i].at.y.is_near(share * poses[i].at.y, 0.02) }
+  places = List.filled_by(720, i => Placement { at: vec2(0.0, 20.0 * wave(i, period)) })
+  after = corrected(places, roomy)
+  for i in 240..480 { expect after[i].at.y.is_near(share * places[i].at.y, 0.02) }
 }
 
 test "when the crop is too small, the correction uses all of it and adds no jolt" {
   tight = Crop.of(hd, 0.01)
-  poses = List.filled_by(200, i => Pose { at: vec2(40.0 * wave(i, 30.0), 0.0) })
-  widest = corrections(moves_of(poses), tight, 90).map(fix => fix.shift.x.abs()).max()
+  places = List.filled_by(200, i => Placement { at: vec2(40.0 * wave(i, 30.0), 0.0) })
+  widest = corrections(moves_of(places), tight, 90).map(fix => fix.shift.x.abs()).max()
 
   expect widest is some(shift) and 18.98 < shift <= 18.99
-  expect worst_jolt(steadied(poses, tight)) < worst_jolt(poses)
+  expect sharpest_change(corrected(places, tight)) < sharpest_change(places)
 }
 
 test "any shake's corrections are within the crop's limits" (seed: u32) {
   var rng = random.new(seed)
   tight = Crop.of(hd, each(0.001, 0.01))
   (across, down) = tight.limits() else panic("no room")
-  poses = List.filled_by(40, _ => shaken(vec2(rng.normal(), rng.normal()) * 100.0, edit rng))
-  for fix in corrections(moves_of(poses), tight, each(2, 1000)) {
+  places = List.filled_by(40, _ => jarred(vec2(rng.normal(), rng.normal()) * 100.0, edit rng))
+  for fix in corrections(moves_of(places), tight, each(2, 1000)) {
     expect fix.shift.x.abs() + across.lever * fix.sin.abs() <= across.room + 1e-6
     expect fix.shift.y.abs() + down.lever * fix.sin.abs() <= down.room + 1e-6
   }
 }
 
 test "the correction doesn't jump where the path is broken, even around a lone move" {
-  var moves = moves_of(List.filled_by(120, i => Pose { at: vec2(20.0 * wave(i, 30.0), 0.0) }))
+  var moves = moves_of(List.filled_by(120, i => Placement { at: vec2(20.0 * wave(i, 30.0), 0.0) }))
   at = each(45..75)
   moves[at] = none
   moves[at + 2] = none
@@ -117,12 +117,12 @@ test "the correction doesn't jump where the path is broken, even around a lone m
 fn worst_jump(seed: u32, period: Period) -> F64 {
   var rng = random.new(seed)
   (size, sway, start) = (60.0 * rng.float(), 8.0 + 30.0 * rng.float(), rng.below(120))
-  poses = List.filled_by(120, i => {
-    Pose { at: vec2(size * wave(i, sway) + 20.0 * F64(max(0, i - start)), 0.0) }
+  places = List.filled_by(120, i => {
+    Placement { at: vec2(size * wave(i, sway) + 20.0 * F64(max(0, i - start)), 0.0) }
   })
 
   losing = 0.01.pow(rng.float()) / 2.0
-  moves = moves_of(poses).map(move => if rng.chance(losing) { none } else { move })
+  moves = moves_of(places).map(move => if rng.chance(losing) { none } else { move })
   fixes = corrections(moves, roomy, period)
   var worst = 0.0
   for i, move in moves {
@@ -143,14 +143,14 @@ test "some breaks at which the correction jumped" {
 }
 
 test "with no room, there's no correction" {
-  poses = List.filled_by(9, i => Pose { at: vec2(wave(i, 4.0), 0.0) })
-  expect steadied(poses, Crop.of(hd, 0.0)) == poses
+  places = List.filled_by(9, i => Placement { at: vec2(wave(i, 4.0), 0.0) })
+  expect corrected(places, Crop.of(hd, 0.0)) == places
 }
 
 // Returns how far the steadied picture goes, for a pan that's filmed from rest to rest.
 fn travel(start: Int, length: Int, frames: Int, pace: Point, period: Period = 90) -> Point {
-  poses = List.filled_by(frames, i => Pose { at: pace * F64((i - start).clamp(0, length)) })
-  after = steadied(poses, roomy, period)
+  places = List.filled_by(frames, i => Placement { at: pace * F64((i - start).clamp(0, length)) })
+  after = corrected(places, roomy, period)
   after[frames - 1].at - after[0].at
 }
 
@@ -177,11 +177,11 @@ test "wherever a pan is in a clip of any length, it goes no further than it did"
 
 // Returns the share that's kept of a sway as long as the smoothing, far from the clip's ends.
 fn share_kept(period: Period) -> F64 {
-  poses = List.filled_by(4 * period + 1, i => {
-    Pose { at: vec2(20.0 * (tau * F64(i) / F64(period)).cos(), 0.0) }
+  places = List.filled_by(4 * period + 1, i => {
+    Placement { at: vec2(20.0 * (tau * F64(i) / F64(period)).cos(), 0.0) }
   })
 
-  steadied(poses, roomy, period)[2 * period].at.x / 20.0
+  corrected(places, roomy, period)[2 * period].at.x / 20.0
 }
 
 test "the shortest smoothing halves a sway of its length too" {

@@ -99,38 +99,38 @@ test "the wildest moves give a plan" (size: FrameSize, seed: u64, percent: u8, p
 
 // The tests below give a clip its exact moves, since they're about what's made of the lost ones.
 
-// A camera's shift across, its shift down, and its roll times the frame's radius. So all three are
-// in pixels.
-type Pose = Vec3<F64>
+// How far a camera moves in one frame: its shift across, its shift down, and its roll times the
+// frame's radius. So all three are in pixels.
+type Pace = Vec3<F64>
 
 // Returns the pace into each frame but the first, once a clip with the given ones is steadied.
-fn steadied(paces: [Pose], is_lost: [Bool], edge: F64, smoothing: Int) -> List<Pose> {
+fn steadied_paces(paces: [Pace], is_lost: [Bool], edge: F64, smoothing: Int) -> List<Pace> {
   radius = hd.radius()
-  var clip = Clip.new(hd.width, hd.height, 1), poses: List<Pose> = [Vec3.zero()]
+  var clip = Clip.new(hd.width, hd.height, 1), places: List<Vec3<F64>> = [Vec3.zero()]
   for i, pace in paces {
-    poses.push(poses[i] + pace)
-    move = Motion.of(pace.z / radius, 1.0, turned(-pace.xy(), poses[i + 1].z / radius))
+    places.push(places[i] + pace)
+    move = Motion.of(pace.z / radius, 1.0, turned(-pace.xy(), places[i + 1].z / radius))
     clip.shots[0].push(if is_lost[i] { :doubted(:too_few_points) } else { :found(move) })
   }
 
   for i, frame in clip.steady(edge, smoothing).frames {
     t = frame.transform
     shift = source(t, hd_center) - hd_center
-    poses[i] = poses[i] + Vec3.of(turned(shift, -poses[i].z / radius), -t.yx.asin() * radius)
+    places[i] = places[i] + Vec3.of(turned(shift, -places[i].z / radius), -t.yx.asin() * radius)
   }
 
-  List.filled_by(paces.size, i => poses[i + 1] - poses[i])
+  List.filled_by(paces.size, i => places[i + 1] - places[i])
 }
 
-fn jolts(paces: [Pose]) -> List<F64> {
+fn jolts(paces: [Pace]) -> List<F64> {
   List.filled_by(paces.size - 1, i => (paces[i + 1] - paces[i]).length())
 }
 
-fn worst_jolt(paces: [Pose]) -> F64 { jolts(paces).max() else panic("no frames") }
+fn worst_jolt(paces: [Pace]) -> F64 { jolts(paces).max() else panic("no frames") }
 
 // A pan, a tilt, a roll or a slanting pan, which speeds up evenly, may hold its pace, and slows
 // down evenly. It may be under way when the clip starts or ends.
-fn any_pan(edit rng: random.Rng) -> List<Pose> {
+fn any_pan(edit rng: random.Rng) -> List<Pace> {
   headings = [vec3(1.0, 0.0, 0.0), vec3(0.0, 1.0, 0.0), vec3(0.0, 0.0, 1.0), vec3(-0.8, 0.6, 0.0)]
   top = headings[rng.below(4)] * (5.0 + 75.0 * rng.float())
   (start, rise, fall) = (rng.between(-20, 80), rng.between(5, 40), rng.between(5, 40))
@@ -152,7 +152,7 @@ fn any_losses(edit rng: random.Rng) -> List<Bool> {
 }
 
 // Adds a sway of `period` frames, which changes the pace by up to `size` pixels.
-fn swayed(paces: [Pose], size: F64, period: Int, edit rng: random.Rng) -> List<Pose> {
+fn swayed(paces: [Pace], size: F64, period: Int, edit rng: random.Rng) -> List<Pace> {
   (phase, slant) = (tau * rng.float(), tau * rng.float())
   List.filled_by(paces.size, i => {
     paces[i]
@@ -164,18 +164,18 @@ test "whichever frames are lost, no pan, tilt or roll gains a lurch" (seed: u32)
   var rng = random.new(seed)
   (filmed, is_lost) = (any_pan(edit rng), any_losses(edit rng))
   (edge, smoothing) = each((0.08, 90), (0.01, 90), (0.08, 10), (0.2, 400))
-  expect worst_jolt(steadied(filmed, is_lost, edge, smoothing)) <= 2.5 * worst_jolt(filmed)
+  expect worst_jolt(steadied_paces(filmed, is_lost, edge, smoothing)) <= 2.5 * worst_jolt(filmed)
 }
 
 test "in a shaky pan, lost frames add no more than their shake to that" (seed: u32) {
   var rng = random.new(seed)
   filmed = swayed(any_pan(edit rng), 4.0, rng.between(6, 30), edit rng)
-  seen = steadied(filmed, any_losses(edit rng), 0.08, 90)
+  seen = steadied_paces(filmed, any_losses(edit rng), 0.08, 90)
   expect worst_jolt(seen) <= 2.5 * worst_jolt(filmed) + 4.0
 }
 
 // Adds a random jitter of about `size` pixels, either to where the camera points or to its pace.
-fn jittered(paces: [Pose], size: F64, edit rng: random.Rng) -> List<Pose> {
+fn jittered(paces: [Pace], size: F64, edit rng: random.Rng) -> List<Pace> {
   offsets = List.filled_by(paces.size + 1, _ => vec3(rng.normal(), rng.normal(), 0.0) * size)
   comes_back = rng.chance(0.5)
   List.filled_by(paces.size, i => {
@@ -185,7 +185,7 @@ fn jittered(paces: [Pose], size: F64, edit rng: random.Rng) -> List<Pose> {
 
 type Shake = walking | swaying | rough_in_part
 
-fn shaken(paces: [Pose], shake: Shake, edit rng: random.Rng) -> List<Pose> {
+fn with_shake(paces: [Pace], shake: Shake, edit rng: random.Rng) -> List<Pace> {
   match shake {
     :walking => jittered(swayed(paces, 4.0, rng.between(6, 30), edit rng), 1.0, edit rng)
     :swaying => {
@@ -205,9 +205,9 @@ fn shaken(paces: [Pose], shake: Shake, edit rng: random.Rng) -> List<Pose> {
 // part of the clip can't excuse a lurch in a calm one. A lost frame keeps its own jolt, and the
 // shake that comes off its neighbor may be a quarter more than one. Both are taken as the worst
 // that was filmed within five frames. The easing that's there when no frame is lost is excused too.
-fn worst_lurch(filmed: [Pose], is_lost: [Bool], edge: F64, smoothing: Int) -> F64 {
-  seen = jolts(steadied(filmed, is_lost, edge, smoothing))
-  eased = jolts(steadied(filmed, List.filled(filmed.size, false), edge, smoothing))
+fn worst_lurch(filmed: [Pace], is_lost: [Bool], edge: F64, smoothing: Int) -> F64 {
+  seen = jolts(steadied_paces(filmed, is_lost, edge, smoothing))
+  eased = jolts(steadied_paces(filmed, List.filled(filmed.size, false), edge, smoothing))
   filmed_jolts = jolts(filmed)
   lurches = List.filled_by(seen.size, i => {
     seen[i] - 2.25 * worst_near(filmed_jolts, i) - worst_near(eased, i)
@@ -224,7 +224,7 @@ fn worst_near(sizes: [F64], at: Size) -> F64 {
 fn lurch_in(seed: u32, shake: Shake, edge: F64, smoothing: Int) -> F64 {
   var rng = random.new(seed)
   scale = if rng.chance(0.5) { 1.0 } else { 0.25 }
-  filmed = shaken(any_pan(edit rng).map(pace => pace * scale), shake, edit rng)
+  filmed = with_shake(any_pan(edit rng).map(pace => pace * scale), shake, edit rng)
   only = rng.below(120)
   is_lost = if rng.chance(0.5) { any_losses(edit rng) } else { List.filled_by(120, i => i == only) }
   worst_lurch(filmed, is_lost, edge, smoothing)
@@ -282,25 +282,25 @@ test "wherever in a pan a cut comes, the shot on its other side keeps its own pa
     is_lost.reverse()
   }
 
-  seen = steadied(filmed, is_lost, 0.08, 90)
+  seen = steadied_paces(filmed, is_lost, 0.08, 90)
   other = if ends_with_pan { seen[..60] } else { seen[pan.size..] }
   for pace in other { expect (pace - own).length() <= 1.5 }
 }
 
 // Returns the steadied paces of two shots. The move between them is lost, and levels the camera.
-fn across_cut(first: [Pose], second: [Pose]) -> (List<Pose>, List<Pose>) {
+fn across_cut(first: [Pace], second: [Pace]) -> (List<Pace>, List<Pace>) {
   filmed = first + [vec3(0.0, 0.0, -first.sum(pace => pace.z))] + second
-  seen = steadied(filmed, List.filled_by(filmed.size, i => i == first.size), 0.08, 90)
+  seen = steadied_paces(filmed, List.filled_by(filmed.size, i => i == first.size), 0.08, 90)
   (copy seen[..first.size], copy seen[first.size + 1..])
 }
 
-fn worst_difference(a: [Pose], b: [Pose]) -> F64 {
+fn worst_difference(a: [Pace], b: [Pace]) -> F64 {
   List.filled_by(a.size, i => (a[i] - b[i]).length()).max() else panic("no frames")
 }
 
 // Returns how much of either shot's steadied pace comes from the other one. That's half of what it
 // changes by when the other goes the opposite way.
-fn leak(first: [Pose], second: [Pose]) -> F64 {
+fn leak(first: [Pace], second: [Pace]) -> F64 {
   (one, two) = across_cut(first, second)
   max(
     worst_difference(one, across_cut(first, second.map(pace => -pace)).0),
@@ -309,13 +309,13 @@ fn leak(first: [Pose], second: [Pose]) -> F64 {
 }
 
 // A shaky shot, in order from the cut. Its pace begins at `near`, and changes evenly to `far`.
-fn shot(near: Pose, far: Pose, edit rng: random.Rng) -> List<Pose> {
+fn shot_from_cut(near: Pace, far: Pace, edit rng: random.Rng) -> List<Pace> {
   frames = F64(rng.between(15, 40))
   pan = List.filled_by(60, i => near.mix(far, min(F64(i) / frames, 1.0)))
-  shaken(pan, :walking, edit rng)
+  with_shake(pan, :walking, edit rng)
 }
 
-fn any_heading(roll_chance: F64, edit rng: random.Rng) -> Pose {
+fn any_heading(roll_chance: F64, edit rng: random.Rng) -> Pace {
   angle = tau * rng.float()
   if rng.chance(roll_chance) { vec3(0.0, 0.0, 1.0) } else { vec3(angle.cos(), angle.sin(), 0.0) }
 }
@@ -323,12 +323,14 @@ fn any_heading(roll_chance: F64, edit rng: random.Rng) -> Pose {
 // Each shot may keep its pace, speed up or slow down. At the cut, one is at least 30 pixels a frame
 // faster than the other, since shots at about the same pace can't be told from one.
 fn leak_between_pans(seed: u32, roll_chance: F64) -> F64 {
-  var rng = random.new(seed), shots = List<List<Pose>>()
+  var rng = random.new(seed), shots = List<List<Pace>>()
   slower = 5.0 + 25.0 * rng.float()
   heading = any_heading(roll_chance, edit rng)
   for speed in [slower, slower + 30.0 + 20.0 * rng.float()] {
     near = (if rng.chance(0.5) { heading } else { any_heading(roll_chance, edit rng) }) * speed
-    shots.push(shot(near, near * if rng.chance(0.3) { 1.0 } else { 2.0 * rng.float() }, edit rng))
+    shots.push(
+      shot_from_cut(near, near * if rng.chance(0.3) { 1.0 } else { 2.0 * rng.float() }, edit rng)
+    )
   }
 
   rng.shuffle(edit shots)
@@ -346,8 +348,8 @@ test "at a cut between two shaky pans, neither takes on the other's pace" (seed:
 fn leak_at_rest(seed: u32) -> F64 {
   var rng = random.new(seed)
   heading = any_heading(0.2, edit rng)
-  ending = shot(Vec3.zero(), heading * (40.0 + 40.0 * rng.float()), edit rng)
-  starting = shot(Vec3.zero(), heading * (40.0 + 40.0 * rng.float()), edit rng)
+  ending = shot_from_cut(Vec3.zero(), heading * (40.0 + 40.0 * rng.float()), edit rng)
+  starting = shot_from_cut(Vec3.zero(), heading * (40.0 + 40.0 * rng.float()), edit rng)
   leak(ending.reversed(), starting)
 }
 
@@ -360,14 +362,14 @@ test "some cuts at rest that the shake hid" { expect leak_at_rest(each(10, 55, 1
 test "a frame lost at the height of a pan doesn't bring back the shake around it" (seed: u32) {
   var rng = random.new(seed)
   pan = List.filled_by(150, i => vec3(F64(max(0, 30 - (i - 75).abs())), 0.0, 0.0))
-  seen = steadied(swayed(pan, 4.0, 10, edit rng), List.filled_by(150, i => i == 75), 0.08, 90)
+  seen = steadied_paces(swayed(pan, 4.0, 10, edit rng), List.filled_by(150, i => i == 75), 0.08, 90)
   expect worst_jolt(seen[..75]) < 1.0 and worst_jolt(seen[76..]) < 1.0
 }
 
 // Steadies shots that are by turns still and a pan, with a cut between each two. Returns the
 // furthest that a still one travels.
-fn drift_between_pans(lengths: [Int], pan: Pose, smoothing: Int, edit rng: random.Rng) -> F64 {
-  var filmed = List<Pose>(), cuts = List<Size>()
+fn drift_between_pans(lengths: [Int], pan: Pace, smoothing: Int, edit rng: random.Rng) -> F64 {
+  var filmed = List<Pace>(), cuts = List<Size>()
   for i, length in lengths {
     own = List.filled(length, if i % 2 == 0 { pan } else { Vec3.zero() })
     filmed += swayed(own, 4.0, rng.between(6, 12), edit rng)
@@ -375,10 +377,10 @@ fn drift_between_pans(lengths: [Int], pan: Pose, smoothing: Int, edit rng: rando
     filmed.push(Vec3.zero())
   }
 
-  seen = steadied(filmed, List.filled_by(filmed.size, i => cuts.has(i)), 0.08, smoothing)
+  seen = steadied_paces(filmed, List.filled_by(filmed.size, i => cuts.has(i)), 0.08, smoothing)
   var worst = 0.0
   for i in 1..cuts.size by 2 {
-    var way: Pose = Vec3.zero()
+    var way: Vec3<F64> = Vec3.zero()
     for pace in seen[cuts[i - 1] + 1..cuts[i]] { way += pace }
     worst = max(worst, way.length())
   }
@@ -406,7 +408,7 @@ test "among shots as short as half a second, no still one takes on a pan" (seed:
 
 // Steadies an even pan, which is often at rest, with a sway of up to two seconds and a tremor.
 // Returns how far the picture then gets from that pan, as a multiple of how far it was filmed.
-fn glide(seed: u32, stretches: Int, smoothing: Int) -> F64 {
+fn widening(seed: u32, stretches: Int, smoothing: Int) -> F64 {
   var rng = random.new(seed), is_lost = List.filled(240, false)
   (size, period) = (3.0 + 30.0 * rng.float(), 6.0 + 50.0 * rng.float())
   (tremor, tremor_period) = (0.3 * size * rng.float(), 3.0 + 7.0 * rng.float())
@@ -426,16 +428,19 @@ fn glide(seed: u32, stretches: Int, smoothing: Int) -> F64 {
   filmed = List.filled_by(240, i => pan + sway[i + 1] - sway[i])
 
   // Where the steadied picture begins isn't known here, so this measures the whole width.
-  var seen: List<Pose> = [Vec3.zero()]
-  for i, pace in steadied(filmed, is_lost, 0.08, smoothing) { seen.push(seen[i] + pace - pan) }
+  var seen: List<Vec3<F64>> = [Vec3.zero()]
+  for i, pace in steadied_paces(filmed, is_lost, 0.08, smoothing) {
+    seen.push(seen[i] + pace - pan)
+  }
+
   width(seen, heading) / width(sway, heading)
 }
 
-fn width(places: [Pose], heading: Pose) -> F64 {
+fn width(places: [Vec3<F64>], heading: Pace) -> F64 {
   along = places.map(place => place.dot(heading)).sorted_by(x => x)
   along[along.size - 1] - along[0]
 }
 
 test "whichever stretches are lost, a sway isn't drawn out into a pan" (seed: u32) {
-  expect glide(seed, each(1, 3), each(90, 180)) <= 2.0
+  expect widening(seed, each(1, 3), each(90, 180)) <= 2.0
 }
