@@ -3,97 +3,14 @@
 
 import math { tau }
 import random
-import vectors { vec2, vec3 }
-import ./footage { Camera, Pose, shaken }
-import ./motion { Point, Track }
-import ./steady { Clip, Plan }
-import ./tests/helpers/geometry { source }
-import ./tests/helpers/tracking { Area, Slide, exact_tracks, grid }
-
-// It sees 70 degrees across.
-const ordinary = Camera { width: 1920, height: 1080, focal_length: 1371.0 }
-
-// Points below the horizon are on the ground, 1.5 m down, and the rest are too far off to move as
-// the camera travels. It goes ahead at `speed` meters a second, and takes 30 frames in each.
-data Scene { camera: Camera = ordinary, path: List<Pose>, speed: F64 = 0.0, noise: F64 = 0.0 }
-
-// Returns the pose that's turned right and tilted down by some degrees.
-fn facing(right: F64, down: F64, camera: Camera = ordinary) -> Pose {
-  Pose { aim: vec2(right.to_radians(), down.to_radians()) * camera.focal_length }
+import vectors { vec2 }
+import /motion { Point, Track }
+import /steady { Clip, Status }
+import ./tests/helpers/camera { Camera, Pose, any_camera, facing, ordinary, turning_path }
+import ./tests/helpers/scene {
+  Scene, any_starts, largest, offsets, starts_over, unflagged_plan, wobbling,
 }
-
-// Returns a start every 120 pixels.
-fn starts_over(camera: Camera) -> List<Point> {
-  grid(vec2(60.0, 60.0), vec2(120.0, 120.0), (camera.width + 59) / 120, (camera.height + 59) / 120)
-}
-
-fn any_starts(edit rng: random.Rng) -> List<Point> {
-  Area { corner: vec2(0.0, 0.0), size: vec2(1919.0, 1079.0) }.any_points(200, edit rng)
-}
-
-fn Scene.tracks_into(self, frame: Int, starts: [Point], edit rng: random.Rng) -> List<Track> {
-  starts.map(before => {
-    ray = @camera.ray(@path[frame - 1], before)
-    nearer = ray - vec3(0.0, 0.0, @speed / 30.0 * max(ray.y, 0.0) / 1.5)
-    noise = vec2(rng.normal(), rng.normal()) * @noise
-    Track { before, after: @camera.pixel(@path[frame], nearer) + noise }
-  })
-}
-
-fn Scene.film_with(self, seed: u64, tracks_into: fn(Int) -> List<Track>) -> Clip {
-  var clip = Clip.new(@camera.width, @camera.height, seed)
-  for frame in 1..@path.size { clip.add_frame(tracks_into(frame)) }
-  clip
-}
-
-fn Scene.film(self, seed: u64 = 1) -> Clip {
-  var rng = random.new(seed)
-  @film_with(seed, frame => @tracks_into(frame, starts_over(@camera), edit rng))
-}
-
-fn unflagged_plan(clip: Clip) -> Plan {
-  plan = clip.steady(0.08, 90)
-  expect plan.frames.all(frame => not frame.status.is_flagged())
-  plan
-}
-
-// Returns how far each frame's center is moved.
-fn offsets(plan: Plan, camera: Camera = ordinary) -> List<Point> {
-  plan.frames.map(frame => source(frame.transform, camera.center()) - camera.center())
-}
-
-// Returns each change in the pace of the steadied picture's center. An even walk adds the same to
-// every pace, so this leaves it out.
-fn Scene.jolts(self, plan: Plan) -> List<Point> {
-  center = @camera.center()
-  paces = List.filled_by(@path.size - 1, i => {
-    (from, to) = (plan.frames[i].transform, plan.frames[i + 1].transform)
-    moved = @camera.pixel(@path[i + 1], @camera.ray(@path[i], source(from, center)))
-    (moved - source(to, center)).rotate(vec2(to.xx, to.xy))
-  })
-
-  List.filled_by(paces.size - 1, i => paces[i + 1] - paces[i])
-}
-
-fn largest(pairs: [Point]) -> F64 {
-  pairs.map(pair => pair.length()).max() else panic("no frames")
-}
-
-fn Scene.shake(self, plan: Plan) -> F64 {
-  jolts = @jolts(plan)
-  (jolts.sum(jolt => jolt.length_squared()) / F64(jolts.size)).sqrt()
-}
-
-// Adds a walker's wobble to a path, so that it's filmed with that many pixels of shake.
-fn wobbling(path: [Pose], shake: F64, camera: Camera = ordinary) -> List<Pose> {
-  var rng = random.new(1)
-  scene = Scene { camera, path: shaken(path, edit rng) }
-  share = shake / scene.shake(scene.film_with(1, _ => []).steady(0.0, 90))
-  List.filled_by(path.size, i => Pose {
-    aim: path[i].aim.mix(scene.path[i].aim, share),
-    roll: path[i].roll + scene.path[i].roll * share,
-  })
-}
+import ./tests/helpers/tracking { Slide, exact_tracks, grid }
 
 test "a smooth walk with the camera tilted down stays smooth and centered" {
   (tilt, seed) = each((25.0, 1), (25.0, 2), (25.0, 3), (15.0, 1), (35.0, 1))
@@ -108,13 +25,6 @@ test "a shaky one loses its shake" {
   walk = Scene { path, speed: 1.4, noise: 0.3 }
   clip = walk.film_with(1, frame => walk.tracks_into(frame, any_starts(edit rng), edit rng))
   expect walk.shake(unflagged_plan(clip)) <= 0.2
-}
-
-// A wide or an upright frame, through a lens that sees 45 to 110 degrees from corner to corner.
-fn any_camera(edit rng: random.Rng) -> Camera {
-  (width, height) = if rng.chance(0.5) { (1920, 1080) } else { (1080, 1920) }
-  view = (45.0 + 65.0 * rng.float()).to_radians()
-  Camera { width, height, focal_length: 1101.5 / (view / 2.0).tan() }
 }
 
 // Half of these have the horizon near the middle, and the rest look anywhere up to straight down.
@@ -178,15 +88,6 @@ test "a child who rides ahead at the walker's own speed doesn't move the picture
 
 test "a smooth walk backward stays where it was filmed" {
   expect_walk_left_as_filmed(Scene { path: List.filled(90, facing(0.0, 25.0)), speed: -1.4 }.film())
-}
-
-fn turning_path(
-  frames: Int,
-  degrees_a_frame: F64,
-  tilt: F64,
-  camera: Camera = ordinary,
-) -> List<Pose> {
-  List.filled_by(frames, i => facing(degrees_a_frame * F64(i), tilt, camera))
 }
 
 fn expect_left_as_filmed(clip: Clip) {
@@ -257,7 +158,7 @@ fn rounded(tracks: [Track]) -> List<Track> {
   tracks.map(track => Track { ..track, after: track.after.map(x => x.round()) })
 }
 
-fn status_of(tracks: [Track], seed: Int) -> steady.Status {
+fn status_of(tracks: [Track], seed: Int) -> Status {
   var clip = Clip.new(1920, 1080, u64(seed))
   clip.add_frame(tracks)
   clip.steady(0.08, 90).frames[1].status
@@ -272,7 +173,7 @@ test "tracks that agree all over the frame aren't clustered, though most are on 
 }
 
 // The patch and some other tracks move alike, and a stray one doesn't.
-fn status_beside_patch(others: [Point], has_stray: Bool, seed: Int) -> steady.Status {
+fn status_beside_patch(others: [Point], has_stray: Bool, seed: Int) -> Status {
   var tracks = exact_tracks(Slide { shift: vec2(3.0, 2.0) }, on_patch + others)
   if has_stray {
     tracks.push(Track { before: vec2(900.0, 600.0), after: vec2(960.0, 600.0) })
