@@ -1,4 +1,4 @@
-// Expects the plans that pinned.tests does, bit for bit, whatever the caller's floating-point mode.
+// Expects the plans that tests/pinned.tests does, bit for bit, in any floating-point mode.
 // That file describes the clips. test/builds.sh runs this against each kind of build.
 #include <algorithm>
 #include <cfenv>

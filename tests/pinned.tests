@@ -7,8 +7,8 @@
 
 import fnv
 import vectors { vec2 }
-import ./motion { Track }
-import ./steady { Clip, Plan }
+import /motion { Track }
+import /steady { Clip, Plan }
 
 // The clips are invented in whole 64ths of a pixel, so that no language or compiler rounds it.
 fn track(x: Int, y: Int, dx: Int, dy: Int) -> Track {
