@@ -184,7 +184,7 @@ fn share_kept(period: Period) -> F64 {
   corrected(places, roomy, period)[2 * period].at.x / 20.0
 }
 
-test "the shortest smoothing halves a sway of its length too" {
+test "even the shortest smoothing halves a sway of its length" {
   expect share_kept(each(2, 3, 4)).is_near(0.5, 0.01)
 }
 

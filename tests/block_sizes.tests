@@ -36,7 +36,7 @@ test "it's the rounded crop's room that holds a frame back" {
   expect held_back(plan) == [30] and crops(plan) == [rect(144, 84, 1632, 912)]
 }
 
-test "an upright frame's crops are rounded up too" {
+test "a block size rounds an upright frame's crops up" {
   clip = clip_of([jump(40.0, 0.0, middle: vec2(539.5, 959.5))], width: 1080, height: 1920)
   plan = clip.steady(0.08, 90, 16)
   expect plan.crop == rect(84, 152, 912, 1616) and crops(plan) == [rect(44, 72, 992, 1776)]

@@ -36,7 +36,9 @@ test "whichever frames are lost, no pan, tilt or roll gains a lurch" (seed: u32)
   expect worst_jolt(steadied_paces(filmed, is_lost, edge, smoothing)) <= 2.5 * worst_jolt(filmed)
 }
 
-test "in a shaky pan, lost frames add no more than their shake to that" (seed: u32) {
+test "whichever frames of a shaky pan are lost, no lurch is added beyond their own shake" (
+  seed: u32,
+) {
   var rng = random.new(seed)
   filmed = swayed(any_pan(edit rng), 4.0, rng.between(6, 30), edit rng)
   seen = steadied_paces(filmed, any_losses(edit rng), 0.08, 90)
@@ -76,12 +78,15 @@ test "no jolt is much worse than those filmed around it, whatever the shake" (se
   expect lurch_in(seed, each(Shake.all), 0.08, 90) <= 1.5
 }
 
-test "nor is it with a tight crop, or with little or much smoothing" (seed: u32, shake: Shake) {
+test "lost frames add no lurch with a tight crop, or with little or much smoothing" (
+  seed: u32,
+  shake: Shake,
+) {
   (edge, smoothing) = each((0.01, 90), (0.08, 10), (0.2, 400))
   expect lurch_in(seed, shake, edge, smoothing) <= 1.5
 }
 
-test "nor is it in the calm around a pan that has no shake" (seed: u32) {
+test "lost frames add no lurch to the calm around a pan that has no shake" (seed: u32) {
   var rng = random.new(seed)
   expect worst_lurch(any_pan(edit rng), any_losses(edit rng), 0.08, 90) <= 1.5
 }

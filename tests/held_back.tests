@@ -63,7 +63,7 @@ test "a shot may need 0.25, or more than any edge that's offered" {
   expect clip_of([jump(480.0, 0.0), jump(700.0, 0.0)]).needed_edges(90) == [some(0.25), none]
 }
 
-test "asking with a bad smoothing is refused" {
+test "asking for the needed edges with a bad smoothing is refused" {
   expect clip_of([jump(40.0, 0.0)]).needed_edges(each(1, 1001)) fails :bad_smoothing
 }
 

@@ -93,14 +93,14 @@ fn any_shots(edit rng: random.Rng) -> List<Footage> {
   })
 }
 
-test "so do any shots, with any settings" (seed: u64) {
+test "with any edge and smoothing, each of any shots matches a clip of its own" (seed: u64) {
   var rng = random.new(seed)
   (edge, smoothing) = (0.5 * rng.float().powi(3), rng.between(2, 200))
   expect_each_as_if_alone(any_shots(edit rng), seed, edge, smoothing)
 }
 
 // Every block size fits the frame from an edge of 0.026 on.
-test "and with any block size" (seed: u64) {
+test "with any block size, each of any shots matches a clip of its own" (seed: u64) {
   var rng = random.new(seed)
   (edge, block) = (0.026 + 0.47 * rng.float().powi(3), any_block(edit rng))
   expect_each_as_if_alone(any_shots(edit rng), seed, edge, 90, block)

@@ -58,7 +58,7 @@ test "an even pan with the camera tilted stays where it was filmed" {
   expect_left_as_filmed(Scene { path: turning_path(90, each(2.0, 3.0), each(25.0, -25.0)) }.film())
 }
 
-test "so does a flat picture that turns and slides alike in each frame" {
+test "a flat picture that turns and slides alike in each frame stays where it was filmed" {
   tracks = exact_tracks(Slide { shift: vec2(43.0, 0.0), angle: 0.015 }, starts_over(ordinary))
   expect_left_as_filmed(Scene { path: turning_path(90, 0.0, 0.0) }.film_with(1, _ => tracks))
 }

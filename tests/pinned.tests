@@ -98,7 +98,7 @@ fn shots_digest(plan: Plan, edges: [F64?]) -> Text {
   fnv.hash_64(bytes).hex(16)
 }
 
-test "so do its shots, once its cut is marked" {
+test "a clip with a marked cut gives the same shots as in every other build" {
   clip = pinned_clip(7, marks_cut: true)
   plan = clip.steady(0.02, 90)
   expect plan.frames.any(frame => frame.is_held_back) and plan.shots[1].crop != plan.crop

@@ -31,7 +31,7 @@ test "tracks that agree all over the frame aren't clustered, though most are on 
   expect status_of(tracks[96..], seed) == :too_clustered
 }
 
-test "a shaky walk with those starts has no frame flagged, and loses its shake" {
+test "a shaky walk with most tracks on one patch has no frame flagged, and loses its shake" {
   var rng = random.new(1)
   walk = Scene { path: wobbling(turning_path(300, 0.0, 0.0), 4.0) }
   is_rounded = each(false, true)

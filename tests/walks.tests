@@ -15,7 +15,7 @@ test "a smooth walk with the camera tilted down stays smooth and centered" {
   expect largest(offsets(plan)) <= 1.0 and largest(walk.jolts(plan)) <= 0.5
 }
 
-test "a shaky one loses its shake" {
+test "a shaky walk with the camera tilted down loses its shake" {
   var rng = random.new(1)
   path = wobbling(List.filled(300, facing(0.0, 25.0)), each(4.0, 1.2))
   walk = Scene { path, speed: 1.4, noise: 0.3 }
