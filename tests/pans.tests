@@ -5,10 +5,11 @@ import math { tau }
 import random
 import vectors { vec2 }
 import /motion { Point }
-import /steady { Clip }
 import ./helpers/camera { Pose, any_camera, facing, ordinary, shaken, turning_path }
 import ./helpers/footage { any_setup, differences, even_pan, frame_count, steadied_path }
-import ./helpers/scene { Scene, largest, offsets, starts_over, unflagged_plan, wobbling }
+import ./helpers/scene {
+  Scene, expect_left_as_filmed, largest, offsets, starts_over, unflagged_plan, wobbling,
+}
 import ./helpers/tracking { Slide, exact_tracks }
 
 // Returns how far apart two paths' paces are, into each frame but the first.
@@ -48,19 +49,15 @@ test "any pan that starts and stops goes its whole way, and loses a walker's sha
   expect shake_left < pace_errors(filmed, meant).sum() / 4.0
 }
 
-fn expect_left_as_filmed(clip: Clip) {
-  plan = unflagged_plan(clip)
-  expect largest(offsets(plan)) <= 1.0 and not plan.frames.any(frame => frame.is_held_back)
-  expect clip.needed_edges(90) == [some(0.01)]
-}
-
 test "an even pan with the camera tilted stays where it was filmed" {
-  expect_left_as_filmed(Scene { path: turning_path(90, each(2.0, 3.0), each(25.0, -25.0)) }.film())
+  clip = Scene { path: turning_path(90, each(2.0, 3.0), each(25.0, -25.0)) }.film()
+  expect_left_as_filmed(clip, pixels: 1.0)
 }
 
 test "a flat picture that turns and slides alike in each frame stays where it was filmed" {
   tracks = exact_tracks(Slide { shift: vec2(43.0, 0.0), angle: 0.015 }, starts_over(ordinary))
-  expect_left_as_filmed(Scene { path: turning_path(90, 0.0, 0.0) }.film_with(1, _ => tracks))
+  clip = Scene { path: turning_path(90, 0.0, 0.0) }.film_with(1, _ => tracks)
+  expect_left_as_filmed(clip, pixels: 1.0)
 }
 
 test "a tilted pan's wobble needs hardly more edge than a level one's" {

@@ -2,10 +2,9 @@
 
 import random
 import /motion { Point, Track }
-import /steady { Clip }
 import ./helpers/camera { any_camera, facing, ordinary }
 import ./helpers/scene {
-  Scene, any_starts, largest, offsets, starts_over, unflagged_plan, wobbling,
+  Scene, any_starts, expect_left_as_filmed, largest, offsets, starts_over, unflagged_plan, wobbling,
 }
 
 test "a smooth walk with the camera tilted down stays smooth and centered" {
@@ -37,14 +36,11 @@ test "at any tilt and pace, through any lens, a smooth walk gains no jolt" (seed
   expect largest(offsets(plan, camera)) <= 1.0 and largest(walk.jolts(plan)) <= 0.5
 }
 
-fn expect_walk_left_as_filmed(clip: Clip) {
-  plan = unflagged_plan(clip)
-  expect largest(offsets(plan)) <= 0.1 and not plan.frames.any(frame => frame.is_held_back)
-  expect clip.needed_edges(90) == [some(0.01)]
-}
-
 test "a smooth walk backward stays where it was filmed" {
-  expect_walk_left_as_filmed(Scene { path: List.filled(90, facing(0.0, 25.0)), speed: -1.4 }.film())
+  expect_left_as_filmed(
+    Scene { path: List.filled(90, facing(0.0, 25.0)), speed: -1.4 }.film(),
+    pixels: 0.1,
+  )
 }
 
 fn is_on_child(start: Point) -> Bool { 780.0 <= start.x <= 1140.0 and start.y >= 420.0 }
@@ -57,5 +53,5 @@ test "a child who rides ahead at the walker's own speed doesn't move the picture
   })
 
   expect starts_over(ordinary).count(is_on_child) == 24
-  expect_walk_left_as_filmed(walk.film_with(1, _ => tracks))
+  expect_left_as_filmed(walk.film_with(1, _ => tracks), pixels: 0.1)
 }

@@ -53,6 +53,14 @@ pub fn offsets(plan: Plan, camera: Camera = ordinary) -> List<Point> {
   plan.frames.map(frame => source(frame.transform, camera.center()) - camera.center())
 }
 
+// Expects that no frame of a shot is flagged, held back or moved by over some pixels, and that the
+// least edge will do.
+pub fn expect_left_as_filmed(clip: Clip, pixels: F64) {
+  plan = unflagged_plan(clip)
+  expect largest(offsets(plan)) <= pixels and not plan.frames.any(frame => frame.is_held_back)
+  expect clip.needed_edges(90) == [some(0.01)]
+}
+
 // Returns each change in the pace of the steadied picture's center. An even walk adds the same to
 // every pace, so this leaves it out.
 pub fn Scene.jolts(self, plan: Plan) -> List<Point> {
