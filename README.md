@@ -1,5 +1,5 @@
 # Steady
-A library for C++ that steadies handheld video. Give it the points that you tracked between neighboring frames, the frame's size and how much edge to crop. It returns a transform for each frame, and flags those where it had too little to go on. If you mark your cuts, it steadies each shot by itself. It crops a shot only as much as it needs, in sizes that your encoder takes, and says where your edge was too small. Decoding, tracking and warping are yours.
+Steady is a library for C++ that takes the shake out of handheld video. You give it the points that you tracked between neighboring frames, the frame's size and how much edge you're willing to crop. It returns a transform for each frame that keeps the crop filled, and flags the frames where it had too little to go on. A deliberate pan stays a pan, and a passing bus doesn't drag the picture along. Decoding, tracking and warping are yours.
 
 ## Using it
 Save this as example.cpp. The tracks here are a grid that jumps 6 pixels in frame 30, and is lost in frame 50. There's a cut at frame 60, and a jump of 200 pixels in frame 90.
@@ -59,47 +59,56 @@ frame 90 starts at x = 304, held back
 ```
 hosts/cpp/demo.cpp builds the same way, and steadies an invented film of three shots: standing, a walk with a pan and a bus, and a run. test/hosts.sh builds and runs it and the C++ tests.
 
-- **A transform goes from the steadied frame to the original.** Warp by it, as OpenCV's `warpAffine` does with `WARP_INVERSE_MAP`, and then keep its shot's crop, or `plan.crop` for an export at one size. Its six fields are that matrix's rows. The top left pixel's center is (0, 0).
-- **`steady(edge, smoothing, block_size)`** takes an edge from 0 up to but not including 0.5. `smoothing` is the length of a sway that's halved, from 2 to 1000 frames. The default of 90 suits 30 frames a second, so double it for 60. You can call it again with other settings, without tracking again.
-- **`block_size`** is 1, 2, 4, 8, 16, 32 or 64, and 1 by default. It has to be 1 if the frame's width or height is odd, since crops are centered. `plan.crop` is what your edge leaves, with its width and its height each rounded up to a multiple of it, and the steadying works within that. The block size changes no status and no shot's frames.
-- **`add_frame_after_cut()`** adds a frame as the first of a new shot, so call it in place of `add_frame` for that frame. Its status is `first`, which isn't a flag. Each shot comes out bit for bit as it would in a clip of its own, so trimming one never changes another.
-- **`plan.shots`** lists the shots in order, and a clip with no marks is one. A shot's `crop` is the largest that shows no blank pixel in any of its frames, of those that the edges from 0 up to yours give, once each is rounded up to the block size. It's centered, and contains `plan.crop`.
-- **A frame that `is_held_back`** has used up the room that `plan.crop` gives, to within half a pixel, by its shift, its turn or both. So some shake may have had to stay. If that crop leaves no room, every frame is held back. This isn't a flag.
-- **`needed_edges(smoothing, block_size)`** gives, for each shot, the smallest of 0.01, 0.02 and so on to 0.25 at which a plan with those settings holds back none of its frames, or `std::nullopt` if no such edge is enough. An edge whose plan would be refused doesn't count. It leaves the clip as it was.
-- **A flagged frame** still has a safe transform, but may keep the shake of the move into it. Its `status` says why: `too_few_points`, `no_consensus` or `too_clustered`. If every other frame is flagged, next to nothing is steadied.
-- **Errors.** Bad settings throw `std::invalid_argument`, which says what was wrong and leaves the clip as it was. A lack of memory throws `std::bad_alloc`.
+### Adding frames
+Call `add_frame` with each frame's tracks. At a cut, call `add_frame_after_cut` in its place. That frame begins a new shot, and its status is `first`, so marks in a row make shots of one frame. Each shot is steadied by itself, and trimming one never changes another.
 
-An hour at 30 frames a second with 200 tracks a frame takes about 25 seconds to add, or 35 if each frame has mismatched tracks, and 1 to 7 seconds and under 100 MB to plan, on one core. Marked cuts and a block size make it no slower. `needed_edges` plans a shot at each edge until one is enough, so that hour takes about 10 seconds for a walk, 45 for a run, and two minutes if none is.
+### Planning
+`steady(edge, smoothing, block_size)` returns a plan. You can call it again with other settings, without tracking again.
+- `edge` is the most that may be cropped from each side, from 0 up to but not including 0.5.
+- `smoothing` is the length of a sway that's halved, from 2 to 1000 frames. The default of 90 suits 30 frames a second, so double it for 60.
+- `block_size` is the number that your encoder needs the width and the height to be multiples of. It's 1, 2, 4, 8, 16, 32 or 64, and 1 by default. Crops are centered, so it has to be 1 if the frame's width or height is odd.
+
+`needed_edges(smoothing, block_size)` gives, for each shot, the smallest of 0.01, 0.02 and so on to 0.25 at which none of its frames is held back, or `std::nullopt` if none is enough. An edge whose plan would be refused doesn't count.
+
+Bad settings throw `std::invalid_argument`, which says what was wrong and leaves the clip as it was. A lack of memory throws `std::bad_alloc`.
+
+### Reading a plan
+- **A transform goes from the steadied frame to the original.** Warp by it, as OpenCV's `warpAffine` does with `WARP_INVERSE_MAP`. Its six fields are that matrix's rows, and the top left pixel's center is (0, 0).
+- **Then keep a crop.** `plan.crop` is what your edge leaves, with each side's cut rounded down to whole pixels and its size then rounded up to the block size. Use it for an export at one size. Each of `plan.shots` also has its own crop, which is the largest that shows no blank pixel in that shot.
+- **A frame that `is_held_back`** has used up the room that `plan.crop` gives, to within half a pixel across or down, by its shift, its turn or both. Some shake may have had to stay. If that crop leaves no room across, or none down, nothing is steadied and every frame is held back.
+- **A frame that `is_flagged()`** still has a safe transform, but may keep the shake of the move into it. Its `status` is `too_few_points`, `no_consensus` or `too_clustered`.
+
+### Speed
+On one core, an hour at 30 frames a second with 200 tracks a frame takes about 25 seconds to add, or 35 with mismatched tracks. Planning it takes 1 to 7 seconds and under 100 MB. `needed_edges` plans a shot at each edge in turn, so it takes from about 10 seconds for a walk to two minutes if no edge is enough.
 
 ## Limits
-- **The lens may see up to 110 degrees from corner to corner, and turn up to 5 degrees a frame** in any direction. That's 100 degrees across a 16:9 frame, or 70 across an upright one. You don't give the focal length, but the lens's axis has to be at the frame's center, and a fisheye's distortion isn't allowed for. Beyond that, frames may be flagged.
-- **Where too little is known to tell a pan from shake, the move stays about as it was filmed,** shake included. That's so beside flagged frames where a pan starts, stops or changes its pace unseen, and where too few frames are tracked to show the pace. The steadying fades back in over about a third of `smoothing`, in frames.
-- **A change of pace that's no larger than the shake around it is taken for shake.** A flagged frame there keeps it, as it keeps its own shake. The step to its steadied neighbors is usually no worse than the jolts that were filmed within five frames, and at worst is a little over twice those, plus a pixel or so. With 2% of a walk's frames flagged, 15% to 45% of its shake stays, against under 10% with none.
-- **A camera that's at rest on both sides of a flagged stretch, to within its shake, isn't taken to have traveled during it.** The stretch keeps its own sway, and it isn't known where in that sway it ends. So the picture may get about twice as far from where it began as the filmed one did, or up to three times with several stretches and a `smoothing` of 180 or more. A sway that takes longer than about `smoothing` counts as a pan, and may be carried on across the stretch.
-- **An unmarked cut and lost tracking are flagged alike,** since points alone can't tell them apart, and neither begins a shot. If you know your cuts, mark them, and the shots will be fully independent. Otherwise two shots that are both mid-pan, at paces within about three frames' jolts of each other, are smoothed as one. So may shots that are shorter than half of `smoothing`, if their paces differ by under 1.5 times their shake. With a `smoothing` of 180, a still shot between slow pans glided by up to 130 pixels.
-- **A bus with most of the points is taken for the background,** and the picture follows it.
-- **A bus too slow to tell from the tracker's noise may pull the picture a little,** by part of its own speed. In trials with points all over the frame, it had to move about 5 times the noise each frame when it had 30% of them, and 10 times when it had 49%. With the background in just a patch or two, that's 15 and 30 times. Parallax counts as noise, and so do tracks that are only a few pixels wrong. One with 45% of the points, at 4 pixels a frame, moved the picture by 14 pixels when the background was just two trees.
-- **Mismatched tracks count against the background's majority.** If they and a bus come to half of the tracks, the frame is usually flagged, even if the background is the largest group. With under about 60 tracks, the bus may pull it instead.
-- **Tracks in one part of the frame are a noisier guide to the rest,** above all if there are only a dozen. The lens is judged afresh in each frame, so a pan may also flicker by about the tracker's noise, or by up to 7 times that if the tracks are all in one corner. With whole-pixel tracks that are mostly on one patch, about 15% of a walk's shake stays.
-- **A walk over ground is only as smooth as the ground is flat, and its tracks are many and spread out.** With under about 40 tracks, or with noisy ones in a strip or 70% of them on one patch, a tilted walk may still judder by several pixels. Rough ground leaves jolts of 1 or 2 pixels, and a horizon near the frame's center about 1.
-- **On a walk over ground, a bus has to be faster to be told apart.** At under about 12 pixels a frame it may pull the picture by part of its speed, and more so with the sky in view. In trials, a faster one did so in about one frame in 70,000.
-- **A level pan during which the camera also keeps rolling is a curve in the picture,** and is eased as one. At 1 degree a frame, with a roll of 0.3 degrees a frame, it was about 20 pixels off center.
-- **A pan that's under way in a shot's first or last frame, and lasts only a moment, is partly taken for a bump.** By default it loses up to 6 frames' worth at that end.
-- **A plan is refused if its crop would be rounded up past the frame.** That takes a small edge, and a frame that isn't a multiple of the block size. At 1920 by 1080, use an edge of at least 0.004 with a block size of 16, 0.012 with 32, and 0.026 with 64. No shot keeps all of such a frame either, so with 16 a still one keeps 1920 by 1072.
-- **The room for a turn is measured cautiously,** so a turned frame may be held back while its corners are still some way inside the original. Its shot's crop may then be larger than the plan's.
-- **With a very long `smoothing`, the edge may cost a frame a few pixels without holding it back,** since the path can stop over half a pixel short of the crop's limit. For one jump in a shot of 3,000 frames, that was up to 1 pixel with a `smoothing` of 600, and 12 with 1000. With 90 or 180 it was under a tenth of a pixel.
-- **A preview and its export match bit for bit if they use the same version of this library.** A version that changes any plan should change the digests in pinned.tests, and its commit says so. `Frame::source` is compiled with your flags, so its last bit may vary. `plan.crop` leaves room for that, but a shot's crop may go right up to the original's edge.
+Only shift and roll are corrected. A zoom, a rolling shutter's wobble and parallax all stay.
 
-## How it works
-| File | Its job |
-|-|-|
-| steady.stet | The calls that C++ sees, which hosts/cpp/steady.hpp wraps. It takes each shot through the files below by itself |
-| consensus.stet, election.stet, motion.stet, lens.stet | Find each frame's turn, zoom and shift, and how the lens bends that shift, by random sample consensus. The winner is the motion that a majority of the tracks agree with most closely, once the mismatched ones are set aside |
-| ground_search.stet, ground.stet | Look for flat ground going by, as on a walk with the camera tilted down, and take its motion if it fits plainly better |
-| patch.stet | When the closest tracks crowd into one patch, looks for a motion that it shares with tracks outside it |
-| gaps.stet, pace.stet | Bridge flagged frames if the camera keeps to one pace on both sides, or if a pan goes on across them, but never draw a sway out into a pan. Otherwise the path starts afresh, as after an unmarked cut |
-| smoothing.stet, solver/ | Find the smoothest path that stays within the crop, over a whole shot at once, and say which frames the crop held back. Where it starts afresh near a pan, the correction fades out |
-| crop.stet | Makes the transforms, rounds a crop up to whole blocks, and finds a shot's crop |
+### What you can do something about
+- **Mark your cuts.** Points alone can't tell a cut from lost tracking, so an unmarked one is only flagged, and two shots at about the same pace may be smoothed as one. With a `smoothing` of 180, a still shot between slow pans glided by up to 130 pixels.
+- **Leave out tracks on a burned-in logo or date.** They stand still, so they act as a slow bus. With 45% of the tracks on one, a walk keeps about a third of its shake.
+- **Give it many tracks, all over the frame.** With under about 40, or with noisy ones in a strip or 70% of them on one patch, a walk with the camera tilted down may judder by several pixels. A pan may flicker by about the tracker's noise, or by up to 7 times that if the tracks are all in one corner. With whole-pixel tracks that are mostly on one patch, about 15% of a walk's shake stays.
+- **Drop the tracks that you know are mismatched.** If they and a bus come to half of the tracks, the frame is usually flagged. With under about 60 tracks, the bus may pull it instead.
+- **Keep flagged frames rare.** With 2% of a walk's frames flagged, 15% to 45% of its shake stays, against under 10% with none. If every other frame is flagged, next to nothing is steadied.
+- **Use an ordinary lens.** The lens may see up to 110 degrees from corner to corner, which is 100 across a 16:9 frame, and turn up to 5 degrees a frame. Its axis has to be at the frame's center. Beyond that, frames may be flagged. A fisheye may go unflagged, and gain jolts of a pixel or two in a pan.
+- **Leave enough edge for your block size.** A plan is refused if its crop would be rounded up past the frame. At 1920 by 1080, use at least 0.005 with a block size of 16, 0.012 with 32, and 0.026 with 64. With 16, an edge of 0.004 is accepted but steadies nothing, and even a still shot keeps only 1920 by 1072.
+- **Don't rely on `is_held_back` with a very long `smoothing`.** The edge can then cost a frame some pixels without holding it back. For one jump in 3,000 frames, that was under a tenth of a pixel at 90 or 180, up to 1 at 600, and 12 at 1000.
+- **Preview whole shots, with the version of this library that exports them.** A preview of only a shot's first part differs from the export near that part's end, and the same tracks in another order count as another clip. `Frame::source` is compiled with your flags, so its last bit may vary. `plan.crop` leaves room for that, but a shot's crop may go right up to the original's edge.
+
+### Buses and ground
+- **A bus with most of the points is taken for the background,** and the picture follows it.
+- **A slow bus may pull the picture by part of its speed.** In trials, it had to move about 5 times the tracker's noise each frame to be told apart when it had 30% of the points, and 10 times when it had 49%. With the background in just a patch or two, that's 15 and 30 times. Parallax counts as noise. On a walk over ground, it has to move about 12 pixels a frame, and a faster one still pulled about one frame in 70,000.
+- **A walk is only as smooth as the ground is flat.** Rough ground leaves jolts of 1 or 2 pixels, and a horizon near the frame's center about 1.
+
+### Around flagged frames
+- **Where too little is known to tell a pan from shake, the move stays about as it was filmed.** That's so where a pan starts, stops or changes its pace unseen. The steadying fades back in over about a third of `smoothing`.
+- **A flagged frame keeps its own shake,** and any change of pace that's no larger. The step to its neighbors is usually no worse than the jolts that were filmed within five frames, and at worst is a little over twice those, plus a pixel or so.
+- **A flagged stretch keeps its own sway.** So the picture may get about twice as far from where it began as the filmed one did, or three times with several stretches and a `smoothing` of 180 or more. A sway that takes longer than about `smoothing` counts as a pan, and may be carried on across the stretch.
+
+### Pans and turns
+- **A brief pan that's under way in a shot's first or last frame is partly taken for a bump.** By default it loses up to 6 frames' worth.
+- **A level pan during which the camera keeps rolling is eased as a curve.** At 1 degree a frame, with a roll of 0.3 degrees a frame, it was about 20 pixels off center.
+- **The room for a turn is measured cautiously,** so a turned frame may be held back while its corners are still some way inside the original.
 
 ## What's proved
 For any tracks and settings, in every plan that's returned:
@@ -108,7 +117,7 @@ For any tracks and settings, in every plan that's returned:
 - **Each crop's width and height are multiples of the block size.** The plan's crop is what your edge leaves, in whole pixels, rounded up to the nearest such size.
 - **Every frame is there,** with the status that it got when it was added, and is in exactly one shot. A shot begins at each mark, and nowhere else but frame 0.
 - **No shot depends on another.** A shot's transforms, statuses, crop, held-back frames and needed edge come from just its own tracks, the frame's size, the seed and the settings.
-- **A frame gets `too_few_points` exactly when it has fewer than 8 usable tracks.** A track is usable if neither end is more than a whole frame outside the frame.
+- **A frame gets `too_few_points` exactly when it has fewer than 8 usable tracks.** A track is usable if both of its ends are finite, and neither is more than a whole frame outside the frame. The rest are left out.
 
 These hold too:
 - **Settings are refused in just three cases:** one is out of range, the block size is above 1 for an odd width or height, or the plan's crop would be rounded up past the frame. An edge from `needed_edges` is never refused with the same settings.
@@ -122,21 +131,23 @@ The proofs cover the Stet code, in calls that return, and not the C++ wrapper. T
 - **The solver's answer is finite.** If it weren't, `steady` would throw `std::runtime_error`.
 
 ## What's only tested
-All the tests use invented tracks, and none uses real footage.
+All the tests use invented tracks, and none uses real footage. Most rules have both fixed cases and drawn ones. Each rule's tests are in the file of tests/ that's named here, and each module's own tests are beside it.
+- The shake goes and a pan survives, and an even pan stays where it was filmed at any tilt (pans.tests).
+- A smooth walk over flat ground stays smooth and centered at any tilt, and a shaky one loses its shake (walks.tests).
+- A bus doesn't drag the picture (buses.tests). The drawn ones have up to 29 of 60 points, and on a walk they move at least 20 pixels a frame.
+- Tracks that agree are `tracked` through any lens within the limits, unless they're all in one patch (statuses.tests).
+- Flagged frames add no lurch, and don't turn a sway into a pan (flagged_frames.tests). An unmarked cut doesn't carry a pan into the next shot (unmarked_cuts.tests). Most of these give exact moves in place of tracks.
+- A shot's crop is the largest with no blank pixel, as a slow model finds it (shot_crops.tests).
+- The right frames are held back, and a needed edge is the smallest (held_back.tests).
+- Different builds give the same bits for two clips (pinned.tests). test/builds.sh tries them from C++ with four kinds of build, each rounding mode and `-ffast-math`. It has only been run on x86-64, so run it on any other machine that you ship to.
 
-| That | How |
-|-|-|
-| The shake goes, and a pan survives | Drawn clips from tracks to plan, with various frames and lenses (footage.tests), and fixed ones from C++ |
-| A bus doesn't drag the picture | The same, with a drawn bus on up to 29 of 60 points, and drawn single frames, with and without mismatched tracks (consensus.tests) |
-| A smooth walk stays smooth and centered at any tilt, a shaky one loses its shake, and a bus doesn't drag one | Fixed walks over flat ground, drawn ones with any tilt, pace and lens, and drawn buses at 20 pixels a frame or more with only ground in view (scenes.tests) |
-| An even pan stays where it was filmed at any tilt, and an uneven one doesn't dip | Fixed pans and drawn ones with any tilt and lens (scenes.tests), and any repeated move, given exactly (smoothing.tests) |
-| A pan near a clip's end goes no further than it did, and `smoothing` halves its sway | Drawn pans that the crop has room to ease, and drawn settings, as exact moves (smoothing.tests) |
-| Flagged frames add no lurch | Drawn pans, shakes and losses, given as exact moves. Each jolt is compared with those filmed within five frames (steady.tests) |
-| Flagged frames don't turn a sway into a pan | Drawn sways and lost stretches, as exact moves (steady.tests), and one sway with 120 different stretches (scenes.tests) |
-| An unmarked cut doesn't carry a pan into the next shot | Drawn cuts, also as exact moves: between a pan and an even shot, between two shaky pans that differ by 30 pixels a frame or more, between two that are at rest there, and among many short shots (steady.tests) |
-| A shot's crop is the largest with no blank pixel | Drawn shots in frames of any shape, with any block size, against a slow model that tries every crop (shots.tests) |
-| The right frames are held back, and a needed edge is the smallest | Fixed jumps, drawn ones against a plan with a wider edge, and drawn shots against a plan at each edge, with any block size (shots.tests) |
-| Different builds give the same bits | Two clips' plans are pinned, in Stet (pinned.tests) and from C++ (test/builds.sh). That tries four kinds of build, each rounding mode and a caller with `-ffast-math`. It has only been run on x86-64, so run it on any other machine that you ship to |
-| Tracks that agree are `too_clustered` only if they're all in one patch | Drawn patches with 8 to 90 tracks elsewhere, whether exact, noisy or in whole pixels (consensus.tests), and a fixed frame and walk (scenes.tests) |
-| A turn through a wide lens is tracked, and the other two flags | Drawn and fixed frames, with tracks all over or in any two strips or patches (consensus.tests), and at two opposite edges (scenes.tests) |
-| A zoom survives, and the C++ wrapper works, on several threads too, and leaks nothing when memory runs out. Asking for the needed edges keeps the clip even then | Fixed clips (hosts/cpp/tests.cpp) |
+tests/marked_cuts.tests and tests/block_sizes.tests add worked cases to the proofs above. hosts/cpp/tests.cpp tests that a zoom survives, and that the C++ wrapper works, on several threads too, and leaks nothing when memory runs out.
+
+To check all of this, run `stet prove --thorough`, and then `stet test --thorough --scripts`.
+
+## How it works
+steady.stet has the calls that C++ sees, and hosts/cpp/steady.hpp wraps them. Each shot goes through four steps.
+1. consensus.stet finds each frame's motion by random sample consensus, and lists its stages at its top. Its parts choose which tracks to believe, and motion.stet, lens.stet and ground.stet fit a motion to them.
+2. gaps.stet bridges flagged frames where it safely can, by asking pace.stet whether the moves beside them are a pan or shake.
+3. smoothing.stet finds the smoothest path over the whole shot, with the least squares in solver/. room.stet keeps it within the crop and says which frames are held back, and ends.stet decides how it ends at a break.
+4. crop.stet makes the transforms, rounds a crop up to whole blocks, and finds each shot's crop.
